@@ -1,0 +1,14 @@
+# Notes
+
+## Open questions
+- **Is Ctrl+Shift+7 on a German keyboard "Ctrl+/" or "Ctrl+Shift+7"?** Programs disagree. It's taken as the character, Ctrl+/, since otherwise that shortcut couldn't be sent at all.
+- **What if the remote keyboard has no key for a shortcut's character,** as with Ctrl+ü on a US one? The key in the same place could run some other command, so nothing is sent, and the character is reported.
+- **What does a release lift if its key is already up?** Two local keys can choose the same remote key. The later press has to lift it to press it again, so it takes the key over, and the earlier key's release sends nothing.
+
+## Rules that must always hold
+1. What I type arrives as the same characters. If the remote layout can't produce one, I'm told, and nothing arrives in its place.
+2. My shortcut arrives as the same shortcut, or not at all. It never turns into text, and my text never turns into a shortcut.
+3. Once a key has been handled, the remote machine holds the modifiers that I hold, and its locks are as mine are, whatever was borrowed on the way.
+4. Letting go of a key lifts the remote key that its press chose, and no other, whatever changed in between.
+5. When I leave the window, no key stays down on the remote machine.
+6. When I come back, the remote locks and modifiers match mine, whatever happened while I was away.
