@@ -4,8 +4,16 @@
 pub module
 
 import ./src/keys
-
-pub type KeyKind = keys.KeyKind
+import ./src/layout
 
 pub type KeyCode = keys.KeyCode
+pub type KeyKind = keys.KeyKind
 pub type Locks = keys.Locks
+
+pub type Layout = layout.Layout
+pub type Level = layout.Level
+pub type RightAlt = layout.RightAlt
+pub type Symbol = layout.Symbol
+pub type Symbols = layout.Symbols
+pub type KeyText = layout.KeyText
+pub type NotATypingKey = layout.NotATypingKey

@@ -1,0 +1,138 @@
+// What each key of a keyboard types.
+
+import unicode
+import ./keys { KeyCode, Locks }
+
+// What one press types. That's nearly always one character, but some layouts have keys for several.
+pub type KeyText = Text where it.size > 0
+
+// An accent key types nothing until the next key. It's known by the accent as it looks alone.
+pub type Symbol = text(KeyText) | accent(Char)
+
+// The modifiers that choose among a key's symbols.
+pub table Level   | has_shift: Bool | has_alt_graph: Bool {
+  plain           | false           | false
+  shift           | true            | false
+  alt_graph       | false           | true
+  shift_alt_graph | true            | true
+}
+
+// A key's symbols, in the order of Level's cases. The key types nothing at a level that's left out.
+pub type Symbols = List<Symbol?> where it.size <= 4
+
+// What the Alt key on the right is.
+pub type RightAlt = alt | alt_graph
+
+pub type Layout {
+  pub readonly right_alt: RightAlt,
+  unlocked: Map<KeyCode, Symbols> = Map(),
+  locked: Map<KeyCode, Symbols> = Map(),
+  combinations: Map<(Char, Symbol), Symbol> = Map(),
+}
+
+// Symbols were given to a key that means the same in every layout, such as Enter or Shift.
+pub data NotATypingKey { key: KeyCode }
+
+NotATypingKey is Shown {
+  fn text(self) -> Text { "{@key.code} can't be given symbols" }
+}
+
+// A layout that has only what keyboards share: Space, Enter, Tab and the keypad.
+pub fn Layout.new(right_alt: RightAlt = :alt) -> Layout {
+  var layout = Layout { right_alt }
+  layout.unlocked[:enter] = [:text("\n")]
+  layout.unlocked[:tab] = [:text("\t")]
+  for key in KeyCode.all {
+    if steady_text(key) is some(text) {
+      layout.unlocked[key] = [:text(text), :text(text), :text(text), :text(text)]
+    } else if num_lock_text(key) is some(text) {
+      layout.locked[key] = [:text(text), none, :text(text)]
+    }
+  }
+
+  layout
+}
+
+// The keys that type the same whatever is held or locked.
+table steady_text(key: KeyCode) -> Str? {
+  :space           => " "
+  :numpad_add      => "+"
+  :numpad_subtract => "-"
+  :numpad_multiply => "*"
+  :numpad_divide   => "/"
+  :numpad_equal    => "="
+  :numpad_comma    => ","
+  else             => none
+}
+
+// The keys that type only under Num Lock, and without Shift.
+table num_lock_text(key: KeyCode) -> Str? {
+  :numpad_0       => "0"
+  :numpad_1       => "1"
+  :numpad_2       => "2"
+  :numpad_3       => "3"
+  :numpad_4       => "4"
+  :numpad_5       => "5"
+  :numpad_6       => "6"
+  :numpad_7       => "7"
+  :numpad_8       => "8"
+  :numpad_9       => "9"
+  :numpad_decimal => "."
+  else            => none
+}
+
+// Says what a key types. Unless `set_locked` says otherwise, Caps Lock exchanges a small letter
+// with the capital that Shift gives, and changes nothing else.
+pub fn Layout.set_key(edit self, key: KeyCode, take symbols: Symbols) fails NotATypingKey {
+  if key.kind is not :writing | :keypad { fail NotATypingKey { key } }
+  @unlocked[key] = symbols
+}
+
+// Says what a key types while its lock is on. That's Num Lock on the keypad, and otherwise Caps
+// Lock.
+pub fn Layout.set_locked(edit self, key: KeyCode, take symbols: Symbols) fails NotATypingKey {
+  if key.kind is not :writing | :keypad { fail NotATypingKey { key } }
+  @locked[key] = symbols
+}
+
+// Says what an accent and the next key give together. If that's an accent, it waits for a third
+// key.
+pub fn Layout.set_combination(edit self, accent: Char, take next: Symbol, take combined: Symbol) {
+  @combinations[(accent, next)] = combined
+}
+
+// What a key types, if anything.
+pub fn Layout.symbol(self, key: KeyCode, level: Level, locks: Locks) -> Symbol? {
+  if level.has_alt_graph and @right_alt == :alt { return none }
+  is_locked = if key.kind == :keypad { locks.num } else { locks.caps }
+  if is_locked and @locked.get(key) is some(symbols) { return symbol_at(symbols, level) }
+
+  symbols = try @unlocked.get(key)
+  is_exchanged = is_locked and is_case_pair(symbols, level.has_alt_graph)
+  symbol_at(symbols, level_of(level.has_shift != is_exchanged, level.has_alt_graph))
+}
+
+// What an accent and the next key give together, or none if they don't combine. Unless the layout
+// says otherwise, a space gives the accent alone.
+pub fn Layout.combine(self, accent: Char, next: Symbol) -> Symbol? {
+  if @combinations.get((accent, next)) is some(combined) { return combined }
+  if next == :text(" ") { :text("{accent}") } else { none }
+}
+
+pub table level_of(has_shift: Bool, has_alt_graph: Bool) -> Level {
+  false | false => :plain
+  true  | false => :shift
+  false | true  => :alt_graph
+  true  | true  => :shift_alt_graph
+}
+
+fn symbol_at(symbols: Symbols, level: Level) -> Symbol? { try symbols.get(Int(level)) }
+
+// Whether a key types a small letter, and a capital with Shift. They needn't be the same letter in
+// Unicode's eyes, as Turkish i and İ aren't.
+fn is_case_pair(symbols: Symbols, has_alt_graph: Bool) -> Bool {
+  symbol_at(symbols, level_of(false, has_alt_graph)) is some(:text(small))
+    and symbol_at(symbols, level_of(true, has_alt_graph)) is some(:text(capital))
+    and small.char_list().all(unicode.is_lower)
+    and capital.char_list().all(unicode.is_upper)
+}

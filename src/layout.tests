@@ -1,0 +1,52 @@
+fn typed(layout: Layout, key: KeyCode, locks: Locks) -> List<Symbol?> {
+  Level.all.map(level => layout.symbol(key, level, locks))
+}
+
+test "Caps Lock exchanges only a small letter and its capital" {
+  var layout = Layout(:alt_graph)
+  layout.set_key(:quote, [:text("i"), :text("İ"), :text("@")])
+  layout.set_key(:minus, [:text("ß"), :text("?"), :text("ę"), :text("Ę")])
+  caps = Locks { caps: true }
+  expect typed(layout, :quote, Locks {}) == [:text("i"), :text("İ"), :text("@"), none]
+  expect typed(layout, :quote, caps) == [:text("İ"), :text("i"), :text("@"), none]
+  expect typed(layout, :minus, caps) == [:text("ß"), :text("?"), :text("Ę"), :text("ę")]
+}
+
+test "a layout can say what Caps Lock does to a key" {
+  var layout = Layout()
+  layout.set_locked(:bracket_left, [:text("Ü"), :text("È")])
+  layout.set_key(:bracket_left, [:text("ü"), :text("è")])
+  expect layout.symbol(:bracket_left, :shift, Locks { num: true }) == :text("è")
+  expect layout.symbol(:bracket_left, :shift, Locks { caps: true }) == :text("È")
+}
+
+test "the keypad's digits need Num Lock, and no Shift" {
+  layout = Layout()
+  expect layout.symbol(:numpad_7, :plain, Locks { num: true }) == :text("7")
+  expect layout.symbol(:numpad_7, :shift, Locks { num: true }) is none
+  expect layout.symbol(:numpad_7, :plain, Locks { caps: true }) is none
+  expect layout.symbol(:numpad_add, :shift, Locks {}) == :text("+")
+}
+
+test "a keyboard with no AltGr types nothing at its levels" {
+  expect Layout().symbol(:space, :alt_graph, Locks {}) is none
+  expect Layout(:alt_graph).symbol(:space, :alt_graph, Locks {}) == :text(" ")
+}
+
+test "a key that means the same everywhere can't be given symbols" {
+  var layout = Layout()
+  key: KeyCode = each(:enter, :shift_left, :caps_lock)
+  expect layout.set_key(key, [:text("x")]) fails NotATypingKey { .. }
+  expect layout.set_locked(key, [:text("x")]) fails NotATypingKey { .. }
+}
+
+test "an accent combines with what's listed, and with a space" {
+  var layout = Layout()
+  layout.set_combination('´', :text("e"), :text("é"))
+  expect layout.combine('´', :text("e")) == :text("é")
+  expect layout.combine('´', :text("x")) is none
+  expect layout.combine('´', :text(" ")) == :text("´")
+
+  layout.set_combination('´', :text(" "), :text("'"))
+  expect layout.combine('´', :text(" ")) == :text("'")
+}
