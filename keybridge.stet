@@ -5,6 +5,7 @@ pub module
 
 import ./src/keys
 import ./src/layout
+import ./src/layout_text
 
 pub type KeyCode = keys.KeyCode
 pub type KeyKind = keys.KeyKind
@@ -17,3 +18,8 @@ pub type Symbol = layout.Symbol
 pub type Symbols = layout.Symbols
 pub type KeyText = layout.KeyText
 pub type NotATypingKey = layout.NotATypingKey
+pub type InvalidLayout = layout_text.InvalidLayout
+pub type LayoutProblem = layout_text.LayoutProblem
+
+// Reads a layout from text, in the format that README.md describes.
+pub fn parse_layout(text: Str) -> Layout fails InvalidLayout { layout_text.parse(text) }
