@@ -60,8 +60,6 @@ table steady_text(key: KeyCode) -> Str? {
   :numpad_subtract => "-"
   :numpad_multiply => "*"
   :numpad_divide   => "/"
-  :numpad_equal    => "="
-  :numpad_comma    => ","
   else             => none
 }
 

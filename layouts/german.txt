@@ -1,0 +1,65 @@
+# German, as on Linux, with the symbols that are printed on the keys.
+altgr
+
+Backquote     dead:^ °
+Digit1        1 !
+Digit2        2 " ²
+Digit3        3 § ³
+Digit4        4 $
+Digit5        5 %
+Digit6        6 &
+Digit7        7 / {
+Digit8        8 ( [
+Digit9        9 ) ]
+Digit0        0 = }
+Minus         ß ? \
+Equal         dead:´ dead:`
+KeyQ          q Q @
+KeyW          w W
+KeyE          e E €
+KeyR          r R
+KeyT          t T
+KeyY          z Z
+KeyU          u U
+KeyI          i I
+KeyO          o O
+KeyP          p P
+BracketLeft   ü Ü
+BracketRight  + * ~
+KeyA          a A
+KeyS          s S
+KeyD          d D
+KeyF          f F
+KeyG          g G
+KeyH          h H
+KeyJ          j J
+KeyK          k K
+KeyL          l L
+Semicolon     ö Ö
+Quote         ä Ä
+Backslash     # '
+IntlBackslash < > |
+KeyZ          y Y
+KeyX          x X
+KeyC          c C
+KeyV          v V
+KeyB          b B
+KeyN          n N
+KeyM          m M µ
+Comma         , ;
+Period        . :
+Slash         - _
+
+locked Minus ẞ ? \
+locked KeyM M m
+locked NumpadDecimal ,
+
+accent ^  a â  e ê  i î  o ô  u û
+accent ^  A Â  E Ê  I Î  O Ô  U Û
+accent ^  dead:^ ^
+accent ´  a á  e é  i í  o ó  u ú  y ý
+accent ´  A Á  E É  I Í  O Ó  U Ú  Y Ý
+accent ´  dead:´ ´  space '
+accent `  a à  e è  i ì  o ò  u ù
+accent `  A À  E È  I Ì  O Ò  U Ù
+accent `  dead:` `
