@@ -1,0 +1,83 @@
+// The remote keyboard, as the events that were sent have left it. Every event is made here.
+
+import ./keys { KeyCode, Locks }
+
+// A `down` for a key that's already down is an auto-repeat.
+pub type Event = down(KeyCode) | up(KeyCode)
+
+pub type Remote {
+  pub readonly locks: Locks = Locks {},
+  // The modifier keys that are down.
+  pub readonly modifiers: Set<KeyCode> = Set(),
+  // Every other key that's down, with the local key that holds it there.
+  pub readonly holders: Map<KeyCode, KeyCode> = Map(),
+  unsent: List<Event> = [],
+}
+
+// Returns the events since the last call.
+pub fn Remote.take_events(edit self) -> List<Event> { replace(edit @unsent, []) }
+
+// Leaves exactly these modifiers down. Those that have to go are lifted first, so that two which
+// aren't wanted together, such as Alt and Shift, never meet.
+pub fn Remote.set_modifiers(edit self, wanted: Set<KeyCode>) {
+  for key in @modifiers {
+    if not wanted.has(key) { @unsent.push(:up(key)) }
+  }
+
+  for key in wanted {
+    if not @modifiers.has(key) { @unsent.push(:down(key)) }
+  }
+
+  @modifiers = wanted
+}
+
+// Taps each lock key that differs. That lifts the modifiers, since with one of them a lock key can
+// mean something else, as Ctrl+Num Lock means Pause.
+pub fn Remote.set_locks(edit self, wanted: Locks) {
+  if @locks == wanted { return }
+  @set_modifiers(Set())
+  if @locks.caps != wanted.caps { @tap(:caps_lock) }
+  if @locks.num != wanted.num { @tap(:num_lock) }
+  if @locks.scroll != wanted.scroll { @tap(:scroll_lock) }
+}
+
+// Records what the remote machine says that its locks are.
+pub fn Remote.report_locks(edit self, locks: Locks) { @locks = locks }
+
+// Presses a key and lets it go.
+pub fn Remote.tap(edit self, key: KeyCode) {
+  @lift(key)
+  @unsent.push(:down(key))
+  @unsent.push(:up(key))
+  @locks = @locks.after(key)
+}
+
+// Presses a key, and keeps it down for a local key. If that one holds it already, this is a repeat.
+// If another does, the key is lifted first, so that the press counts.
+pub fn Remote.hold(edit self, key: KeyCode, holder: KeyCode) {
+  if @holders.get(key) != holder {
+    @release(holder)
+    @lift(key)
+    @holders[key] = holder
+    @locks = @locks.after(key)
+  }
+
+  @unsent.push(:down(key))
+}
+
+// Lifts what a local key holds.
+pub fn Remote.release(edit self, holder: KeyCode) {
+  for key in @holders.keys() {
+    if @holders.get(key) == holder { @lift(key) }
+  }
+}
+
+// Lifts every key. The modifiers go last, or a key that's still down could repeat without them.
+pub fn Remote.release_all(edit self) {
+  for key in @holders.keys() { @lift(key) }
+  @set_modifiers(Set())
+}
+
+pub fn Remote.lift(edit self, key: KeyCode) {
+  if @holders.swap_remove(key) is not none { @unsent.push(:up(key)) }
+}

@@ -1,0 +1,51 @@
+test "only the modifiers that differ are sent, and the lifts go first" {
+  var remote = Remote {}
+  remote.set_modifiers(Set.of([KeyCode.shift_left, :control_left]))
+  expect remote.take_events() == [:down(:shift_left), :down(:control_left)]
+  remote.set_modifiers(Set.of([KeyCode.alt_right, :control_left]))
+  expect remote.take_events() == [:up(:shift_left), :down(:alt_right)]
+}
+
+test "a lock is toggled with no modifier down" {
+  var remote = Remote { modifiers: Set.of([KeyCode.control_left]) }
+  remote.report_locks(Locks { caps: true })
+  remote.set_locks(Locks { caps: true })
+  expect remote.take_events() == []
+  remote.set_locks(Locks { caps: true, num: true })
+  expect remote.take_events() == [:up(:control_left), :down(:num_lock), :up(:num_lock)]
+  expect remote.locks == Locks { caps: true, num: true }
+}
+
+test "a held key repeats, and its holder's release lifts it" {
+  var remote = Remote {}
+  remote.hold(:z, :y)
+  remote.hold(:z, :y)
+  remote.release(:z)
+  expect remote.take_events() == [:down(:z), :down(:z)]
+  remote.release(:y)
+  expect remote.take_events() == [:up(:z)]
+}
+
+test "a second holder takes a key over" {
+  var remote = Remote {}
+  remote.hold(:z, :a)
+  remote.hold(:z, :b)
+  remote.release(:a)
+  expect remote.take_events() == [:down(:z), :up(:z), :down(:z)]
+  remote.release(:b)
+  expect remote.take_events() == [:up(:z)]
+}
+
+test "a holder that chooses another key lets go of the first" {
+  var remote = Remote {}
+  remote.hold(:x, :a)
+  remote.hold(:y, :a)
+  expect remote.take_events() == [:down(:x), :up(:x), :down(:y)]
+}
+
+test "everything is released, with the modifiers last" {
+  var remote = Remote { modifiers: Set.of([KeyCode.shift_left]) }
+  remote.hold(:x, :a)
+  remote.release_all()
+  expect remote.take_events() == [:down(:x), :up(:x), :up(:shift_left)]
+}
