@@ -1,0 +1,150 @@
+// Works out which presses give a text on a layout.
+
+import ./keys { KeyCode, Locks }
+import ./layout { Layout, Level, Symbol }
+
+// One press, with the state that it needs. `is_locked` is about the one lock that affects the key.
+pub data Chord { key: KeyCode, level: Level, is_locked: Bool }
+
+// These locks, with the one that the chord depends on set as it needs.
+pub fn Chord.locks(self, current: Locks) -> Locks {
+  if @key.kind == :keypad {
+    Locks { ..current, num: @is_locked }
+  } else {
+    Locks { ..current, caps: @is_locked }
+  }
+}
+
+// The symbols to type for a text, in order, and the characters that they leave out.
+pub data Spelling { symbols: List<Symbol> = [], missing: List<Char> = [] }
+
+pub type Planner {
+  // Every way to press each symbol.
+  chords: Map<Symbol, List<Chord>>,
+  // The fewest symbols that give each piece of text. All but the last of them leave an accent
+  // waiting.
+  pieces: Map<List<Char>, List<Symbol>>,
+  longest_piece: Int,
+}
+
+pub fn Planner.new(layout: Layout) -> Planner {
+  chords = list_chords(layout)
+  pieces = list_pieces(layout, chords.keys())
+  Planner { chords, pieces, longest_piece: pieces.map((piece, _) => piece.size).max() else 0 }
+}
+
+fn list_chords(layout: Layout) -> Map<Symbol, List<Chord>> {
+  var chords = Map<Symbol, List<Chord>>()
+  for key in KeyCode.all {
+    for level in Level.all {
+      for is_locked in [false, true] {
+        chord = Chord { key, level, is_locked }
+        if layout.symbol(key, level, chord.locks(Locks {})) is some(symbol) {
+          chords.get_or_insert(symbol, []).push(chord)
+        }
+      }
+    }
+  }
+
+  chords
+}
+
+// A breadth-first search over the accents that can be left waiting. It uses only the combinations
+// that the layout has, since systems differ in what they do with an accent that doesn't combine.
+fn list_pieces(layout: Layout, symbols: [Symbol]) -> Map<List<Char>, List<Symbol>> {
+  var found = Found {}, searched = 0
+  for symbol in symbols { found.add(symbol, [symbol]) }
+
+  // A space goes first, as it's the one way to an accent alone that every system has.
+  followers = symbols.sorted_by(symbol => symbol != :text(" "))
+  while searched < found.accents.size {
+    accent = found.accents.key_at(searched)
+    start = found.accents.value_at(searched)
+    for next in followers {
+      if layout.combine(accent, next) is some(combined) { found.add(combined, start + [next]) }
+    }
+
+    searched += 1
+  }
+
+  found.pieces
+}
+
+type Found {
+  pieces: Map<List<Char>, List<Symbol>> = Map(),
+  accents: Map<Char, List<Symbol>> = Map(),
+}
+
+// Keeps the first way that's found to each result.
+fn Found.add(edit self, outcome: Symbol, take way: List<Symbol>) {
+  match outcome {
+    :text(text) => _ = @pieces.get_or_insert(text.char_list(), way)
+    :accent(accent) => _ = @accents.get_or_insert(accent, way)
+  }
+}
+
+// Spells a text so that as few characters as possible are missing. A key may type several
+// characters, so taking the longest piece each time could strand one that had a way.
+pub fn Planner.spell(self, text: Str) -> Spelling {
+  chars = text.char_list()
+
+  // For the text from each position on: how many characters are lost, and the size of the piece to
+  // start with. That's 0 if the first character is lost.
+  var lost = List.filled(chars.size + 1, 0), sizes = List.filled(chars.size, 0)
+  for at in reverse 0..chars.size {
+    lost[at] = lost[at + 1] + 1
+    for size in 1..=min(@longest_piece, chars.size - at) {
+      if lost[at + size] <= lost[at] and @pieces.has(chars[at..at + size]) {
+        lost[at] = lost[at + size]
+        sizes[at] = size
+      }
+    }
+  }
+
+  var spelling = Spelling {}, at = 0
+  while at < chars.size {
+    if sizes[at] == 0 {
+      spelling.missing.push(chars[at])
+      at += 1
+    } else {
+      spelling.symbols.extend(@pieces[chars[at..at + sizes[at]]])
+      at += sizes[at]
+    }
+  }
+
+  spelling
+}
+
+// The chord for a symbol that borrows least from this level and these locks. Among equals it's the
+// one on the key that the user pressed.
+pub fn Planner.chord(
+  self,
+  symbol: Symbol,
+  level: Level,
+  locks: Locks,
+  pressed: KeyCode?,
+) -> Chord? {
+  chords = try @chords.get(symbol)
+  try chords.min_by(chord => cost(chord, level, locks, pressed))
+}
+
+// The keypad is the last resort, since programs treat it differently. Next worst is to toggle a
+// lock.
+pub fn cost(
+  chord: Chord,
+  level: Level,
+  locks: Locks,
+  pressed: KeyCode?,
+) -> (Bool, Bool, Int, Bool) {
+  is_elsewhere = pressed != chord.key
+  borrowed = [
+    chord.level.has_shift != level.has_shift,
+    chord.level.has_alt_graph != level.has_alt_graph,
+  ]
+  (
+    chord.key.kind == :keypad and is_elsewhere,
+    chord.locks(locks) != locks,
+    borrowed.count(is_borrowed => is_borrowed),
+    is_elsewhere,
+  )
+}
