@@ -11,4 +11,4 @@
 3. Once a key has been handled, the remote machine holds the modifiers that I hold, and its locks are as mine are, whatever was borrowed on the way.
 4. Letting go of a key lifts the remote key that its press chose, and no other, whatever changed in between.
 5. When I leave the window, no key stays down on the remote machine.
-6. When I come back, the remote locks and modifiers match mine, whatever happened while I was away.
+6. When I come back, the remote locks and modifiers match mine, whatever I pressed or toggled while I was away.

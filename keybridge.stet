@@ -6,6 +6,12 @@ pub module
 import ./src/keys
 import ./src/layout
 import ./src/layout_text
+import ./src/remote
+import ./src/translator
+
+pub type Translator = translator.Translator
+pub type Output = translator.Output
+pub type Event = remote.Event
 
 pub type KeyCode = keys.KeyCode
 pub type KeyKind = keys.KeyKind

@@ -14,6 +14,8 @@ pub type Remote {
   unsent: List<Event> = [],
 }
 
+pub fn Remote.new() -> Remote { Remote {} }
+
 // Returns the events since the last call.
 pub fn Remote.take_events(edit self) -> List<Event> { replace(edit @unsent, []) }
 
