@@ -150,6 +150,21 @@ pub table KeyCode      | code: Str            | kind: KeyKind | qwerty: Str {
 
 pub fn KeyCode.from_code(code: Str) -> KeyCode? { KeyCode.all.first_where(key => key.code == code) }
 
+// The key that does what a keypad key does when it isn't typing.
+pub table navigation_key(key: KeyCode) -> KeyCode? {
+  :numpad_0       => :insert
+  :numpad_1       => :end
+  :numpad_2       => :arrow_down
+  :numpad_3       => :page_down
+  :numpad_4       => :arrow_left
+  :numpad_6       => :arrow_right
+  :numpad_7       => :home
+  :numpad_8       => :arrow_up
+  :numpad_9       => :page_up
+  :numpad_decimal => :delete
+  else            => none
+}
+
 // Which locks are on.
 pub data Locks { caps: Bool = false, num: Bool = false, scroll: Bool = false }
 

@@ -117,7 +117,15 @@ pub fn Layout.combine(self, accent: Char, next: Symbol) -> Symbol? {
   if next == :text(" ") { :text("{accent}") } else { none }
 }
 
-pub table level_of(has_shift: Bool, has_alt_graph: Bool) -> Level {
+// The level that these keys choose while they're down.
+pub fn Layout.level(self, down: Set<KeyCode>) -> Level {
+  level_of(
+    down.has(:shift_left) or down.has(:shift_right),
+    @right_alt != :alt and down.has(:alt_right),
+  )
+}
+
+table level_of(has_shift: Bool, has_alt_graph: Bool) -> Level {
   false | false => :plain
   true  | false => :shift
   false | true  => :alt_graph

@@ -1,6 +1,7 @@
 // The remote keyboard, as the events that were sent have left it. Every event is made here.
 
 import ./keys { KeyCode, Locks }
+import ./layout { Level }
 
 // A `down` for a key that's already down is an auto-repeat.
 pub type Event = down(KeyCode) | up(KeyCode)
@@ -41,6 +42,27 @@ pub fn Remote.set_locks(edit self, wanted: Locks) {
   if @locks.caps != wanted.caps { @tap(:caps_lock) }
   if @locks.num != wanted.num { @tap(:num_lock) }
   if @locks.scroll != wanted.scroll { @tap(:scroll_lock) }
+}
+
+// Sets these locks, and leaves down the modifiers of this level and no others.
+pub fn Remote.prepare_to_type(edit self, level: Level, locks: Locks) {
+  // On Linux, a lock doesn't go off until its key is up.
+  @lift(:caps_lock)
+  @lift(:num_lock)
+  @set_locks(locks)
+  @set_modifiers(@keys_for(level))
+}
+
+// The modifier keys that choose a level. A Shift key that's down already is kept.
+fn Remote.keys_for(self, level: Level) -> Set<KeyCode> {
+  var wanted = Set<KeyCode>()
+  if level.has_shift {
+    if @modifiers.has(:shift_right) { wanted.add(:shift_right) }
+    if @modifiers.has(:shift_left) or wanted.is_empty() { wanted.add(:shift_left) }
+  }
+
+  if level.has_alt_graph { wanted.add(:alt_right) }
+  wanted
 }
 
 // Records what the remote machine says that its locks are.

@@ -1,7 +1,8 @@
 // Decides what each local event means, and has the remote keyboard do the same.
 
 import ./keys { KeyCode, Locks }
-import ./layout { Layout, RightAlt }
+import ./layout { Layout, Level, RightAlt }
+import ./planner { Planner }
 import ./remote { Event, Remote }
 
 pub data Output {
@@ -14,6 +15,7 @@ pub data Output {
 pub type Translator {
   local_layout: Layout,
   remote_layout: Layout,
+  planner: Planner,
   remote: Remote = Remote(),
   // The local keys that are down, and the local locks.
   held: Set<KeyCode> = Set(),
@@ -24,7 +26,7 @@ pub type Translator {
 // Starts with the focus, with no key down and every lock off. If that may not be so, call
 // `gain_focus` first.
 pub fn Translator.new(take local: Layout, take remote: Layout) -> Translator {
-  Translator { local_layout: local, remote_layout: remote }
+  Translator { local_layout: local, planner: Planner(remote), remote_layout: remote }
 }
 
 // Handles a local key going down. For a key that's down already, this is an auto-repeat.
@@ -33,16 +35,18 @@ pub fn Translator.press(edit self, key: KeyCode) -> Output {
   if not @has_focus { return Output {} }
 
   is_repeat = not @held.add(key)
+  var missing = List<Char>()
   match key.kind {
     :modifier => {}
     :lock => if not is_repeat {
       @locks = @locks.after(key)
       @remote.hold(key, key)
     }
-    :function | :writing | :keypad => @remote.hold(key, key)
+    :function => @remote.hold(key, key)
+    :writing | :keypad => missing = @press_typing_key(key)
   }
 
-  @finish([])
+  @finish(missing)
 }
 
 // Handles a local key going up.
@@ -50,6 +54,13 @@ pub fn Translator.release(edit self, key: KeyCode) -> Output {
   @held.swap_remove(key)
   @remote.release(key)
   @finish([])
+}
+
+// Types text that didn't come from keys, such as a paste or an input method's result. A line break
+// is typed as Enter, and a tab as Tab. This leaves no key down, so it doesn't need the focus.
+pub fn Translator.type_text(edit self, text: Str) -> Output {
+  missing = @send_text(text.replace("\r\n", "\n"), none)
+  @finish(missing)
 }
 
 // Releases every remote key. Presses are then ignored until `gain_focus`.
@@ -76,6 +87,49 @@ pub fn Translator.gain_focus(
   if remote_locks is some(reported) { @remote.report_locks(reported) }
   @finish([])
 }
+
+// Returns the characters that are missing, as the other functions that type do.
+fn Translator.press_typing_key(edit self, key: KeyCode) -> List<Char> {
+  match @local_layout.symbol(key, @local_layout.level(@held), @locks) {
+    some(:text(text)) => return @send_text(text, key)
+    some(:accent(accent)) => return @send_text("{accent}", key)
+    none => if key.kind == :keypad { @navigate(key) }
+  }
+
+  []
+}
+
+// Sends a keypad key that types nothing here. If it would type something there, the key that moves
+// the same way goes in its place.
+fn Translator.navigate(edit self, key: KeyCode) {
+  if @remote_layout.symbol(key, @remote_level(), @remote.locks) is none {
+    @remote.hold(key, key)
+  } else if keys.navigation_key(key) is some(stand_in) {
+    @remote.hold(stand_in, key)
+  }
+}
+
+// Types a text, and leaves its last key down for the local key that was pressed, if one was.
+fn Translator.send_text(edit self, text: Str, pressed: KeyCode?) -> List<Char> {
+  spelling = @planner.spell(text)
+  for index, symbol in spelling.symbols {
+    chord = @planner.chord(symbol, @remote_level(), @remote.locks, pressed)
+      else panic("a spelling has only symbols that can be pressed")
+
+    @remote.prepare_to_type(chord.level, chord.locks(@remote.locks))
+    if index == spelling.symbols.size - 1 and pressed is some(holder) {
+      @remote.hold(chord.key, holder)
+    } else {
+      // Otherwise the last press would be a repeat, which the remote machine may ignore.
+      if pressed is some(holder) { @remote.release(holder) }
+      @remote.tap(chord.key)
+    }
+  }
+
+  spelling.missing
+}
+
+fn Translator.remote_level(self) -> Level { @remote_layout.level(@remote.modifiers) }
 
 // Every call ends here, so that the remote modifiers and locks are the user's again.
 fn Translator.finish(edit self, take missing: List<Char>) -> Output {

@@ -1,0 +1,79 @@
+// Keys that go by the character that they type.
+
+import keybridge { Locks, Translator, parse_layout }
+import /samples { french, german, us }
+import ./script { play, written }
+
+test "a letter goes to the key that types it" {
+  var translator = Translator(german(), us())
+  expect play(edit translator, "y +shift_right z -shift_right") == "z +shift_right y -shift_right"
+}
+
+test "modifiers are borrowed for one press, and restored at once" {
+  var translator = Translator(us(), german())
+  expect play(edit translator, "+shift_right") == "+shift_right"
+  expect play(edit translator, "+digit_2") == "-shift_right +alt_right +q -alt_right +shift_right"
+  expect play(edit translator, "-shift_right -digit_2") == "-shift_right -q"
+  expect play(edit translator, "slash") == "+shift_left +digit_7 -shift_left -digit_7"
+}
+
+test "each repeat borrows again, and follows a change of Shift" {
+  var translator = Translator(us(), french())
+  expect play(edit translator, "+digit_1 +digit_1")
+    == "+shift_left +digit_1 -shift_left +shift_left +digit_1 -shift_left"
+  expect play(edit translator, "+shift_left +digit_1 -digit_1")
+    == "shift_left -digit_1 +slash +shift_left -slash"
+}
+
+test "two keys that choose the same remote key both type" {
+  var translator = Translator(us(), german())
+  expect play(edit translator, "+digit_7 +slash")
+    == "+digit_7 +shift_left -digit_7 +digit_7 -shift_left"
+  expect play(edit translator, "-digit_7") == ""
+  expect play(edit translator, "-slash") == "-digit_7"
+}
+
+test "a character that the remote layout lacks is reported, and nothing is sent" {
+  var translator = Translator(german(), us())
+  expect play(edit translator, "semicolon +alt_right e -alt_right") == "?ö ?€"
+}
+
+test "a key that types nothing here types nothing there" {
+  var translator = Translator(us(), german())
+  expect play(edit translator, "intl_backslash") == ""
+}
+
+test "a remote accent key is used for a letter that has no key" {
+  var translator = Translator(french(), german())
+  expect play(edit translator, "+digit_2") == "equal +e"
+  expect play(edit translator, "+digit_2 -digit_2") == "-e equal e"
+}
+
+test "Caps Lock is borrowed if there's no other way" {
+  var translator = Translator(us(), french())
+  expect written(translator.type_text("ÉÇé")) == "caps_lock digit_2 digit_9 caps_lock digit_2"
+  expect written(translator.type_text("À")) == "caps_lock digit_0 caps_lock"
+}
+
+test "Caps Lock is let go before a letter is typed" {
+  var translator = Translator(us(), french())
+  expect play(edit translator, "+caps_lock a -caps_lock") == "caps_lock q"
+}
+
+test "the keypad stays the keypad, unless it would type something else" {
+  var translator = Translator(german(), us())
+  expect play(edit translator, "numpad_decimal numpad_add") == "numpad_decimal numpad_add"
+  expect play(edit translator, "num_lock numpad_4 numpad_decimal") == "num_lock numpad_4 comma"
+}
+
+test "a keypad key that moves the cursor never arrives as a digit" {
+  var translator = Translator(us(), parse_layout("Numpad4 4\nNumpad5 5"))
+  expect play(edit translator, "numpad_4 numpad_5") == "arrow_left"
+}
+
+test "text is typed without the modifiers that the user holds" {
+  var translator = Translator(us(), german())
+  _ = translator.gain_focus([:control_left], Locks {})
+  expect written(translator.type_text("Zy\r\n\tñ"))
+    == "-control_left +shift_left y -shift_left z enter tab +control_left ?ñ"
+}
