@@ -1,7 +1,7 @@
 // Decides what each local event means, and has the remote keyboard do the same.
 
 import ./keys { KeyCode, Locks }
-import ./layout { Layout, Level, RightAlt }
+import ./layout { Layout, Level, RightAlt, Symbol }
 import ./planner { Planner }
 import ./remote { Event, Remote }
 
@@ -20,6 +20,9 @@ pub type Translator {
   // The local keys that are down, and the local locks.
   held: Set<KeyCode> = Set(),
   locks: Locks = Locks {},
+  // An accent waits here and not on the remote machine, which may have no key for it. So nothing is
+  // ever left waiting there.
+  accent: Char? = none,
   has_focus: Bool = true,
 }
 
@@ -42,7 +45,7 @@ pub fn Translator.press(edit self, key: KeyCode) -> Output {
       @locks = @locks.after(key)
       @remote.hold(key, key)
     }
-    :function => @remote.hold(key, key)
+    :function => missing = @press_function_key(key)
     :writing | :keypad => missing = @press_typing_key(key)
   }
 
@@ -59,7 +62,7 @@ pub fn Translator.release(edit self, key: KeyCode) -> Output {
 // Types text that didn't come from keys, such as a paste or an input method's result. A line break
 // is typed as Enter, and a tab as Tab. This leaves no key down, so it doesn't need the focus.
 pub fn Translator.type_text(edit self, text: Str) -> Output {
-  missing = @send_text(text.replace("\r\n", "\n"), none)
+  missing = @send_text(@take_accent() + text.replace("\r\n", "\n"), none)
   @finish(missing)
 }
 
@@ -67,6 +70,7 @@ pub fn Translator.type_text(edit self, text: Str) -> Output {
 pub fn Translator.lose_focus(edit self) -> Output {
   @has_focus = false
   @held.clear()
+  @accent = none
   @remote.release_all()
   @finish([])
 }
@@ -83,6 +87,7 @@ pub fn Translator.gain_focus(
   @has_focus = true
   @held = Set.of(held)
   @locks = locks
+  @accent = none
   @remote.release_all()
   if remote_locks is some(reported) { @remote.report_locks(reported) }
   @finish([])
@@ -90,23 +95,55 @@ pub fn Translator.gain_focus(
 
 // Returns the characters that are missing, as the other functions that type do.
 fn Translator.press_typing_key(edit self, key: KeyCode) -> List<Char> {
-  match @local_layout.symbol(key, @local_layout.level(@held), @locks) {
-    some(:text(text)) => return @send_text(text, key)
-    some(:accent(accent)) => return @send_text("{accent}", key)
-    none => if key.kind == :keypad { @navigate(key) }
+  if @local_layout.symbol(key, @local_layout.level(@held), @locks) is some(symbol) {
+    @send_text(@compose(symbol), key)
+  } else if key.kind == :keypad {
+    @press_function_key(key)
+  } else {
+    []
   }
-
-  []
 }
 
-// Sends a keypad key that types nothing here. If it would type something there, the key that moves
-// the same way goes in its place.
-fn Translator.navigate(edit self, key: KeyCode) {
-  if @remote_layout.symbol(key, @remote_level(), @remote.locks) is none {
-    @remote.hold(key, key)
-  } else if keys.navigation_key(key) is some(stand_in) {
-    @remote.hold(stand_in, key)
+// The text that a symbol completes. An accent that doesn't combine with it comes first, alone.
+fn Translator.compose(edit self, symbol: Symbol) -> Text {
+  var outcome = symbol
+  if @accent is some(waiting) and @local_layout.combine(waiting, symbol) is some(combined) {
+    @accent = none
+    outcome = combined
   }
+
+  alone = @take_accent()
+  match outcome {
+    :text(text) => alone + text
+    :accent(accent) => {
+      @accent = accent
+      alone
+    }
+  }
+}
+
+fn Translator.take_accent(edit self) -> Text {
+  if @accent.take() is some(accent) { "{accent}" } else { "" }
+}
+
+// Sends a key by its position, after any accent that was waiting.
+fn Translator.press_function_key(edit self, key: KeyCode) -> List<Char> {
+  alone = @take_accent()
+
+  // The user means to take back the accent, and not the character before it.
+  if not alone.is_empty() and key is :backspace | :escape { return [] }
+
+  missing = @send_text(alone, none)
+  @restore()
+  if @position_for(key) is some(remote_key) { @remote.hold(remote_key, key) }
+  missing
+}
+
+// If a keypad key moves the cursor here but would type there, the key that moves the same way goes
+// in its place.
+fn Translator.position_for(self, key: KeyCode) -> KeyCode? {
+  would_type = @remote_layout.symbol(key, @remote_level(), @remote.locks) is not none
+  if key.kind == :keypad and would_type { keys.navigation_key(key) } else { key }
 }
 
 // Types a text, and leaves its last key down for the local key that was pressed, if one was.
@@ -133,9 +170,13 @@ fn Translator.remote_level(self) -> Level { @remote_layout.level(@remote.modifie
 
 // Every call ends here, so that the remote modifiers and locks are the user's again.
 fn Translator.finish(edit self, take missing: List<Char>) -> Output {
+  @restore()
+  Output { events: @remote.take_events(), missing }
+}
+
+fn Translator.restore(edit self) {
   @remote.set_locks(@locks)
   @remote.set_modifiers(@mirrored_modifiers())
-  Output { events: @remote.take_events(), missing }
 }
 
 // The remote modifier keys that stand for the ones that the user holds.

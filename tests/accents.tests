@@ -1,0 +1,56 @@
+// Accent keys on the local keyboard. On a German one, `equal` is ´ and `backquote` is ^.
+
+import keybridge { Locks, Translator, parse_layout }
+import /samples { french, german, us }
+import ./script { play, written }
+
+test "an accent sends nothing until its letter, which may have a key of its own there" {
+  var translator = Translator(german(), french())
+  expect play(edit translator, "equal") == ""
+  expect play(edit translator, "+e") == "+digit_2"
+  expect play(edit translator, "-e e") == "-digit_2 e"
+}
+
+test "an accent waits through Shift and Caps Lock, and goes to the remote accent key" {
+  var translator = Translator(german(), french())
+  expect play(edit translator, "backquote +shift_left o -shift_left")
+    == "shift_left bracket_left +shift_left o -shift_left"
+  expect play(edit translator, "backquote caps_lock o") == "caps_lock bracket_left o"
+}
+
+test "an accented letter that's missing doesn't arrive bare" {
+  var translator = Translator(german(), us())
+  expect play(edit translator, "equal e e") == "e ?é"
+}
+
+test "an accent that doesn't combine is typed alone" {
+  var translator = Translator(german(), us())
+  caret = "+shift_left digit_6 -shift_left"
+  held_caret = "+shift_left +digit_6 -shift_left -digit_6"
+  expect play(edit translator, "backquote space") == held_caret
+  expect play(edit translator, "backquote x") == "{caret} x"
+  expect play(edit translator, "backquote enter") == "{caret} enter"
+  expect play(edit translator, "backquote numpad_4") == "{caret} numpad_4"
+  expect play(edit translator, "backquote equal") == held_caret
+  expect written(translator.type_text("e")) == "e ?´"
+}
+
+test "Backspace and Escape take back only the accent" {
+  var translator = Translator(german(), us())
+  expect play(edit translator, "equal backspace e backspace") == "e backspace"
+  expect play(edit translator, "equal escape e") == "e"
+}
+
+test "a change of focus drops the accent" {
+  var translator = Translator(german(), french())
+  _ = play(edit translator, "equal")
+  expect written(translator.lose_focus()) == ""
+  _ = translator.gain_focus([], Locks {})
+  expect play(edit translator, "e") == "e"
+}
+
+test "local accents can be chained" {
+  greek = parse_layout("KeyI ι\nKeyA dead:´\nKeyB dead:¨\naccent ´ dead:¨ dead:΅\naccent ΅ ι ΐ")
+  var translator = Translator(greek, parse_layout("KeyX ΐ"))
+  expect play(edit translator, "a b i") == "x"
+}
