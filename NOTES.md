@@ -15,7 +15,7 @@
 
 ## Other rules
 - An accent that doesn't combine with the next key is typed alone, and then that key is handled as usual. That includes Enter, an arrow, another accent and `type_text`.
-- Backspace or Escape after an accent only takes the accent back. A change of focus drops it. Modifiers, locks and keys that type nothing leave it waiting.
+- Backspace or Escape after an accent only takes the accent back. A shortcut or a change of focus drops it. Modifiers, locks and keys that type nothing leave it waiting.
 - A writing key that types nothing in the local layout sends nothing.
 - A keypad key that moves the cursor locally, but would type remotely, is sent as the arrow or other key that moves the same way.
 - A Caps Lock or Num Lock key that's still down is lifted before a character is typed.

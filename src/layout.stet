@@ -9,6 +9,13 @@ pub type KeyText = Text where it.size > 0
 // An accent key types nothing until the next key. It's known by the accent as it looks alone.
 pub type Symbol = text(KeyText) | accent(Char)
 
+pub fn Symbol.chars(self) -> List<Char> {
+  match self {
+    :text(text) => text.char_list()
+    :accent(accent) => [accent]
+  }
+}
+
 // The modifiers that choose among a key's symbols.
 pub table Level   | has_shift: Bool | has_alt_graph: Bool {
   plain           | false           | false
@@ -123,6 +130,34 @@ pub fn Layout.level(self, down: Set<KeyCode>) -> Level {
     down.has(:shift_left) or down.has(:shift_right),
     @right_alt != :alt and down.has(:alt_right),
   )
+}
+
+// Those of these keys that turn a press into a shortcut: Ctrl, Alt and Meta.
+pub fn Layout.command_keys(self, down: Set<KeyCode>) -> Set<KeyCode> {
+  down.filter(key => match key {
+    :control_left | :control_right | :alt_left | :meta_left | :meta_right => true
+    :alt_right => @right_alt == :alt
+    else => false
+  })
+}
+
+// The layout that gives shortcuts their names. A keyboard with no Latin letters uses US QWERTY for
+// that, so Ctrl+С in Russian is Ctrl+C.
+pub fn Layout.for_shortcuts(self) -> Layout {
+  if KeyCode.all.any(key => @types_latin_letter(key)) { return self }
+
+  var qwerty = Layout(@right_alt)
+  for key in KeyCode.all {
+    if key.qwerty.char_list() is [plain, shifted] {
+      qwerty.unlocked[key] = [:text("{plain}"), :text("{shifted}")]
+    }
+  }
+
+  qwerty
+}
+
+fn Layout.types_latin_letter(self, key: KeyCode) -> Bool {
+  @symbol(key, :plain, Locks {}) is some(:text(text)) and text.size == 1 and text[0].is_letter()
 }
 
 table level_of(has_shift: Bool, has_alt_graph: Bool) -> Level {

@@ -128,14 +128,32 @@ pub fn Planner.chord(
   try chords.min_by(chord => cost(chord, level, locks, pressed))
 }
 
+// The chords that could stand for a symbol in a shortcut, with the cheapest first. A shortcut
+// ignores the locks, and doesn't care whether ^ is an accent or a character.
+pub fn Planner.shortcut_chords(
+  self,
+  symbol: Symbol,
+  level: Level,
+  pressed: KeyCode,
+) -> List<Chord> {
+  [some(symbol), lookalike(symbol)].flat_map(wanted => {
+    chords = @chords.get(wanted else return []) else return []
+    chords
+      .filter(chord => chord.key.kind == :writing and not chord.is_locked)
+      .sorted_by(chord => cost(chord, level, Locks {}, pressed))
+  })
+}
+
+fn lookalike(symbol: Symbol) -> Symbol? {
+  match symbol {
+    :accent(accent) => :text("{accent}")
+    :text(text) => if text.char_list() is [only] { :accent(only) } else { none }
+  }
+}
+
 // The keypad is the last resort, since programs treat it differently. Next worst is to toggle a
 // lock.
-pub fn cost(
-  chord: Chord,
-  level: Level,
-  locks: Locks,
-  pressed: KeyCode?,
-) -> (Bool, Bool, Int, Bool) {
+fn cost(chord: Chord, level: Level, locks: Locks, pressed: KeyCode?) -> (Bool, Bool, Int, Bool) {
   is_elsewhere = pressed != chord.key
   borrowed = [
     chord.level.has_shift != level.has_shift,

@@ -54,7 +54,7 @@ pub fn Remote.prepare_to_type(edit self, level: Level, locks: Locks) {
 }
 
 // The modifier keys that choose a level. A Shift key that's down already is kept.
-fn Remote.keys_for(self, level: Level) -> Set<KeyCode> {
+pub fn Remote.keys_for(self, level: Level) -> Set<KeyCode> {
   var wanted = Set<KeyCode>()
   if level.has_shift {
     if @modifiers.has(:shift_right) { wanted.add(:shift_right) }

@@ -16,6 +16,9 @@ pub type Translator {
   local_layout: Layout,
   remote_layout: Layout,
   planner: Planner,
+  // The same for shortcuts, which may be named in another alphabet.
+  local_shortcuts: Layout,
+  shortcut_planner: Planner,
   remote: Remote = Remote(),
   // The local keys that are down, and the local locks.
   held: Set<KeyCode> = Set(),
@@ -29,7 +32,13 @@ pub type Translator {
 // Starts with the focus, with no key down and every lock off. If that may not be so, call
 // `gain_focus` first.
 pub fn Translator.new(take local: Layout, take remote: Layout) -> Translator {
-  Translator { local_layout: local, planner: Planner(remote), remote_layout: remote }
+  Translator {
+    planner: Planner(remote),
+    local_shortcuts: local.for_shortcuts(),
+    shortcut_planner: Planner(remote.for_shortcuts()),
+    local_layout: local,
+    remote_layout: remote,
+  }
 }
 
 // Handles a local key going down. For a key that's down already, this is an auto-repeat.
@@ -45,6 +54,7 @@ pub fn Translator.press(edit self, key: KeyCode) -> Output {
       @locks = @locks.after(key)
       @remote.hold(key, key)
     }
+    _ if not @local_layout.command_keys(@held).is_empty() => missing = @press_shortcut(key)
     :function => missing = @press_function_key(key)
     :writing | :keypad => missing = @press_typing_key(key)
   }
@@ -93,7 +103,29 @@ pub fn Translator.gain_focus(
   @finish([])
 }
 
-// Returns the characters that are missing, as the other functions that type do.
+// Sends a key that's pressed with Ctrl, Alt or Meta. Like the functions below, it returns the
+// characters that are missing.
+fn Translator.press_shortcut(edit self, key: KeyCode) -> List<Char> {
+  // To type the accent would take lifting Alt or Meta, and a tap of one of those opens a menu.
+  @accent = none
+
+  if key.kind != :writing or key == :space {
+    @remote.hold(key, key)
+    return []
+  }
+
+  // Caps Lock doesn't turn Ctrl+Z into Ctrl+Shift+Z.
+  symbol = @local_shortcuts.symbol(key, @local_layout.level(@held), Locks {}) else return []
+  chords = @shortcut_planner.shortcut_chords(symbol, @remote_level(), key)
+  chord = chords.first() else return symbol.chars()
+
+  @remote.set_modifiers(
+    @remote_layout.command_keys(@remote.modifiers).union(@remote.keys_for(chord.level))
+  )
+  @remote.hold(chord.key, key)
+  []
+}
+
 fn Translator.press_typing_key(edit self, key: KeyCode) -> List<Char> {
   if @local_layout.symbol(key, @local_layout.level(@held), @locks) is some(symbol) {
     @send_text(@compose(symbol), key)
