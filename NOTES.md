@@ -19,3 +19,5 @@
 - A writing key that types nothing in the local layout sends nothing.
 - A keypad key that moves the cursor locally, but would type remotely, is sent as the arrow or other key that moves the same way.
 - A Caps Lock or Num Lock key that's still down is lifted before a character is typed.
+- With a Windows layout, the left Ctrl doesn't count while AltGr is down, since Windows reports it with every AltGr.
+- A shortcut isn't sent to a Windows layout if it would need AltGr there, or if it's a Ctrl+Alt that would type a character. Its character is reported.

@@ -27,8 +27,9 @@ pub table Level   | has_shift: Bool | has_alt_graph: Bool {
 // A key's symbols, in the order of Level's cases. The key types nothing at a level that's left out.
 pub type Symbols = List<Symbol?> where it.size <= 4
 
-// What the Alt key on the right is.
-pub type RightAlt = alt | alt_graph
+// What the Alt key on the right is. On Windows, AltGr and Ctrl+Alt are the same thing: either one
+// types a key's third symbol, and a press of AltGr comes with a press of the left Ctrl.
+pub type RightAlt = alt | alt_graph | windows_alt_graph
 
 pub type Layout {
   pub readonly right_alt: RightAlt,
@@ -49,18 +50,22 @@ pub fn Layout.new(right_alt: RightAlt = :alt) -> Layout {
   var layout = Layout { right_alt }
   layout.unlocked[:enter] = [:text("\n")]
   layout.unlocked[:tab] = [:text("\t")]
+
+  // These keys ignore AltGr, except on Windows, where they type nothing with it.
+  ignores_alt_graph = right_alt != :windows_alt_graph
   for key in KeyCode.all {
     if steady_text(key) is some(text) {
-      layout.unlocked[key] = [:text(text), :text(text), :text(text), :text(text)]
+      layout.unlocked[key] =
+        List.filled(if ignores_alt_graph { 4 } else { 2 }, some(Symbol.text(text)))
     } else if num_lock_text(key) is some(text) {
-      layout.locked[key] = [:text(text), none, :text(text)]
+      layout.locked[key] = [:text(text), none, if ignores_alt_graph { :text(text) } else { none }]
     }
   }
 
   layout
 }
 
-// The keys that type the same whatever is held or locked.
+// The keys that type the same with Shift, and under any lock.
 table steady_text(key: KeyCode) -> Str? {
   :space           => " "
   :numpad_add      => "+"
@@ -135,10 +140,30 @@ pub fn Layout.level(self, down: Set<KeyCode>) -> Level {
 // Those of these keys that turn a press into a shortcut: Ctrl, Alt and Meta.
 pub fn Layout.command_keys(self, down: Set<KeyCode>) -> Set<KeyCode> {
   down.filter(key => match key {
-    :control_left | :control_right | :alt_left | :meta_left | :meta_right => true
+    :control_left => not @is_phantom(key, down)
+    :control_right | :alt_left | :meta_left | :meta_right => true
     :alt_right => @right_alt == :alt
     else => false
   })
+}
+
+// Whether this is the left Ctrl that Windows reports along with AltGr, which nobody pressed.
+pub fn Layout.is_phantom(self, key: KeyCode, down: Set<KeyCode>) -> Bool {
+  key == :control_left and @right_alt == :windows_alt_graph and down.has(:alt_right)
+}
+
+// The level at which a key types while these keys are down, or none if it's a shortcut.
+pub fn Layout.typing_level(self, key: KeyCode, down: Set<KeyCode>) -> Level? {
+  commands = @command_keys(down)
+  if commands.is_empty() { return @level(down) }
+
+  has_control = commands.has(:control_left) or commands.has(:control_right)
+  has_meta = commands.has(:meta_left) or commands.has(:meta_right)
+  is_control_alt = down.has(:alt_right) or (has_control and commands.has(:alt_left))
+  if @right_alt != :windows_alt_graph or has_meta or not is_control_alt { return none }
+
+  level = level_of(@level(down).has_shift, true)
+  if @symbol(key, level, Locks {}) is none { none } else { level }
 }
 
 // The layout that gives shortcuts their names. A keyboard with no Latin letters uses US QWERTY for

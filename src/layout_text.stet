@@ -51,6 +51,7 @@ fn Reader.read_line(edit self, words: [Str]) fails LayoutProblem {
   match words {
     [] => {}
     ["altgr"] => @start_with(:alt_graph)
+    ["altgr", "windows"] => @start_with(:windows_alt_graph)
     ["accent", accent, _, ..] => @read_combinations(parse_char(accent), words[2..])
     ["locked", name, ..] => {
       key = parse_key(name)

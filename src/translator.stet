@@ -2,7 +2,7 @@
 
 import ./keys { KeyCode, Locks }
 import ./layout { Layout, Level, RightAlt, Symbol }
-import ./planner { Planner }
+import ./planner { Chord, Planner }
 import ./remote { Event, Remote }
 
 pub data Output {
@@ -54,9 +54,11 @@ pub fn Translator.press(edit self, key: KeyCode) -> Output {
       @locks = @locks.after(key)
       @remote.hold(key, key)
     }
-    _ if not @local_layout.command_keys(@held).is_empty() => missing = @press_shortcut(key)
-    :function => missing = @press_function_key(key)
-    :writing | :keypad => missing = @press_typing_key(key)
+    :function | :writing | :keypad => missing = match @local_layout.typing_level(key, @held) {
+      none => @press_shortcut(key)
+      some(_) if key.kind == :function => @press_function_key(key)
+      some(level) => @press_typing_key(key, level)
+    }
   }
 
   @finish(missing)
@@ -117,19 +119,28 @@ fn Translator.press_shortcut(edit self, key: KeyCode) -> List<Char> {
   // Caps Lock doesn't turn Ctrl+Z into Ctrl+Shift+Z.
   symbol = @local_shortcuts.symbol(key, @local_layout.level(@held), Locks {}) else return []
   chords = @shortcut_planner.shortcut_chords(symbol, @remote_level(), key)
-  chord = chords.first() else return symbol.chars()
+  for chord in chords {
+    modifiers = @remote_layout.command_keys(@remote.modifiers).union(@remote.keys_for(chord.level))
+    if @is_remote_shortcut(chord, modifiers) {
+      @remote.set_modifiers(modifiers)
+      @remote.hold(chord.key, key)
+      return []
+    }
+  }
 
-  @remote.set_modifiers(
-    @remote_layout.command_keys(@remote.modifiers).union(@remote.keys_for(chord.level))
-  )
-  @remote.hold(chord.key, key)
-  []
+  symbol.chars()
 }
 
-fn Translator.press_typing_key(edit self, key: KeyCode) -> List<Char> {
-  if @local_layout.symbol(key, @local_layout.level(@held), @locks) is some(symbol) {
+// On Windows, AltGr would add Ctrl+Alt to a shortcut, and Ctrl+Alt may type a character.
+fn Translator.is_remote_shortcut(self, chord: Chord, modifiers: Set<KeyCode>) -> Bool {
+  not (chord.level.has_alt_graph and @remote_layout.right_alt == :windows_alt_graph)
+    and @remote_layout.typing_level(chord.key, modifiers) is none
+}
+
+fn Translator.press_typing_key(edit self, key: KeyCode, level: Level) -> List<Char> {
+  if @local_layout.symbol(key, level, @locks) is some(symbol) {
     @send_text(@compose(symbol), key)
-  } else if key.kind == :keypad {
+  } else if key.kind == :keypad and not level.has_alt_graph {
     @press_function_key(key)
   } else {
     []
@@ -222,7 +233,7 @@ fn Translator.mirrored_modifiers(self) -> Set<KeyCode> {
 }
 
 fn Translator.mirror(self, key: KeyCode) -> KeyCode? {
-  if key.kind != :modifier { return none }
+  if key.kind != :modifier or @local_layout.is_phantom(key, @held) { return none }
   if key != :alt_right { return key }
   mirror_right_alt(@local_layout.right_alt, @remote_layout.right_alt)
 }

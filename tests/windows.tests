@@ -1,0 +1,42 @@
+// On Windows, AltGr is Ctrl+Alt.
+
+import keybridge { Layout, Translator, parse_layout }
+import /samples { german, us }
+import ./script { play }
+
+fn windows() -> Layout {
+  parse_layout("altgr windows\nKeyQ q Q @\nKeyW w W\nDigit8 8 ( [") catch e { panic("{e}") }
+}
+
+test "the Ctrl that comes with AltGr doesn't make a shortcut" {
+  var translator = Translator(windows(), us())
+  expect play(edit translator, "+control_left +alt_right +control_left +alt_right")
+    == "control_left"
+  expect play(edit translator, "digit_8 w backspace numpad_4") == "bracket_left backspace"
+  expect play(edit translator, "-control_left -alt_right") == ""
+}
+
+test "Ctrl+Alt types a key's third symbol, and is a shortcut if there's none" {
+  var translator = Translator(windows(), us())
+  expect play(edit translator, "+control_left +alt_left w space")
+    == "+control_left +alt_left w space"
+  expect play(edit translator, "+digit_8")
+    == "-control_left -alt_left +bracket_left +control_left +alt_left"
+  expect play(edit translator, "+meta_left q") == "+meta_left q"
+}
+
+test "elsewhere, Ctrl+Alt is always a shortcut" {
+  var translator = Translator(german(), us())
+  expect play(edit translator, "+control_left +alt_left q") == "+control_left +alt_left q"
+}
+
+test "a shortcut that would type a character on Windows isn't sent" {
+  var translator = Translator(us(), windows())
+  expect play(edit translator, "+control_left q bracket_left") == "+control_left q ?["
+  expect play(edit translator, "+alt_left q w") == "+alt_left w ?q"
+}
+
+test "AltGr is lifted for a space, which it would swallow on Windows" {
+  var translator = Translator(german(), windows())
+  expect play(edit translator, "+alt_right q +space") == "+alt_right q -alt_right +space +alt_right"
+}
