@@ -10,6 +10,7 @@ import ./src/remote
 import ./src/translator
 
 pub type Translator = translator.Translator
+pub type Repeats = translator.Repeats
 pub type Output = translator.Output
 pub type Event = remote.Event
 

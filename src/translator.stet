@@ -12,6 +12,14 @@ pub data Output {
   missing: List<Char> = [],
 }
 
+// Who makes a key repeat while it's held.
+pub type Repeats =
+  // The remote machine repeats a key only when it's sent `down` again.
+  | forwarded
+  // It repeats any key that stays down, as it does with a USB keyboard. That would be without the
+  // borrowed modifiers, so a key that's chosen by its character is tapped, and never held.
+  | by_remote
+
 pub type Translator {
   local_layout: Layout,
   remote_layout: Layout,
@@ -19,6 +27,7 @@ pub type Translator {
   // The same for shortcuts, which may be named in another alphabet.
   local_shortcuts: Layout,
   shortcut_planner: Planner,
+  repeats: Repeats,
   remote: Remote = Remote(),
   // The local keys that are down, and the local locks.
   held: Set<KeyCode> = Set(),
@@ -31,13 +40,18 @@ pub type Translator {
 
 // Starts with the focus, with no key down and every lock off. If that may not be so, call
 // `gain_focus` first.
-pub fn Translator.new(take local: Layout, take remote: Layout) -> Translator {
+pub fn Translator.new(
+  take local: Layout,
+  take remote: Layout,
+  repeats: Repeats = :forwarded,
+) -> Translator {
   Translator {
     planner: Planner(remote),
     local_shortcuts: local.for_shortcuts(),
     shortcut_planner: Planner(remote.for_shortcuts()),
     local_layout: local,
     remote_layout: remote,
+    repeats,
   }
 }
 
@@ -112,7 +126,7 @@ fn Translator.press_shortcut(edit self, key: KeyCode) -> List<Char> {
   @accent = none
 
   if key.kind != :writing or key == :space {
-    @remote.hold(key, key)
+    @send_position(key, key)
     return []
   }
 
@@ -123,7 +137,7 @@ fn Translator.press_shortcut(edit self, key: KeyCode) -> List<Char> {
     modifiers = @remote_layout.command_keys(@remote.modifiers).union(@remote.keys_for(chord.level))
     if @is_remote_shortcut(chord, modifiers) {
       @remote.set_modifiers(modifiers)
-      @remote.hold(chord.key, key)
+      @send_chord(chord, key)
       return []
     }
   }
@@ -178,7 +192,7 @@ fn Translator.press_function_key(edit self, key: KeyCode) -> List<Char> {
 
   missing = @send_text(alone, none)
   @restore()
-  if @position_for(key) is some(remote_key) { @remote.hold(remote_key, key) }
+  if @position_for(key) is some(remote_key) { @send_position(remote_key, key) }
   missing
 }
 
@@ -198,7 +212,7 @@ fn Translator.send_text(edit self, text: Str, pressed: KeyCode?) -> List<Char> {
 
     @remote.prepare_to_type(chord.level, chord.locks(@remote.locks))
     if index == spelling.symbols.size - 1 and pressed is some(holder) {
-      @remote.hold(chord.key, holder)
+      @send_chord(chord, holder)
     } else {
       // Otherwise the last press would be a repeat, which the remote machine may ignore.
       if pressed is some(holder) { @remote.release(holder) }
@@ -207,6 +221,22 @@ fn Translator.send_text(edit self, text: Str, pressed: KeyCode?) -> List<Char> {
   }
 
   spelling.missing
+}
+
+// Presses a chord's key, once its modifiers are in place.
+fn Translator.send_chord(edit self, chord: Chord, holder: KeyCode) {
+  match @repeats {
+    :forwarded => @remote.hold(chord.key, holder)
+    :by_remote => {
+      @remote.release(holder)
+      @remote.tap(chord.key)
+    }
+  }
+}
+
+fn Translator.send_position(edit self, key: KeyCode, holder: KeyCode) {
+  is_repeating = @repeats == :by_remote and @remote.holders.get(key) == holder
+  if not is_repeating { @remote.hold(key, holder) }
 }
 
 fn Translator.remote_level(self) -> Level { @remote_layout.level(@remote.modifiers) }
