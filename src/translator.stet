@@ -268,10 +268,11 @@ fn Translator.mirror(self, key: KeyCode) -> KeyCode? {
   mirror_right_alt(@local_layout.right_alt, @remote_layout.right_alt)
 }
 
-// Alt must never arrive as AltGr, nor AltGr as Alt, which opens menus.
+// Alt must never arrive as AltGr, nor AltGr as Alt, which opens menus. On Windows, AltGr would
+// arrive as Ctrl+Alt and take the left Ctrl up with it, so there it's only ever borrowed.
 table mirror_right_alt(local: RightAlt, remote: RightAlt) -> KeyCode? {
-  :alt | :alt => :alt_right
-  :alt | _    => :alt_left
-  _    | :alt => none
-  _    | _    => :alt_right
+  :alt | :alt       => :alt_right
+  :alt | _          => :alt_left
+  _    | :alt_graph => :alt_right
+  _    | _          => none
 }

@@ -36,7 +36,13 @@ test "a shortcut that would type a character on Windows isn't sent" {
   expect play(edit translator, "+alt_left q w") == "+alt_left w ?q"
 }
 
-test "AltGr is lifted for a space, which it would swallow on Windows" {
+test "AltGr is only borrowed on Windows, and never for a space, which it would swallow" {
   var translator = Translator(german(), windows())
-  expect play(edit translator, "+alt_right q +space") == "+alt_right q -alt_right +space +alt_right"
+  expect play(edit translator, "+alt_right +q +space") == "+alt_right +q -alt_right +space"
+}
+
+test "AltGr doesn't swallow a real Ctrl on Windows" {
+  var translator = Translator(german(), windows())
+  expect play(edit translator, "+control_left +alt_right enter -alt_right q")
+    == "+control_left enter q"
 }

@@ -1,0 +1,168 @@
+// A slow, plain model of a computer with a keyboard, which stands for both ends in model.tests. It
+// reads a layout's text for itself, and shares only the names of keys and events with the package.
+
+import keybridge { KeyCode, Locks }
+import unicode
+
+pub data Commands { control: Bool, alt: Bool, meta: Bool }
+
+// What a press does, as a program would see it.
+pub type Effect =
+  | typed(Char)
+  | shortcut(Commands, Char)
+  | function(Commands, Bool, KeyCode)  // The Bool is Shift.
+
+pub data Machine {
+  lines: List<List<Text>>,
+  down: Set<KeyCode> = Set(),
+  locks: Locks = Locks {},
+  // The accent that's waiting, as a word such as "dead:^".
+  accent: Text? = none,
+}
+
+// Of the keypad, it knows only the 1.
+pub fn Machine.new(layout: Str) -> Machine {
+  shared_keys = if layout.contains("altgr windows") {
+    "Space space space\nlocked Numpad1 1"
+  } else {
+    "Space space space space space\nlocked Numpad1 1 none 1"
+  }
+
+  Machine {
+    lines: "{layout}\n{shared_keys}".lines().map(line => line.words().map(word => copy word)),
+  }
+}
+
+pub fn Machine.is_windows(self) -> Bool { @lines.has(["altgr", "windows"]) }
+pub fn Machine.has_alt_graph(self) -> Bool { @is_windows() or @lines.has(["altgr"]) }
+pub fn Machine.shift(self) -> Bool { @down.has(:shift_left) or @down.has(:shift_right) }
+pub fn Machine.alt_graph(self) -> Bool { @has_alt_graph() and @down.has(:alt_right) }
+
+pub fn Machine.commands(self) -> Commands {
+  Commands {
+    control: @down.has(:control_right)
+      or (@down.has(:control_left) and not (@is_windows() and @alt_graph())),
+    alt: @down.has(:alt_left) or (@down.has(:alt_right) and not @has_alt_graph()),
+    meta: @down.has(:meta_left) or @down.has(:meta_right),
+  }
+}
+
+// The word that the layout has for a key.
+pub fn Machine.word(self, key: KeyCode, shift: Bool, alt_graph: Bool, is_locked: Bool) -> Text? {
+  if alt_graph and not @has_alt_graph() { return none }
+  pair = if alt_graph { 2 } else { 0 }
+  var column = pair + if shift { 1 } else { 0 }
+  var words = @words_after([key.code]) else []
+  if is_locked and @words_after(["locked", key.code]) is some(locked) {
+    words = locked
+  } else if is_locked and words.get(pair + 1) is some(capital) and is_pair(words[pair], capital) {
+    column = pair + if shift { 0 } else { 1 }
+  }
+
+  word = try words.get(column)
+  if word == "none" { none } else { word }
+}
+
+fn is_pair(small: Str, capital: Str) -> Bool {
+  small.char_list() is [a]
+    and capital.char_list() is [b]
+    and unicode.is_lower(a)
+    and unicode.is_upper(b)
+}
+
+fn Machine.words_after(self, start: [Str]) -> List<Text>? {
+  line = try @lines.first_where(
+    line => line.size >= start.size
+      and line[0] == start[0]
+      and line[start.size - 1] == start[start.size - 1]
+  )
+  copy line[start.size..]
+}
+
+fn Machine.combined(self, accent: Str, next: Str) -> Text? {
+  for line in @lines {
+    if line.size < 2 or line[0] != "accent" or "dead:{line[1]}" != accent { continue }
+    for pair in line[2..].chunks(2) {
+      if pair[0] == next { return pair[1] }
+    }
+  }
+
+  if next == "space" { "{char_of(accent)}" } else { none }
+}
+
+pub fn char_of(word: Str) -> Char {
+  if word == "space" { ' ' } else { word.trim_prefix("dead:").char_list()[0] }
+}
+
+// Presses a key, or repeats it if it's down.
+pub fn Machine.press(edit self, key: KeyCode) -> List<Effect> {
+  is_new = @down.add(key)
+  if is_new and key == :caps_lock { @locks.caps = not @locks.caps }
+  if is_new and key == :num_lock { @locks.num = not @locks.num }
+  if is_new and key == :scroll_lock { @locks.scroll = not @locks.scroll }
+  if key.kind is :modifier | :lock { return [] }
+
+  commands = @commands()
+  is_control_alt = @is_windows()
+    and not commands.meta
+    and (@alt_graph() or (commands.control and commands.alt))
+    and @word(key, @shift(), true, false) is not none
+  if (commands.control or commands.alt or commands.meta) and not is_control_alt {
+    @accent = none
+    if key.kind != :writing or key == :space { return [:function(commands, @shift(), key)] }
+    word = @word(key, @shift(), @alt_graph(), false) else return []
+    return [:shortcut(commands, char_of(word))]
+  }
+
+  is_locked = if key.kind == :keypad { @locks.num } else { @locks.caps }
+  if @word(key, @shift(), @alt_graph() or is_control_alt, is_locked) is some(word) {
+    return @type_word(word)
+  }
+
+  if key.kind == :writing or (key.kind == :keypad and @alt_graph()) { return [] }
+  alone = @flush_accent()
+  if key is :backspace | :escape and not alone.is_empty() { return [] }
+  alone + [Effect.function(commands, @shift(), key)]
+}
+
+fn Machine.type_word(edit self, word: Str) -> List<Effect> {
+  combined = if @accent is some(accent) { @combined(accent, word) } else { none }
+  alone = @flush_accent()
+  effects = if combined is none { alone } else { [] }
+  outcome = combined else copy word
+  if not outcome.starts_with("dead:") { return effects + [Effect.typed(char_of(outcome))] }
+  @accent = outcome
+  effects
+}
+
+pub fn Machine.flush_accent(edit self) -> List<Effect> {
+  if @accent.take() is some(accent) { [:typed(char_of(accent))] } else { [] }
+}
+
+// The characters that some series of presses types, with no accent that fails to combine.
+pub fn Machine.repertoire(self) -> Set<Char> {
+  var pressable = Set<Text>()
+  for key in KeyCode.all.filter(key => key.kind is :writing | :keypad) {
+    for state in 0..8 {
+      if @word(key, state % 2 == 1, state / 2 % 2 == 1, state >= 4) is some(word) {
+        pressable.add(word)
+      }
+    }
+  }
+
+  var reached = copy pressable
+  loop {
+    before = reached.size
+    for accent in reached.keys().filter(word => word.starts_with("dead:")) {
+      reached.extend(pressable.filter_map(next => @combined(accent, next)))
+    }
+
+    if reached.size == before { break }
+  }
+
+  // The rest of the keypad is there too.
+  Set.of(
+    reached.keys().filter(word => not word.starts_with("dead:")).map(word => char_of(word))
+      + "0123456789+-*/".char_list()
+  )
+}

@@ -1,0 +1,218 @@
+// Plays the same session on a model of the local machine and, through a Translator, on a model of
+// the remote one. Each of the rules in NOTES.md is checked after every step.
+
+import keybridge { KeyCode, Locks, Output, Repeats, Translator, parse_layout }
+import random
+import ./machine { Effect, Machine, char_of }
+
+type Step =
+  | press(KeyCode)
+  | release(KeyCode)
+  | paste(Text)
+  | leave
+  // What's held and locked on coming back, and what someone has done to the remote locks.
+  | come_back(List<KeyCode>, Locks, Locks?)
+
+type Session {
+  translator: Translator,
+  local: Machine,
+  remote: Machine,
+  repertoire: Set<Char>,
+  repeats: Repeats,
+  has_focus: Bool = true,
+  // The remote key that each local key's latest press left down.
+  chosen: Map<KeyCode, KeyCode> = Map(),
+}
+
+fn Session.new(local: Str, remote: Str, repeats: Repeats) -> Session {
+  Session {
+    translator: Translator(parse_layout(local), parse_layout(remote), repeats),
+    local: Machine(local),
+    remote: Machine(remote),
+    repertoire: Machine(remote).repertoire(),
+    repeats,
+  }
+}
+
+fn Session.play(edit self, step: Step) {
+  match step {
+    :press(key) => {
+      meant = if @has_focus { @local.press(key) } else { [] }
+      output = @translator.press(key)
+      @expect_arrival(meant, output)
+      for event in output.events {
+        if event is :down(sent) and sent.kind != :modifier and @remote.down.has(sent) {
+          @chosen[key] = sent
+        }
+      }
+    }
+    :release(key) => {
+      @local.down.swap_remove(key)
+      before = @remote.down.filter(held => held.kind != :modifier and @chosen.get(key) != held)
+      @expect_arrival([], @translator.release(key))
+      expect @remote.down.filter(held => held.kind != :modifier) == before
+    }
+    :paste(text) => {
+      meant = @local.flush_accent() + text.char_list().map(typed => Effect.typed(typed))
+      @expect_arrival(meant, @translator.type_text(text))
+    }
+    :leave => {
+      @has_focus = false
+      @local.down.clear()
+      @local.accent = none
+      @expect_arrival([], @translator.lose_focus())
+      expect @remote.down.is_empty()
+    }
+    :come_back(held, locks, remote_locks) => {
+      @has_focus = true
+      @local = Machine { lines: @local.lines, down: Set.of(held), locks }
+      @remote.locks = remote_locks else @remote.locks
+      @expect_arrival([], @translator.gain_focus(held, locks, remote_locks))
+      expect @remote.down.all(key => key.kind == :modifier)
+    }
+  }
+
+  expect @remote.commands() == @local.commands() and @remote.shift() == @local.shift()
+  expect @remote.alt_graph()
+    == (@local.alt_graph() and @remote.has_alt_graph() and not @remote.is_windows())
+  expect @remote.locks == @local.locks and @remote.accent is none
+}
+
+// Sends the output to the remote machine, and compares what that does with what was meant.
+fn Session.expect_arrival(edit self, meant: [Effect], output: Output) {
+  var arrived = List<Effect>()
+  for event in output.events {
+    match event {
+      :down(key) => {
+        expect not @remote.down.has(key)
+          or (@repeats == :forwarded and key.kind is not :modifier | :lock)
+        arrived.append(@remote.press(key))
+      }
+      :up(key) => {
+        expect @remote.down.swap_remove(key)
+        @chosen.retain((_, sent) => sent != key)
+      }
+    }
+  }
+
+  var expected = List<Effect>(), missing = List<Char>()
+  for effect in meant {
+    match effect {
+      :typed(char) if not @repertoire.has(char) => missing.push(char)
+      :shortcut(commands, char) if not @has_shortcut(commands, char) => missing.push(char)
+      // The remote machine repeats this one for itself.
+      :function(_, _, key)
+        if @repeats == :by_remote
+          and @remote.down.has(key)
+          and not output.events.has(:down(key)) => {}
+      else => expected.push(effect)
+    }
+  }
+
+  expect arrived == expected and output.missing == missing
+}
+
+fn Session.has_shortcut(self, commands: machine.Commands, char: Char) -> Bool {
+  is_windows = @remote.is_windows()
+  is_control_alt = is_windows and commands.control and commands.alt and not commands.meta
+  KeyCode.all.any(
+    key => key.kind == :writing and [false, true].any(shift => {
+      second = @remote.word(key, shift, true, false)
+      if is_control_alt and second is not none { return false }
+      [@remote.word(key, shift, false, false), if is_windows { none } else { second }].any(
+        word => word is some(found) and char_of(found) == char
+      )
+    })
+  )
+}
+
+// Few keys and few symbols, so that they collide often.
+const words: List<Text> = ["a", "A", "b", "B", "é", "@", "^", "1", "dead:´", "dead:^", "none"]
+
+const typing_keys: List<KeyCode> = [:a, :b, :digit_1, :q, :space, :numpad_1, :enter, :backspace]
+
+const other_keys: List<KeyCode> = [
+  :shift_left,
+  :shift_right,
+  :alt_right,
+  :caps_lock,
+  :num_lock,
+  :scroll_lock,
+  :control_left,
+  :control_right,
+  :alt_left,
+  :meta_left,
+]
+
+fn pick<T: Copy>(edit rng: random.Rng, choices: [T]) -> T { choices[rng.below(choices.size)] }
+
+fn random_layout(edit rng: random.Rng) -> Text {
+  first_line = pick(edit rng, ["", "altgr", "altgr windows"])
+  var text = "{first_line}\nKeyQ q Q\n"
+  for start in ["KeyA", "KeyB", "Digit1", "locked KeyB"] {
+    text.add(start)
+    for _ in 0..if first_line.is_empty() { 2 } else { 4 } { text.add(" {pick(edit rng, words)}") }
+    text.add("\n")
+  }
+
+  for accent in ["´", "^"] {
+    for next in ["a", "B", "space", "dead:´"] {
+      outcome = pick(edit rng, ["é", "â", "@", "dead:^", "", ""])
+      if not outcome.is_empty() { text.add("accent {accent} {next} {outcome}\n") }
+    }
+  }
+
+  text
+}
+
+fn random_locks(edit rng: random.Rng) -> Locks {
+  Locks { caps: rng.below(2) == 0, num: rng.below(2) == 0, scroll: rng.below(2) == 0 }
+}
+
+fn random_step(edit rng: random.Rng, held: [KeyCode]) -> Step {
+  match rng.below(40) {
+    0 => :leave
+    1 | 2 => :come_back(
+      [pick(edit rng, other_keys), pick(edit rng, typing_keys)],
+      random_locks(edit rng),
+      if rng.below(2) == 0 { random_locks(edit rng) } else { none },
+    )
+    3 | 4 => :paste(pick(edit rng, ["", "aéB", "â^´@ "]))
+    5 => :release(pick(edit rng, typing_keys + other_keys))
+    6..=11 => :press(pick(edit rng, other_keys))
+    12..=24 if not held.is_empty() => :release(pick(edit rng, held))
+    else => :press(pick(edit rng, typing_keys))
+  }
+}
+
+test "a random session between random layouts arrives as it was meant" (
+  seed: u64,
+  repeats: Repeats,
+) {
+  var rng = random.new(seed)
+  var session = Session(random_layout(edit rng), random_layout(edit rng), repeats)
+  for _ in 0..300 {
+    session.play(random_step(edit rng, session.local.down.keys()))
+  }
+}
+
+const sample_files = embed "../layouts/"
+
+test "every press on each sample layout arrives on each other one" {
+  local = sample_files[each(0..sample_files.size)].1.utf8_lossy()
+  remote = sample_files[each(0..sample_files.size)].1.utf8_lossy()
+  var session = Session(local, remote, :forwarded)
+  modifier_sets: List<List<KeyCode>> = [[], [:shift_right]]
+  for caps in [false, true] {
+    for held in modifier_sets
+        + if session.local.has_alt_graph() { [[KeyCode.alt_right]] } else { [] } {
+      session.play(:come_back(held, Locks { caps }, none))
+      for key in KeyCode.all.filter(key => key.kind == :writing) {
+        // If the key is an accent, it combines with the vowel.
+        for step in [Step.press(key), :press(:e), :release(key), :release(:e)] {
+          session.play(step)
+        }
+      }
+    }
+  }
+}
