@@ -12,26 +12,50 @@ pub type Remote {
   pub readonly modifiers: Set<KeyCode> = Set(),
   // Every other key that's down, with the local key that holds it there.
   pub readonly holders: Map<KeyCode, KeyCode> = Map(),
-  unsent: List<Event> = [],
+  pub readonly unsent: List<Event> = [],
+  // Every event that `take_events` has returned.
+  pub readonly sent: ProofOnly<List<Event>> = proof_only([]),
+}
+  claim every key in @modifiers { key.kind == :modifier }
+  claim every key, _ in @holders { key.kind != :modifier }
+
+  // The keys that are down here are the ones that the events leave down.
+  claim every key: KeyCode {
+    is_left_down(@sent + @unsent, key) == (@modifiers.has(key) or @holders.has(key))
+  }
+
+// Whether the last of these events that names a key is a press.
+pub spec fn is_left_down(events: [Event], key: KeyCode) -> Bool {
+  last = events.last() else return false
+  match last {
+    :down(pressed) if pressed == key => true
+    :up(lifted) if lifted == key => false
+    else => is_left_down(events[..events.size - 1], key)
+  }
 }
 
 pub fn Remote.new() -> Remote { Remote {} }
 
 // Returns the events since the last call.
-pub fn Remote.take_events(edit self) -> List<Event> { replace(edit @unsent, []) }
+pub fn Remote.take_events(edit self) -> List<Event> {
+  @sent = proof_only(@sent + @unsent)
+  replace(edit @unsent, [])
+}
 
 // Leaves exactly these modifiers down. Those that have to go are lifted first, so that two which
 // aren't wanted together, such as Alt and Shift, never meet.
 pub fn Remote.set_modifiers(edit self, wanted: Set<KeyCode>) {
-  for key in @modifiers {
-    if not wanted.has(key) { @unsent.push(:up(key)) }
+  proved require every key in wanted { key.kind == :modifier }
+  claim every key: KeyCode { @modifiers.has(key) == wanted.has(key) }
+
+  for key in @modifiers.difference(wanted) {
+    @modifiers.swap_remove(key)
+    @unsent.push(:up(key))
   }
 
   for key in wanted {
-    if not @modifiers.has(key) { @unsent.push(:down(key)) }
+    if @modifiers.add(key) { @unsent.push(:down(key)) }
   }
-
-  @modifiers = wanted
 }
 
 // Taps each lock key that differs. That lifts the modifiers, since with one of them a lock key can
@@ -70,6 +94,8 @@ pub fn Remote.report_locks(edit self, locks: Locks) { @locks = locks }
 
 // Presses a key and lets it go.
 pub fn Remote.tap(edit self, key: KeyCode) {
+  require key.kind != :modifier
+
   @lift(key)
   @unsent.push(:down(key))
   @unsent.push(:up(key))
@@ -79,6 +105,8 @@ pub fn Remote.tap(edit self, key: KeyCode) {
 // Presses a key, and keeps it down for a local key. If that one holds it already, this is a repeat.
 // If another does, the key is lifted first, so that the press counts.
 pub fn Remote.hold(edit self, key: KeyCode, holder: KeyCode) {
+  require key.kind != :modifier
+
   if @holders.get(key) != holder {
     @release(holder)
     @lift(key)
@@ -91,13 +119,26 @@ pub fn Remote.hold(edit self, key: KeyCode, holder: KeyCode) {
 
 // Lifts what a local key holds.
 pub fn Remote.release(edit self, holder: KeyCode) {
-  for key in @holders.keys() {
-    if @holders.get(key) == holder { @lift(key) }
+  claim every key: KeyCode {
+    @holders.get(key)
+      == if (old @holders).get(key) == holder { none } else { (old @holders).get(key) }
+  }
+
+  before = copy @holders
+  for key, held_by in before {
+    invariant every other: KeyCode {
+      is_lifted = before.get(other) == holder and not _rest.has(other)
+      @holders.get(other) == if is_lifted { none } else { before.get(other) }
+    }
+
+    if held_by == holder { @lift(key) }
   }
 }
 
 // Lifts every key. The modifiers go last, or a key that's still down could repeat without them.
 pub fn Remote.release_all(edit self) {
+  claim every key: KeyCode { not @holders.has(key) and not @modifiers.has(key) }
+
   for key in @holders.keys() { @lift(key) }
   @set_modifiers(Set())
 }

@@ -1,3 +1,10 @@
+fn holding(modifier: KeyCode) -> Remote {
+  var remote = Remote {}
+  remote.set_modifiers(Set.of([modifier]))
+  _ = remote.take_events()
+  remote
+}
+
 test "only the modifiers that differ are sent, and the lifts go first" {
   var remote = Remote {}
   remote.set_modifiers(Set.of([KeyCode.shift_left, :control_left]))
@@ -7,7 +14,7 @@ test "only the modifiers that differ are sent, and the lifts go first" {
 }
 
 test "a lock is toggled with no modifier down" {
-  var remote = Remote { modifiers: Set.of([KeyCode.control_left]) }
+  var remote = holding(:control_left)
   remote.report_locks(Locks { caps: true })
   remote.set_locks(Locks { caps: true })
   expect remote.take_events() == []
@@ -44,7 +51,7 @@ test "a holder that chooses another key lets go of the first" {
 }
 
 test "everything is released, with the modifiers last" {
-  var remote = Remote { modifiers: Set.of([KeyCode.shift_left]) }
+  var remote = holding(:shift_left)
   remote.hold(:x, :a)
   remote.release_all()
   expect remote.take_events() == [:down(:x), :up(:x), :up(:shift_left)]
