@@ -24,6 +24,36 @@ pub type Remote {
     is_left_down(@sent + @unsent, key) == (@modifiers.has(key) or @holders.has(key))
   }
 
+  // The locks here change exactly when the events toggle them.
+  claim every pub method except [report_locks] { @first_locks() == (old self).first_locks() }
+
+// Whether these events press a key an odd number of times, leaving out repeats. For a lock key,
+// that's whether they change its lock.
+pub spec fn is_toggled(events: [Event], key: KeyCode) -> Bool {
+  last = events.last() else return false
+  before = events[..events.size - 1]
+  is_toggled(before, key) != (last == :down(key) and not is_left_down(before, key))
+}
+
+// What the locks must have been at the start, if only these events have led to `now`.
+pub spec fn locks_before(events: [Event], now: Locks) -> Locks {
+  Locks {
+    caps: now.caps != is_toggled(events, :caps_lock),
+    num: now.num != is_toggled(events, :num_lock),
+    scroll: now.scroll != is_toggled(events, :scroll_lock),
+  }
+}
+
+pub spec fn Remote.first_locks(self) -> Locks { locks_before(@sent + @unsent, @locks) }
+
+// Whether nothing has been taken or reported since `before`, and no key has gone to another holder
+// than this one.
+pub spec fn Remote.follows(self, before: Remote, holder: KeyCode?) -> Bool {
+  @sent == before.sent
+    and @first_locks() == before.first_locks()
+    and every key, held_by in @holders { holder == held_by or before.holders.get(key) == held_by }
+}
+
 // Whether the last of these events that names a key is a press.
 pub spec fn is_left_down(events: [Event], key: KeyCode) -> Bool {
   last = events.last() else return false
@@ -47,6 +77,7 @@ pub fn Remote.take_events(edit self) -> List<Event> {
 pub fn Remote.set_modifiers(edit self, wanted: Set<KeyCode>) {
   proved require every key in wanted { key.kind == :modifier }
   claim every key: KeyCode { @modifiers.has(key) == wanted.has(key) }
+  claim identical(self, Remote { ..old self, modifiers: @modifiers, unsent: @unsent })
 
   for key in @modifiers.difference(wanted) {
     @modifiers.swap_remove(key)
@@ -61,6 +92,9 @@ pub fn Remote.set_modifiers(edit self, wanted: Set<KeyCode>) {
 // Taps each lock key that differs. That lifts the modifiers, since with one of them a lock key can
 // mean something else, as Ctrl+Num Lock means Pause.
 pub fn Remote.set_locks(edit self, wanted: Locks) {
+  claim @locks == wanted and @follows(old self, none)
+  claim if old @locks == wanted { identical(self, old self) }
+
   if @locks == wanted { return }
   @set_modifiers(Set())
   if @locks.caps != wanted.caps { @tap(:caps_lock) }
@@ -70,6 +104,8 @@ pub fn Remote.set_locks(edit self, wanted: Locks) {
 
 // Sets these locks, and leaves down the modifiers of this level and no others.
 pub fn Remote.prepare_to_type(edit self, level: Level, locks: Locks) {
+  claim @follows(old self, none)
+
   // On Linux, a lock doesn't go off until its key is up.
   @lift(:caps_lock)
   @lift(:num_lock)
@@ -95,6 +131,7 @@ pub fn Remote.report_locks(edit self, locks: Locks) { @locks = locks }
 // Presses a key and lets it go.
 pub fn Remote.tap(edit self, key: KeyCode) {
   require key.kind != :modifier
+  claim @follows(old self, none)
 
   @lift(key)
   @unsent.push(:down(key))
@@ -106,6 +143,7 @@ pub fn Remote.tap(edit self, key: KeyCode) {
 // If another does, the key is lifted first, so that the press counts.
 pub fn Remote.hold(edit self, key: KeyCode, holder: KeyCode) {
   require key.kind != :modifier
+  claim @follows(old self, holder)
 
   if @holders.get(key) != holder {
     @release(holder)

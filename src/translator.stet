@@ -3,7 +3,7 @@
 import ./keys { KeyCode, Locks }
 import ./layout { Layout, Level, RightAlt, Symbol }
 import ./planner { Chord, Planner }
-import ./remote { Event, Remote }
+import ./remote { Event, Remote, is_left_down, locks_before }
 
 pub data Output {
   // What to send to the remote machine, in order.
@@ -37,6 +37,18 @@ pub type Translator {
   accent: Char? = none,
   has_focus: Bool = true,
 }
+  // No call leaves anything borrowed, and the caller is given every event.
+  claim every pub method { @is_restored() }
+
+  // A remote key is down only for a local key that's down too.
+  claim every pub method {
+    if (old self).has_no_stray_key() { @has_no_stray_key() }
+  }
+
+  // The events toggle a remote lock exactly when the local one changes.
+  claim every pub method except [gain_focus] {
+    if (old self).is_restored() { @first_locks() == (old self).first_locks() }
+  }
 
 // Starts with the focus, with no key down and every lock off. If that may not be so, call
 // `gain_focus` first.
@@ -45,6 +57,9 @@ pub fn Translator.new(
   take remote: Layout,
   repeats: Repeats = :forwarded,
 ) -> Translator {
+  claim result.is_restored() and result.has_no_stray_key() and result.sent() == []
+  claim result.held.is_empty() and result.locks == Locks {}
+
   Translator {
     planner: Planner(remote),
     local_shortcuts: local.for_shortcuts(),
@@ -57,8 +72,21 @@ pub fn Translator.new(
 
 // Handles a local key going down. For a key that's down already, this is an auto-repeat.
 pub fn Translator.press(edit self, key: KeyCode) -> Output {
+  claim if (old self).is_restored() { @sent() == (old self).sent() + result.events }
+  claim every other: KeyCode {
+    @held.has(other) == ((old @held).has(other) or (other == key and @has_focus))
+  }
+
+  claim @locks
+    == if @has_focus and not (old @held).has(key) { (old @locks).after(key) } else { old @locks }
+
+  // The only remote key that changes hands goes to this local key.
+  claim every remote_key, holder in @remote.holders {
+    holder == key or (old @remote.holders).get(remote_key) == holder
+  }
+
   // Without the focus, the release might never be seen.
-  if not @has_focus { return Output {} }
+  if not @has_focus { return @finish([]) }
 
   is_repeat = not @held.add(key)
   var missing = List<Char>()
@@ -80,6 +108,23 @@ pub fn Translator.press(edit self, key: KeyCode) -> Output {
 
 // Handles a local key going up.
 pub fn Translator.release(edit self, key: KeyCode) -> Output {
+  claim if (old self).is_restored() { @sent() == (old self).sent() + result.events }
+  claim every other: KeyCode {
+    @held.has(other) == ((old @held).has(other) and other != key)
+  }
+
+  claim @locks == old @locks
+
+  // It lifts the remote key that its press chose, and leaves the others as they were.
+  claim if (old self).is_restored() {
+    every remote_key: KeyCode {
+      remote_key.kind == :modifier
+        or is_left_down(@sent(), remote_key)
+          == (is_left_down((old self).sent(), remote_key)
+            and (old @remote.holders).get(remote_key) != key)
+    }
+  }
+
   @held.swap_remove(key)
   @remote.release(key)
   @finish([])
@@ -88,12 +133,19 @@ pub fn Translator.release(edit self, key: KeyCode) -> Output {
 // Types text that didn't come from keys, such as a paste or an input method's result. A line break
 // is typed as Enter, and a tab as Tab. This leaves no key down, so it doesn't need the focus.
 pub fn Translator.type_text(edit self, text: Str) -> Output {
+  claim if (old self).is_restored() { @sent() == (old self).sent() + result.events }
+  claim identical(@held, old @held) and @locks == old @locks
+
   missing = @send_text(@take_accent() + text.replace("\r\n", "\n"), none)
   @finish(missing)
 }
 
 // Releases every remote key. Presses are then ignored until `gain_focus`.
 pub fn Translator.lose_focus(edit self) -> Output {
+  claim if (old self).is_restored() { @sent() == (old self).sent() + result.events }
+  claim every key: KeyCode { not is_left_down(@sent(), key) }
+  claim @held.is_empty() and @locks == old @locks
+
   @has_focus = false
   @held.clear()
   @accent = none
@@ -110,6 +162,14 @@ pub fn Translator.gain_focus(
   locks: Locks,
   remote_locks: Locks? = none,
 ) -> Output {
+  claim if (old self).is_restored() { @sent() == (old self).sent() + result.events }
+  claim @locks == locks and every key: KeyCode { @held.has(key) == held.has(key) }
+
+  // The events take the remote locks from what they were to the local ones.
+  claim if (old self).is_restored() {
+    @first_locks() == locks_before((old self).sent(), remote_locks else old @locks)
+  }
+
   @has_focus = true
   @held = Set.of(held)
   @locks = locks
@@ -122,6 +182,8 @@ pub fn Translator.gain_focus(
 // Sends a key that's pressed with Ctrl, Alt or Meta. Like the functions below, it returns the
 // characters that are missing.
 fn Translator.press_shortcut(edit self, key: KeyCode) -> List<Char> {
+  claim @only_typed(old self, key)
+
   // To type the accent would take lifting Alt or Meta, and a tap of one of those opens a menu.
   @accent = none
 
@@ -152,6 +214,8 @@ fn Translator.is_remote_shortcut(self, chord: Chord, modifiers: Set<KeyCode>) ->
 }
 
 fn Translator.press_typing_key(edit self, key: KeyCode, level: Level) -> List<Char> {
+  claim @only_typed(old self, key)
+
   if @local_layout.symbol(key, level, @locks) is some(symbol) {
     @send_text(@compose(symbol), key)
   } else if key.kind == :keypad and not level.has_alt_graph {
@@ -185,6 +249,8 @@ fn Translator.take_accent(edit self) -> Text {
 
 // Sends a key by its position, after any accent that was waiting.
 fn Translator.press_function_key(edit self, key: KeyCode) -> List<Char> {
+  claim @only_typed(old self, key)
+
   alone = @take_accent()
 
   // The user means to take back the accent, and not the character before it.
@@ -205,8 +271,12 @@ fn Translator.position_for(self, key: KeyCode) -> KeyCode? {
 
 // Types a text, and leaves its last key down for the local key that was pressed, if one was.
 fn Translator.send_text(edit self, text: Str, pressed: KeyCode?) -> List<Char> {
+  claim @only_typed(old self, pressed)
+
   spelling = @planner.spell(text)
   for index, symbol in spelling.symbols {
+    invariant @only_typed(old self, pressed)
+
     chord = @planner.chord(symbol, @remote_level(), @remote.locks, pressed)
       else panic("a spelling has only symbols that can be pressed")
 
@@ -248,14 +318,32 @@ fn Translator.finish(edit self, take missing: List<Char>) -> Output {
 }
 
 fn Translator.restore(edit self) {
+  claim identical(self, Translator { ..old self, remote: @remote })
+    and @remote.follows(old @remote, none)
+  claim @remote.locks == @locks
+  claim every key: KeyCode {
+    @remote.modifiers.has(key) == (key.kind == :modifier and @is_meant_to_be_down(key))
+  }
+
+  claim if old @remote.locks == @locks { identical(@remote.holders, old @remote.holders) }
+
   @remote.set_locks(@locks)
   @remote.set_modifiers(@mirrored_modifiers())
 }
 
 // The remote modifier keys that stand for the ones that the user holds.
 fn Translator.mirrored_modifiers(self) -> Set<KeyCode> {
+  claim every key: KeyCode {
+    result.has(key) == (key.kind == :modifier and @is_meant_to_be_down(key))
+  }
+
   var mirrored = Set<KeyCode>()
   for key in @held {
+    invariant every added in mirrored { added.kind == :modifier and @is_meant_to_be_down(added) }
+    invariant every done in @held {
+      if not _rest.has(done) and @mirror(done) is some(wanted) { mirrored.has(wanted) }
+    }
+
     if @mirror(key) is some(remote_key) { mirrored.add(remote_key) }
   }
 
@@ -275,4 +363,44 @@ table mirror_right_alt(local: RightAlt, remote: RightAlt) -> KeyCode? {
   :alt | _          => :alt_left
   _    | :alt_graph => :alt_right
   _    | _          => none
+}
+
+// The claims above are written in terms of these definitions.
+
+// Every event that the caller has been given.
+pub spec fn Translator.sent(self) -> [Event] { @remote.sent }
+
+pub spec fn Translator.first_locks(self) -> Locks { locks_before(@sent(), @locks) }
+
+pub spec fn Translator.is_restored(self) -> Bool {
+  @remote.unsent.size == 0 and @remote.locks == @locks and every key: KeyCode {
+    if key.kind == :modifier { is_left_down(@sent(), key) == @is_meant_to_be_down(key) }
+  }
+}
+
+// Whether the user holds the modifier that this remote key stands for.
+spec fn Translator.is_meant_to_be_down(self, key: KeyCode) -> Bool {
+  holds_right_alt = @held.has(:alt_right) and @local_layout.right_alt == :alt
+  holds_alt_graph = @held.has(:alt_right) and @local_layout.right_alt != :alt
+  match key {
+    :alt_left => @held.has(key) or (holds_right_alt and @remote_layout.right_alt != :alt)
+    :alt_right => match @remote_layout.right_alt {
+      :alt => holds_right_alt
+      :alt_graph => holds_alt_graph
+      :windows_alt_graph => false
+    }
+    :control_left =>
+      @held.has(key) and not (holds_alt_graph and @local_layout.right_alt == :windows_alt_graph)
+    else => @held.has(key)
+  }
+}
+
+pub spec fn Translator.has_no_stray_key(self) -> Bool {
+  every _, holder in @remote.holders { @held.has(holder) }
+}
+
+// Whether all that has happened since `before` is typing on behalf of this local key.
+spec fn Translator.only_typed(self, before: Translator, pressed: KeyCode?) -> Bool {
+  identical(self, Translator { ..before, remote: @remote, accent: @accent })
+    and @remote.follows(before.remote, pressed)
 }
