@@ -1,4 +1,6 @@
 fn holding(modifier: KeyCode) -> Remote {
+  require modifier.kind == :modifier
+
   var remote = Remote {}
   remote.set_modifiers(Set.of([modifier]))
   _ = remote.take_events()

@@ -77,3 +77,11 @@ test "text is typed without the modifiers that the user holds" {
   expect written(translator.type_text("Zy\r\n\tñ"))
     == "-control_left +shift_left y -shift_left z enter tab +control_left ?ñ"
 }
+
+test "each keypad key has the stand-in that's printed on it" {
+  names = "0123456789".char_list().map(digit => "{digit}")
+  always_types = names.map(name => "Numpad{name} {name}").join("\n") + "\nNumpadDecimal ."
+  var translator = Translator(us(), parse_layout(always_types))
+  expect play(edit translator, names.map(name => "numpad_{name}").join(" ") + " numpad_decimal")
+    == "insert end arrow_down page_down arrow_left arrow_right home arrow_up page_up delete"
+}
