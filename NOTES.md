@@ -21,4 +21,4 @@
 - A Caps Lock or Num Lock key that's still down is lifted before a character is typed.
 - A held AltGr is passed on only to a remote layout with an AltGr that isn't Windows's. Elsewhere it would arrive as Alt or Ctrl+Alt. A right Alt is sent as the left one if the remote right Alt is AltGr.
 - With a Windows layout, the left Ctrl doesn't count while AltGr is down, since Windows reports it with every AltGr.
-- A shortcut isn't sent to a Windows layout if it would need AltGr there, or if it's a Ctrl+Alt that would type a character. Its character is reported.
+- A shortcut isn't sent to a Windows layout if it would need AltGr there, or if it's a Ctrl+Alt that would type a character under the locks that are on. That includes Space and the keypad. Its character is reported, if it has one.

@@ -92,7 +92,7 @@ table num_lock_text(key: KeyCode) -> Str? {
 }
 
 // Says what a key types. Unless `set_locked` says otherwise, Caps Lock exchanges a small letter
-// with the capital that Shift gives, and changes nothing else.
+// with the capital that Shift gives, except on the keypad, and changes nothing else.
 pub fn Layout.set_key(edit self, key: KeyCode, take symbols: Symbols) fails NotATypingKey {
   if key.kind is not :writing | :keypad { fail NotATypingKey { key } }
   @unlocked[key] = symbols
@@ -118,7 +118,7 @@ pub fn Layout.symbol(self, key: KeyCode, level: Level, locks: Locks) -> Symbol? 
   if is_locked and @locked.get(key) is some(symbols) { return symbol_at(symbols, level) }
 
   symbols = try @unlocked.get(key)
-  is_exchanged = is_locked and is_case_pair(symbols, level.has_alt_graph)
+  is_exchanged = is_locked and key.kind != :keypad and is_case_pair(symbols, level.has_alt_graph)
   symbol_at(symbols, level_of(level.has_shift != is_exchanged, level.has_alt_graph))
 }
 
@@ -153,7 +153,7 @@ pub fn Layout.is_phantom(self, key: KeyCode, down: Set<KeyCode>) -> Bool {
 }
 
 // The level at which a key types while these keys are down, or none if it's a shortcut.
-pub fn Layout.typing_level(self, key: KeyCode, down: Set<KeyCode>) -> Level? {
+pub fn Layout.typing_level(self, key: KeyCode, down: Set<KeyCode>, locks: Locks) -> Level? {
   commands = @command_keys(down)
   if commands.is_empty() { return @level(down) }
 
@@ -163,7 +163,7 @@ pub fn Layout.typing_level(self, key: KeyCode, down: Set<KeyCode>) -> Level? {
   if @right_alt != :windows_alt_graph or has_meta or not is_control_alt { return none }
 
   level = level_of(@level(down).has_shift, true)
-  if @symbol(key, level, Locks {}) is none { none } else { level }
+  if @symbol(key, level, locks) is none { none } else { level }
 }
 
 // The layout that gives shortcuts their names. A keyboard with no Latin letters uses US QWERTY for

@@ -50,3 +50,9 @@ test "an accent combines with what's listed, and with a space" {
   layout.set_combination('´', :text(" "), :text("'"))
   expect layout.combine('´', :text(" ")) == :text("'")
 }
+
+test "Num Lock doesn't exchange a keypad key's letter with its capital" {
+  var layout = Layout()
+  layout.set_key(:numpad_add, [:text("a"), :text("A")])
+  expect typed(layout, :numpad_add, Locks { num: true }) == typed(layout, :numpad_add, Locks {})
+}

@@ -96,7 +96,9 @@ pub fn Translator.press(edit self, key: KeyCode) -> Output {
       @locks = @locks.after(key)
       @remote.hold(key, key)
     }
-    :function | :writing | :keypad => missing = match @local_layout.typing_level(key, @held) {
+    :function | :writing | :keypad => missing = match @local_layout.typing_level(
+      key, @held, @locks,
+    ) {
       none => @press_shortcut(key)
       some(_) if key.kind == :function => @press_function_key(key)
       some(level) => @press_typing_key(key, level)
@@ -187,13 +189,19 @@ fn Translator.press_shortcut(edit self, key: KeyCode) -> List<Char> {
   // To type the accent would take lifting Alt or Meta, and a tap of one of those opens a menu.
   @accent = none
 
+  level = @local_layout.level(@held)
   if key.kind != :writing or key == :space {
+    // On Windows, Ctrl+Alt types the third symbol of Space or a keypad key too.
+    if @remote_layout.typing_level(key, @remote.modifiers, @remote.locks) is not none {
+      return @local_layout.symbol(key, level, @locks)?.chars() else []
+    }
+
     @send_position(key, key)
     return []
   }
 
   // Caps Lock doesn't turn Ctrl+Z into Ctrl+Shift+Z.
-  symbol = @local_shortcuts.symbol(key, @local_layout.level(@held), Locks {}) else return []
+  symbol = @local_shortcuts.symbol(key, level, Locks {}) else return []
   chords = @shortcut_planner.shortcut_chords(symbol, @remote_level(), key)
   for chord in chords {
     modifiers = @remote_layout.command_keys(@remote.modifiers).union(@remote.keys_for(chord.level))
@@ -210,7 +218,7 @@ fn Translator.press_shortcut(edit self, key: KeyCode) -> List<Char> {
 // On Windows, AltGr would add Ctrl+Alt to a shortcut, and Ctrl+Alt may type a character.
 fn Translator.is_remote_shortcut(self, chord: Chord, modifiers: Set<KeyCode>) -> Bool {
   not (chord.level.has_alt_graph and @remote_layout.right_alt == :windows_alt_graph)
-    and @remote_layout.typing_level(chord.key, modifiers) is none
+    and @remote_layout.typing_level(chord.key, modifiers, @remote.locks) is none
 }
 
 fn Translator.press_typing_key(edit self, key: KeyCode, level: Level) -> List<Char> {

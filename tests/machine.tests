@@ -6,6 +6,8 @@ import unicode
 
 pub data Commands { control: Bool, alt: Bool, meta: Bool }
 
+pub const no_commands = Commands { control: false, alt: false, meta: false }
+
 // What a press does, as a program would see it.
 pub type Effect =
   | typed(Char)
@@ -20,12 +22,25 @@ pub data Machine {
   accent: Text? = none,
 }
 
-// Of the keypad, it knows only the 1.
+const operators: List<(Text, Text)> = [
+  ("Space", "space"),
+  ("NumpadAdd", "+"),
+  ("NumpadSubtract", "-"),
+  ("NumpadMultiply", "*"),
+  ("NumpadDivide", "/"),
+]
+
+// The keys that every layout has go last, so that the layout's own line for one is found first.
 pub fn Machine.new(layout: Str) -> Machine {
-  shared_keys = if layout.contains("altgr windows") {
-    "Space space space\nlocked Numpad1 1"
-  } else {
-    "Space space space space space\nlocked Numpad1 1 none 1"
+  is_windows = layout.contains("altgr windows")
+  var shared_keys = ""
+  for (name, word) in operators {
+    shared_keys.add(name + " {word}".repeat(if is_windows { 2 } else { 4 }) + "\n")
+  }
+
+  for char in "0123456789.".chars {
+    name = if char == '.' { "NumpadDecimal" } else { "Numpad{char}" }
+    shared_keys.add("locked {name} {char} none {if is_windows { "none" } else { "{char}" }}\n")
   }
 
   Machine {
@@ -55,12 +70,24 @@ pub fn Machine.word(self, key: KeyCode, shift: Bool, alt_graph: Bool, is_locked:
   var words = @words_after([key.code]) else []
   if is_locked and @words_after(["locked", key.code]) is some(locked) {
     words = locked
-  } else if is_locked and words.get(pair + 1) is some(capital) and is_pair(words[pair], capital) {
+  } else if is_locked
+      and key.kind != :keypad
+      and words.get(pair + 1) is some(capital)
+      and is_pair(words[pair], capital) {
     column = pair + if shift { 0 } else { 1 }
   }
 
   word = try words.get(column)
   if word == "none" { none } else { word }
+}
+
+// The word that a key has now, if Ctrl, Alt and Meta are left out.
+pub fn Machine.plain_word(self, key: KeyCode) -> Text? {
+  @word(key, @shift(), @alt_graph(), @is_locked(key))
+}
+
+pub fn Machine.is_locked(self, key: KeyCode) -> Bool {
+  if key.kind == :keypad { @locks.num } else { @locks.caps }
 }
 
 fn is_pair(small: Str, capital: Str) -> Bool {
@@ -94,6 +121,13 @@ pub fn char_of(word: Str) -> Char {
   if word == "space" { ' ' } else { word.trim_prefix("dead:").char_list()[0] }
 }
 
+// What a key would do if it were pressed now, with no accent waiting. It's none for an accent key.
+pub fn Machine.would_do(self, key: KeyCode) -> List<Effect>? {
+  var trial = Machine { ..self, accent: none }
+  effects = trial.press(key)
+  if trial.accent is none { effects } else { none }
+}
+
 // Presses a key, or repeats it if it's down.
 pub fn Machine.press(edit self, key: KeyCode) -> List<Effect> {
   is_new = @down.add(key)
@@ -106,16 +140,15 @@ pub fn Machine.press(edit self, key: KeyCode) -> List<Effect> {
   is_control_alt = @is_windows()
     and not commands.meta
     and (@alt_graph() or (commands.control and commands.alt))
-    and @word(key, @shift(), true, false) is not none
-  if (commands.control or commands.alt or commands.meta) and not is_control_alt {
+    and @word(key, @shift(), true, @is_locked(key)) is not none
+  if commands != no_commands and not is_control_alt {
     @accent = none
     if key.kind != :writing or key == :space { return [:function(commands, @shift(), key)] }
     word = @word(key, @shift(), @alt_graph(), false) else return []
     return [:shortcut(commands, char_of(word))]
   }
 
-  is_locked = if key.kind == :keypad { @locks.num } else { @locks.caps }
-  if @word(key, @shift(), @alt_graph() or is_control_alt, is_locked) is some(word) {
+  if @word(key, @shift(), @alt_graph() or is_control_alt, @is_locked(key)) is some(word) {
     return @type_word(word)
   }
 
@@ -160,9 +193,5 @@ pub fn Machine.repertoire(self) -> Set<Char> {
     if reached.size == before { break }
   }
 
-  // The rest of the keypad is there too.
-  Set.of(
-    reached.keys().filter(word => not word.starts_with("dead:")).map(word => char_of(word))
-      + "0123456789+-*/".char_list()
-  )
+  Set.of(reached.keys().filter(word => not word.starts_with("dead:")).map(word => char_of(word)))
 }

@@ -3,7 +3,7 @@
 
 import keybridge { KeyCode, Locks, Output, Repeats, Translator, parse_layout }
 import random
-import ./machine { Effect, Machine, char_of }
+import ./machine { Commands, Effect, Machine, char_of, no_commands }
 
 type Step =
   | press(KeyCode)
@@ -100,11 +100,18 @@ fn Session.expect_arrival(edit self, meant: [Effect], output: Output) {
     match effect {
       :typed(char) if not @repertoire.has(char) => missing.push(char)
       :shortcut(commands, char) if not @has_shortcut(commands, char) => missing.push(char)
-      // The remote machine repeats this one for itself.
-      :function(_, _, key)
-        if @repeats == :by_remote
-          and @remote.down.has(key)
-          and not output.events.has(:down(key)) => {}
+      :function(commands, shift, key)
+          if commands != no_commands and @remote.would_do(key) != [effect] => {
+        if @local.plain_word(key) is some(word) { missing.push(char_of(word)) }
+      }
+      :function(commands, shift, key) => {
+        sent = if @remote.would_do(key) == [effect] { key } else { printed_on(key) else continue }
+
+        // The remote machine repeats this one for itself.
+        is_repeating =
+          @repeats == :by_remote and @remote.down.has(sent) and not output.events.has(:down(sent))
+        if not is_repeating { expected.push(:function(commands, shift, sent)) }
+      }
       else => expected.push(effect)
     }
   }
@@ -112,13 +119,31 @@ fn Session.expect_arrival(edit self, meant: [Effect], output: Output) {
   expect arrived == expected and output.missing == missing
 }
 
-fn Session.has_shortcut(self, commands: machine.Commands, char: Char) -> Bool {
+// What a keypad key has printed below its digit.
+table printed_on(key: KeyCode) -> KeyCode? {
+  :numpad_7       => :home
+  :numpad_8       => :arrow_up
+  :numpad_9       => :page_up
+  :numpad_4       => :arrow_left
+  :numpad_6       => :arrow_right
+  :numpad_1       => :end
+  :numpad_2       => :arrow_down
+  :numpad_3       => :page_down
+  :numpad_0       => :insert
+  :numpad_decimal => :delete
+  else            => none
+}
+
+fn Session.has_shortcut(self, commands: Commands, char: Char) -> Bool {
   is_windows = @remote.is_windows()
   is_control_alt = is_windows and commands.control and commands.alt and not commands.meta
   KeyCode.all.any(
     key => key.kind == :writing and [false, true].any(shift => {
       second = @remote.word(key, shift, true, false)
-      if is_control_alt and second is not none { return false }
+      if is_control_alt and @remote.word(key, shift, true, @remote.locks.caps) is not none {
+        return false
+      }
+
       [@remote.word(key, shift, false, false), if is_windows { none } else { second }].any(
         word => word is some(found) and char_of(found) == char
       )
@@ -129,7 +154,19 @@ fn Session.has_shortcut(self, commands: machine.Commands, char: Char) -> Bool {
 // Few keys and few symbols, so that they collide often.
 const words: List<Text> = ["a", "A", "b", "B", "é", "@", "^", "1", "dead:´", "dead:^", "none"]
 
-const typing_keys: List<KeyCode> = [:a, :b, :digit_1, :q, :space, :numpad_1, :enter, :backspace]
+const typing_keys: List<KeyCode> = [
+  :a,
+  :b,
+  :digit_1,
+  :q,
+  :space,
+  :numpad_1,
+  :numpad_5,
+  :numpad_add,
+  :end,
+  :enter,
+  :backspace,
+]
 
 const other_keys: List<KeyCode> = [
   :shift_left,
@@ -149,7 +186,12 @@ fn pick<T: Copy>(edit rng: random.Rng, choices: [T]) -> T { choices[rng.below(ch
 fn random_layout(edit rng: random.Rng) -> Text {
   first_line = pick(edit rng, ["", "altgr", "altgr windows"])
   var text = "{first_line}\nKeyQ q Q\n"
-  for start in ["KeyA", "KeyB", "Digit1", "locked KeyB"] {
+  var starts: List<Text> = ["KeyA", "KeyB", "Digit1", "locked KeyB"]
+  for start in ["Numpad1", "locked Numpad1", "Numpad5", "NumpadAdd"] {
+    if rng.below(3) == 0 { starts.push(start) }
+  }
+
+  for start in starts {
     text.add(start)
     for _ in 0..if first_line.is_empty() { 2 } else { 4 } { text.add(" {pick(edit rng, words)}") }
     text.add("\n")
@@ -203,11 +245,11 @@ test "every press on each sample layout arrives on each other one" {
   remote = sample_files[each(0..sample_files.size)].1.utf8_lossy()
   var session = Session(local, remote, :forwarded)
   modifier_sets: List<List<KeyCode>> = [[], [:shift_right]]
-  for caps in [false, true] {
+  for is_locked in [false, true] {
     for held in modifier_sets
         + if session.local.has_alt_graph() { [[KeyCode.alt_right]] } else { [] } {
-      session.play(:come_back(held, Locks { caps }, none))
-      for key in KeyCode.all.filter(key => key.kind == :writing) {
+      session.play(:come_back(held, Locks { caps: is_locked, num: is_locked }, none))
+      for key in KeyCode.all.filter(key => key.kind is :writing | :keypad) {
         // If the key is an accent, it combines with the vowel.
         for step in [Step.press(key), :press(:e), :release(key), :release(:e)] {
           session.play(step)

@@ -46,3 +46,20 @@ test "AltGr doesn't swallow a real Ctrl on Windows" {
   expect play(edit translator, "+control_left +alt_right enter -alt_right q")
     == "+control_left enter q"
 }
+
+test "a shortcut on Space or the keypad isn't sent if it would type there" {
+  remote = parse_layout("altgr windows\nSpace space space U+00A0\nNumpadMultiply * * ×")
+  var translator = Translator(us(), remote)
+  expect play(edit translator, "+control_left space +alt_left") == "+control_left space +alt_left"
+  expect play(edit translator, "numpad_multiply space numpad_add") == "numpad_add ?* ? "
+}
+
+test "whether Ctrl+Alt types depends on the locks, as it does for AltGr" {
+  layout = parse_layout("altgr windows\nKeyS s S\nlocked KeyS S s $\nKeyM m M µ\nlocked KeyM M m")
+  var to_windows = Translator(us(), layout), from_windows = Translator(layout, us())
+  start = "caps_lock +control_left +alt_left"
+  expect play(edit to_windows, start) == start and play(edit from_windows, start) == start
+  expect play(edit to_windows, "s m") == "m ?s"
+  expect play(edit from_windows, "m +s")
+    == "m -control_left -alt_left +shift_left +digit_4 -shift_left +control_left +alt_left"
+}
