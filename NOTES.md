@@ -18,6 +18,7 @@
 - Backspace or Escape after an accent only takes the accent back. A shortcut or a change of focus drops it. Modifiers, locks and keys that type nothing leave it waiting.
 - A writing key that types nothing in the local layout sends nothing.
 - A keypad key that moves the cursor locally, but would type remotely, is sent as the arrow or other key that moves the same way.
+- A character's shortcut is never sent on Space or the keypad, even if they type that character, since there it would be another shortcut.
 - A Caps Lock or Num Lock key that's still down is lifted before a character is typed.
 - A held AltGr is passed on only to a remote layout with an AltGr that isn't Windows's. Elsewhere it would arrive as Alt or Ctrl+Alt. A right Alt is sent as the left one if the remote right Alt is AltGr.
 - With a Windows layout, the left Ctrl doesn't count while AltGr is down, since Windows reports it with every AltGr.

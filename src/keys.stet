@@ -150,6 +150,10 @@ pub table KeyCode      | code: Str            | kind: KeyKind | qwerty: Str {
 
 pub fn KeyCode.from_code(code: Str) -> KeyCode? { KeyCode.all.first_where(key => key.code == code) }
 
+// Whether programs know a shortcut on this key by the key's character. They know Space, the keypad
+// and the function keys by position, whatever those type.
+pub fn KeyCode.has_character_shortcuts(self) -> Bool { @kind == :writing and self != :space }
+
 // The key that does what a keypad key does when it isn't typing.
 pub table navigation_key(key: KeyCode) -> KeyCode? {
   :numpad_0       => :insert

@@ -139,7 +139,7 @@ pub fn Planner.shortcut_chords(
   [some(symbol), lookalike(symbol)].flat_map(wanted => {
     chords = @chords.get(wanted else return []) else return []
     chords
-      .filter(chord => chord.key.kind == :writing and not chord.is_locked)
+      .filter(chord => chord.key.has_character_shortcuts() and not chord.is_locked)
       .sorted_by(chord => cost(chord, level, Locks {}, pressed))
   })
 }

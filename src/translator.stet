@@ -190,7 +190,7 @@ fn Translator.press_shortcut(edit self, key: KeyCode) -> List<Char> {
   @accent = none
 
   level = @local_layout.level(@held)
-  if key.kind != :writing or key == :space {
+  if not key.has_character_shortcuts() {
     // On Windows, Ctrl+Alt types the third symbol of Space or a keypad key too.
     if @remote_layout.typing_level(key, @remote.modifiers, @remote.locks) is not none {
       return @local_layout.symbol(key, level, @locks)?.chars() else []

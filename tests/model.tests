@@ -138,7 +138,7 @@ fn Session.has_shortcut(self, commands: Commands, char: Char) -> Bool {
   is_windows = @remote.is_windows()
   is_control_alt = is_windows and commands.control and commands.alt and not commands.meta
   KeyCode.all.any(
-    key => key.kind == :writing and [false, true].any(shift => {
+    key => key.kind == :writing and key != :space and [false, true].any(shift => {
       second = @remote.word(key, shift, true, false)
       if is_control_alt and @remote.word(key, shift, true, @remote.locks.caps) is not none {
         return false
@@ -152,7 +152,7 @@ fn Session.has_shortcut(self, commands: Commands, char: Char) -> Bool {
 }
 
 // Few keys and few symbols, so that they collide often.
-const words: List<Text> = ["a", "A", "b", "B", "é", "@", "^", "1", "dead:´", "dead:^", "none"]
+const words: List<Text> = "a A b B é @ ^ 1 space dead:´ dead:^ none".words().map(word => copy word)
 
 const typing_keys: List<KeyCode> = [
   :a,
@@ -187,7 +187,7 @@ fn random_layout(edit rng: random.Rng) -> Text {
   first_line = pick(edit rng, ["", "altgr", "altgr windows"])
   var text = "{first_line}\nKeyQ q Q\n"
   var starts: List<Text> = ["KeyA", "KeyB", "Digit1", "locked KeyB"]
-  for start in ["Numpad1", "locked Numpad1", "Numpad5", "NumpadAdd"] {
+  for start in ["Space", "locked Space", "Numpad1", "locked Numpad1", "Numpad5", "NumpadAdd"] {
     if rng.below(3) == 0 { starts.push(start) }
   }
 

@@ -1,6 +1,6 @@
 // Keys that are pressed with Ctrl, Alt or Meta.
 
-import keybridge { Layout, Translator }
+import keybridge { Layout, Translator, parse_layout }
 import /samples { french, german, russian, us }
 import ./script { play }
 
@@ -57,4 +57,9 @@ test "shortcuts on the keypad, Space and function keys go by position" {
 test "a shortcut drops a waiting accent" {
   var translator = Translator(german(), french())
   expect play(edit translator, "equal +alt_left tab -alt_left e") == "+alt_left tab -alt_left e"
+}
+
+test "a character's shortcut never arrives as one on Space" {
+  remote = parse_layout("KeyA a A\nSpace space _")
+  expect with_control(us(), remote, "+shift_left minus") == "+shift_left ?_"
 }
