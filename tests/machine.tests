@@ -16,6 +16,7 @@ pub type Effect =
 
 pub data Machine {
   lines: List<List<Text>>,
+  has_latin_letter: Bool = true,
   down: Set<KeyCode> = Set(),
   locks: Locks = Locks {},
   // The accent that's waiting, as a word such as "dead:^".
@@ -43,10 +44,20 @@ pub fn Machine.new(layout: Str) -> Machine {
     shared_keys.add("locked {name} {char} none {if is_windows { "none" } else { "{char}" }}\n")
   }
 
-  Machine {
-    lines: "{layout}\n{shared_keys}".lines().map(line => line.words().map(word => copy word)),
-  }
+  var machine = Machine { lines: words_by_line("{layout}\n{shared_keys}") }
+  machine.has_latin_letter = KeyCode.all.any(
+    key => machine.word(key, false, false, false) is some(word)
+      and word.char_list() is ['a'..='z' | 'A'..='Z']
+  )
+  machine
 }
+
+fn words_by_line(text: Str) -> List<List<Text>> {
+  text.lines().map(line => line.words().map(word => copy word))
+}
+
+const us_text: Str = embed "../layouts/us.txt"
+const us_machine = Machine { lines: words_by_line(us_text) }
 
 pub fn Machine.is_windows(self) -> Bool { @lines.has(["altgr", "windows"]) }
 pub fn Machine.has_alt_graph(self) -> Bool { @is_windows() or @lines.has(["altgr"]) }
@@ -79,6 +90,12 @@ pub fn Machine.word(self, key: KeyCode, shift: Bool, alt_graph: Bool, is_locked:
 
   word = try words.get(column)
   if word == "none" { none } else { word }
+}
+
+// The word that names a shortcut on a key.
+pub fn Machine.shortcut_word(self, key: KeyCode, shift: Bool, alt_graph: Bool) -> Text? {
+  if @has_latin_letter { return @word(key, shift, alt_graph, false) }
+  us_machine.word(key, shift, alt_graph, false)
 }
 
 // The word that a key has now, if Ctrl, Alt and Meta are left out.
@@ -144,7 +161,7 @@ pub fn Machine.press(edit self, key: KeyCode) -> List<Effect> {
   if commands != no_commands and not is_control_alt {
     @accent = none
     if key.kind != :writing or key == :space { return [:function(commands, @shift(), key)] }
-    word = @word(key, @shift(), @alt_graph(), false) else return []
+    word = @shortcut_word(key, @shift(), @alt_graph()) else return []
     return [:shortcut(commands, char_of(word))]
   }
 

@@ -65,7 +65,7 @@ fn Session.play(edit self, step: Step) {
     }
     :come_back(held, locks, remote_locks) => {
       @has_focus = true
-      @local = Machine { lines: @local.lines, down: Set.of(held), locks }
+      @local = Machine { ..@local, down: Set.of(held), locks, accent: none }
       @remote.locks = remote_locks else @remote.locks
       @expect_arrival([], @translator.gain_focus(held, locks, remote_locks))
       expect @remote.down.all(key => key.kind == :modifier)
@@ -139,12 +139,12 @@ fn Session.has_shortcut(self, commands: Commands, char: Char) -> Bool {
   is_control_alt = is_windows and commands.control and commands.alt and not commands.meta
   KeyCode.all.any(
     key => key.kind == :writing and key != :space and [false, true].any(shift => {
-      second = @remote.word(key, shift, true, false)
+      second = @remote.shortcut_word(key, shift, true)
       if is_control_alt and @remote.word(key, shift, true, @remote.locks.caps) is not none {
         return false
       }
 
-      [@remote.word(key, shift, false, false), if is_windows { none } else { second }].any(
+      [@remote.shortcut_word(key, shift, false), if is_windows { none } else { second }].any(
         word => word is some(found) and char_of(found) == char
       )
     })
@@ -185,15 +185,21 @@ fn pick<T: Copy>(edit rng: random.Rng, choices: [T]) -> T { choices[rng.below(ch
 
 fn random_layout(edit rng: random.Rng) -> Text {
   first_line = pick(edit rng, ["", "altgr", "altgr windows"])
-  var text = "{first_line}\nKeyQ q Q\n"
+  is_latin = rng.below(3) > 0
+  var text = "{first_line}\nKeyQ {if is_latin { "q Q" } else { "й Й" }}\n"
   var starts: List<Text> = ["KeyA", "KeyB", "Digit1", "locked KeyB"]
   for start in ["Space", "locked Space", "Numpad1", "locked Numpad1", "Numpad5", "NumpadAdd"] {
     if rng.below(3) == 0 { starts.push(start) }
   }
 
+  // Without the q, a layout has a Latin letter only if one of these keys happens to type an a.
   for start in starts {
     text.add(start)
-    for _ in 0..if first_line.is_empty() { 2 } else { 4 } { text.add(" {pick(edit rng, words)}") }
+    for _ in 0..if first_line.is_empty() { 2 } else { 4 } {
+      word = pick(edit rng, words)
+      text.add(" {if is_latin { word } else { word.replace("b", "б").replace("B", "Б") }}")
+    }
+
     text.add("\n")
   }
 
@@ -244,7 +250,12 @@ test "every press on each sample layout arrives on each other one" {
   local = sample_files[each(0..sample_files.size)].1.utf8_lossy()
   remote = sample_files[each(0..sample_files.size)].1.utf8_lossy()
   var session = Session(local, remote, :forwarded)
-  modifier_sets: List<List<KeyCode>> = [[], [:shift_right]]
+  modifier_sets: List<List<KeyCode>> = [
+    [],
+    [:shift_right],
+    [:control_left],
+    [:shift_left, :alt_left],
+  ]
   for is_locked in [false, true] {
     for held in modifier_sets
         + if session.local.has_alt_graph() { [[KeyCode.alt_right]] } else { [] } {
