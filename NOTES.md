@@ -16,6 +16,7 @@
 ## Other rules
 - An accent that doesn't combine with the next key is typed alone, and then that key is handled as usual. That includes Enter, an arrow, another accent and `type_text`.
 - Backspace or Escape after an accent only takes the accent back. A shortcut or a change of focus drops it. Modifiers, locks and keys that type nothing leave it waiting.
+- If a remote key types several characters, text is split so that as few characters as possible are missing. A character that only comes as part of such a key is missing when it's typed alone.
 - A writing key that types nothing in the local layout sends nothing.
 - A keypad key that moves the cursor locally, but would type remotely, is sent as the arrow or other key that moves the same way.
 - A character's shortcut is never sent on Space or the keypad, even if they type that character, since there it would be another shortcut.

@@ -11,7 +11,7 @@ pub const no_commands = Commands { control: false, alt: false, meta: false }
 // What a press does, as a program would see it.
 pub type Effect =
   | typed(Char)
-  | shortcut(Commands, Char)
+  | shortcut(Commands, Text)
   | function(Commands, Bool, KeyCode)  // The Bool is Shift.
 
 pub data Machine {
@@ -108,10 +108,9 @@ pub fn Machine.is_locked(self, key: KeyCode) -> Bool {
 }
 
 fn is_pair(small: Str, capital: Str) -> Bool {
-  small.char_list() is [a]
-    and capital.char_list() is [b]
-    and unicode.is_lower(a)
-    and unicode.is_upper(b)
+  not [small, capital].any(word => word == "none" or word.starts_with("dead:"))
+    and text_of(small).char_list().all(unicode.is_lower)
+    and text_of(capital).char_list().all(unicode.is_upper)
 }
 
 fn Machine.words_after(self, start: [Str]) -> List<Text>? {
@@ -131,12 +130,14 @@ fn Machine.combined(self, accent: Str, next: Str) -> Text? {
     }
   }
 
-  if next == "space" { "{char_of(accent)}" } else { none }
+  if next == "space" { text_of(accent) } else { none }
 }
 
-pub fn char_of(word: Str) -> Char {
-  if word == "space" { ' ' } else { word.trim_prefix("dead:").char_list()[0] }
+pub fn text_of(word: Str) -> Text {
+  if word == "space" { " " } else { word.trim_prefix("dead:").trim_prefix("text:") }
 }
+
+pub fn typing(text: Str) -> List<Effect> { text.char_list().map(char => Effect.typed(char)) }
 
 // What a key would do if it were pressed now, with no accent waiting. It's none for an accent key.
 pub fn Machine.would_do(self, key: KeyCode) -> List<Effect>? {
@@ -162,7 +163,7 @@ pub fn Machine.press(edit self, key: KeyCode) -> List<Effect> {
     @accent = none
     if key.kind != :writing or key == :space { return [:function(commands, @shift(), key)] }
     word = @shortcut_word(key, @shift(), @alt_graph()) else return []
-    return [:shortcut(commands, char_of(word))]
+    return [:shortcut(commands, text_of(word))]
   }
 
   if @word(key, @shift(), @alt_graph() or is_control_alt, @is_locked(key)) is some(word) {
@@ -180,17 +181,17 @@ fn Machine.type_word(edit self, word: Str) -> List<Effect> {
   alone = @flush_accent()
   effects = if combined is none { alone } else { [] }
   outcome = combined else copy word
-  if not outcome.starts_with("dead:") { return effects + [Effect.typed(char_of(outcome))] }
+  if not outcome.starts_with("dead:") { return effects + typing(text_of(outcome)) }
   @accent = outcome
   effects
 }
 
 pub fn Machine.flush_accent(edit self) -> List<Effect> {
-  if @accent.take() is some(accent) { [:typed(char_of(accent))] } else { [] }
+  if @accent.take() is some(accent) { typing(text_of(accent)) } else { [] }
 }
 
-// The characters that some series of presses types, with no accent that fails to combine.
-pub fn Machine.repertoire(self) -> Set<Char> {
+// The texts that one key types, alone or after accents that combine with it.
+pub fn Machine.repertoire(self) -> Set<Text> {
   var pressable = Set<Text>()
   for key in KeyCode.all.filter(key => key.kind is :writing | :keypad) {
     for state in 0..8 {
@@ -210,5 +211,5 @@ pub fn Machine.repertoire(self) -> Set<Char> {
     if reached.size == before { break }
   }
 
-  Set.of(reached.keys().filter(word => not word.starts_with("dead:")).map(word => char_of(word)))
+  Set.of(reached.keys().filter(word => not word.starts_with("dead:")).map(word => text_of(word)))
 }

@@ -3,7 +3,7 @@
 
 import keybridge { KeyCode, Locks, Output, Repeats, Translator, parse_layout }
 import random
-import ./machine { Commands, Effect, Machine, char_of, no_commands }
+import ./machine { Commands, Effect, Machine, no_commands, text_of, typing }
 
 type Step =
   | press(KeyCode)
@@ -17,7 +17,7 @@ type Session {
   translator: Translator,
   local: Machine,
   remote: Machine,
-  repertoire: Set<Char>,
+  repertoire: Set<Text>,
   repeats: Repeats,
   has_focus: Bool = true,
   // The remote key that each local key's latest press left down.
@@ -53,7 +53,7 @@ fn Session.play(edit self, step: Step) {
       expect @remote.down.filter(held => held.kind != :modifier) == before
     }
     :paste(text) => {
-      meant = @local.flush_accent() + text.char_list().map(typed => Effect.typed(typed))
+      meant = @local.flush_accent() + typing(text)
       @expect_arrival(meant, @translator.type_text(text))
     }
     :leave => {
@@ -95,28 +95,64 @@ fn Session.expect_arrival(edit self, meant: [Effect], output: Output) {
     }
   }
 
-  var expected = List<Effect>(), missing = List<Char>()
-  for effect in meant {
-    match effect {
-      :typed(char) if not @repertoire.has(char) => missing.push(char)
-      :shortcut(commands, char) if not @has_shortcut(commands, char) => missing.push(char)
-      :function(commands, shift, key)
-          if commands != no_commands and @remote.would_do(key) != [effect] => {
-        if @local.plain_word(key) is some(word) { missing.push(char_of(word)) }
-      }
-      :function(commands, shift, key) => {
-        sent = if @remote.would_do(key) == [effect] { key } else { printed_on(key) else continue }
+  // Any text comes first, and then at most one shortcut or key that goes by position.
+  chars = meant.filter_map(effect => if effect is :typed(char) { some(char) } else { none })
+  var last = Outcome {}
+  if meant.size > chars.size { last = @outcome_of(meant[chars.size], output) }
+  allowed = @best_outcomes(chars).map(text => text.then(last))
+  expect allowed.has(Outcome { arrived, missing: output.missing })
+}
 
-        // The remote machine repeats this one for itself.
-        is_repeating =
-          @repeats == :by_remote and @remote.down.has(sent) and not output.events.has(:down(sent))
-        if not is_repeating { expected.push(:function(commands, shift, sent)) }
-      }
-      else => expected.push(effect)
+// What the remote machine's programs see, and what's reported in place of the rest.
+data Outcome { arrived: List<Effect> = [], missing: List<Char> = [] }
+
+fn Outcome.then(self, next: Outcome) -> Outcome {
+  Outcome { arrived: @arrived + next.arrived, missing: @missing + next.missing }
+}
+
+// Tries every way to type some of these characters, and keeps the ways that leave out the fewest.
+// There can be several only if a key types several characters.
+fn Session.best_outcomes(self, chars: [Char]) -> List<Outcome> {
+  if chars.is_empty() { return [Outcome {}] }
+
+  var outcomes = List<Outcome>(), piece = ""
+  for at, char in chars {
+    piece.push_char(char)
+    if @repertoire.has(piece) {
+      first = Outcome { arrived: typing(piece) }
+      outcomes.append(@best_outcomes(chars[at + 1..]).map(rest => first.then(rest)))
     }
   }
 
-  expect arrived == expected and output.missing == missing
+  skipped = Outcome { missing: [chars[0]] }
+  outcomes.append(@best_outcomes(chars[1..]).map(rest => skipped.then(rest)))
+  fewest = outcomes.map(outcome => outcome.missing.size).min()
+  outcomes.filter(outcome => outcome.missing.size == fewest)
+}
+
+// What should become of a shortcut, or of a key that goes by position.
+fn Session.outcome_of(self, meant: Effect, output: Output) -> Outcome {
+  match meant {
+    :typed(_) => panic("text came after another key")
+    :shortcut(commands, name) => if @has_shortcut(commands, name) {
+      Outcome { arrived: [meant] }
+    } else {
+      Outcome { missing: name.char_list() }
+    }
+    :function(commands, shift, key) => {
+      is_same_there = @remote.would_do(key) == [meant]
+      if commands != no_commands and not is_same_there {
+        return Outcome { missing: text_of(@local.plain_word(key) else "").char_list() }
+      }
+
+      sent = if is_same_there { key } else { printed_on(key) else return Outcome {} }
+
+      // The remote machine repeats this one for itself.
+      is_repeating =
+        @repeats == :by_remote and @remote.down.has(sent) and not output.events.has(:down(sent))
+      Outcome { arrived: if is_repeating { [] } else { [:function(commands, shift, sent)] } }
+    }
+  }
 }
 
 // What a keypad key has printed below its digit.
@@ -134,7 +170,7 @@ table printed_on(key: KeyCode) -> KeyCode? {
   else            => none
 }
 
-fn Session.has_shortcut(self, commands: Commands, char: Char) -> Bool {
+fn Session.has_shortcut(self, commands: Commands, name: Str) -> Bool {
   is_windows = @remote.is_windows()
   is_control_alt = is_windows and commands.control and commands.alt and not commands.meta
   KeyCode.all.any(
@@ -145,14 +181,15 @@ fn Session.has_shortcut(self, commands: Commands, char: Char) -> Bool {
       }
 
       [@remote.shortcut_word(key, shift, false), if is_windows { none } else { second }].any(
-        word => word is some(found) and char_of(found) == char
+        word => word is some(found) and text_of(found) == name
       )
     })
   )
 }
 
 // Few keys and few symbols, so that they collide often.
-const words: List<Text> = "a A b B é @ ^ 1 space dead:´ dead:^ none".words().map(word => copy word)
+const words: List<Text> =
+  "a A b B é @ ^ 1 space text:ab text:AB text:b@ dead:´ dead:^ none".words().map(word => copy word)
 
 const typing_keys: List<KeyCode> = [
   :a,
@@ -204,8 +241,8 @@ fn random_layout(edit rng: random.Rng) -> Text {
   }
 
   for accent in ["´", "^"] {
-    for next in ["a", "B", "space", "dead:´"] {
-      outcome = pick(edit rng, ["é", "â", "@", "dead:^", "", ""])
+    for next in ["a", "B", "space", "text:ab", "dead:´"] {
+      outcome = pick(edit rng, ["é", "â", "@", "text:^a", "dead:^", "", ""])
       if not outcome.is_empty() { text.add("accent {accent} {next} {outcome}\n") }
     }
   }
@@ -225,7 +262,7 @@ fn random_step(edit rng: random.Rng, held: [KeyCode]) -> Step {
       random_locks(edit rng),
       if rng.below(2) == 0 { random_locks(edit rng) } else { none },
     )
-    3 | 4 => :paste(pick(edit rng, ["", "aéB", "â^´@ "]))
+    3 | 4 => :paste(pick(edit rng, ["", "aéB", "â^´@ ", "^ab@", "ABab"]))
     5 => :release(pick(edit rng, typing_keys + other_keys))
     6..=11 => :press(pick(edit rng, other_keys))
     12..=24 if not held.is_empty() => :release(pick(edit rng, held))
