@@ -123,8 +123,9 @@ pub fn Layout.symbol(self, key: KeyCode, level: Level, locks: Locks) -> Symbol? 
 }
 
 // What an accent and the next key give together, or none if they don't combine. Unless the layout
-// says otherwise, a space gives the accent alone.
+// says otherwise, a space gives the accent alone. Enter and Tab never combine, whatever it says.
 pub fn Layout.combine(self, accent: Char, next: Symbol) -> Symbol? {
+  if next == :text("\n") or next == :text("\t") { return none }
   if @combinations.get((accent, next)) is some(combined) { return combined }
   if next == :text(" ") { :text("{accent}") } else { none }
 }

@@ -54,3 +54,9 @@ test "local accents can be chained" {
   var translator = Translator(greek, parse_layout("KeyX ΐ"))
   expect play(edit translator, "a b i") == "x"
 }
+
+test "Enter and Tab are never pressed to finish an accent, since they'd act as themselves" {
+  remote = parse_layout("KeyA dead:´\naccent ´ U+000A x  U+0009 y")
+  var translator = Translator(us(), remote)
+  expect play(edit translator, "x y") == "?x ?y"
+}

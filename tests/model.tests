@@ -53,7 +53,7 @@ fn Session.play(edit self, step: Step) {
       expect @remote.down.filter(held => held.kind != :modifier) == before
     }
     :paste(text) => {
-      meant = @local.flush_accent() + typing(text)
+      meant = @local.flush_accent() + typing(text.split_text("\r\n").list().join("\n"))
       @expect_arrival(meant, @translator.type_text(text))
     }
     :leave => {
@@ -118,16 +118,21 @@ fn Session.best_outcomes(self, chars: [Char]) -> List<Outcome> {
   var outcomes = List<Outcome>(), piece = ""
   for at, char in chars {
     piece.push_char(char)
-    if @repertoire.has(piece) {
-      first = Outcome { arrived: typing(piece) }
-      outcomes.append(@best_outcomes(chars[at + 1..]).map(rest => first.then(rest)))
-    }
+    first = Outcome { arrived: @arrival_of(piece) else continue }
+    outcomes.append(@best_outcomes(chars[at + 1..]).map(rest => first.then(rest)))
   }
 
   skipped = Outcome { missing: [chars[0]] }
   outcomes.append(@best_outcomes(chars[1..]).map(rest => skipped.then(rest)))
   fewest = outcomes.map(outcome => outcome.missing.size).min()
   outcomes.filter(outcome => outcome.missing.size == fewest)
+}
+
+// What arrives for a text that one key can finish.
+fn Session.arrival_of(self, piece: Str) -> List<Effect>? {
+  if piece == "\n" { return [Effect.function(no_commands, false, :enter)] }
+  if piece == "\t" { return [Effect.function(no_commands, false, :tab)] }
+  if @repertoire.has(piece) { typing(piece) } else { none }
 }
 
 // What should become of a shortcut, or of a key that goes by position.
@@ -241,7 +246,7 @@ fn random_layout(edit rng: random.Rng) -> Text {
   }
 
   for accent in ["´", "^"] {
-    for next in ["a", "B", "space", "text:ab", "dead:´"] {
+    for next in ["a", "B", "space", "text:ab", "dead:´", "U+000A"] {
       outcome = pick(edit rng, ["é", "â", "@", "text:^a", "dead:^", "", ""])
       if not outcome.is_empty() { text.add("accent {accent} {next} {outcome}\n") }
     }
@@ -262,7 +267,7 @@ fn random_step(edit rng: random.Rng, held: [KeyCode]) -> Step {
       random_locks(edit rng),
       if rng.below(2) == 0 { random_locks(edit rng) } else { none },
     )
-    3 | 4 => :paste(pick(edit rng, ["", "aéB", "â^´@ ", "^ab@", "ABab"]))
+    3 | 4 => :paste(pick(edit rng, ["", "aéB", "â^´@ ", "^ab@", "ABab", "a\r\n\t\r\n"]))
     5 => :release(pick(edit rng, typing_keys + other_keys))
     6..=11 => :press(pick(edit rng, other_keys))
     12..=24 if not held.is_empty() => :release(pick(edit rng, held))
