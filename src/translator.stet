@@ -17,7 +17,7 @@ pub type Repeats =
   // The remote machine repeats a key only when it's sent `down` again.
   | forwarded
   // It repeats any key that stays down, as it does with a USB keyboard. That would be without the
-  // borrowed modifiers, so a key that's chosen by its character is tapped, and never held.
+  // borrowed modifiers, so a key that could type is tapped, and never held.
   | by_remote
 
 pub type Translator {
@@ -207,7 +207,7 @@ fn Translator.press_shortcut(edit self, key: KeyCode) -> List<Char> {
     modifiers = @remote_layout.command_keys(@remote.modifiers).union(@remote.keys_for(chord.level))
     if @is_remote_shortcut(chord, modifiers) {
       @remote.set_modifiers(modifiers)
-      @send_chord(chord, key)
+      @send_key(chord.key, key)
       return []
     }
   }
@@ -290,7 +290,7 @@ fn Translator.send_text(edit self, text: Str, pressed: KeyCode?) -> List<Char> {
 
     @remote.prepare_to_type(chord.level, chord.locks(@remote.locks))
     if index == spelling.symbols.size - 1 and pressed is some(holder) {
-      @send_chord(chord, holder)
+      @send_key(chord.key, holder)
     } else {
       // Otherwise the last press would be a repeat, which the remote machine may ignore.
       if pressed is some(holder) { @remote.release(holder) }
@@ -301,20 +301,26 @@ fn Translator.send_text(edit self, text: Str, pressed: KeyCode?) -> List<Char> {
   spelling.missing
 }
 
-// Presses a chord's key, once its modifiers are in place.
-fn Translator.send_chord(edit self, chord: Chord, holder: KeyCode) {
+// Presses a key that could type, once its modifiers are in place.
+fn Translator.send_key(edit self, key: KeyCode, holder: KeyCode) {
   match @repeats {
-    :forwarded => @remote.hold(chord.key, holder)
+    :forwarded => @remote.hold(key, holder)
     :by_remote => {
       @remote.release(holder)
-      @remote.tap(chord.key)
+      @remote.tap(key)
     }
   }
 }
 
+// Space or a keypad key would start to type if a modifier were let go while it's down, so only a
+// function key is left for the remote machine to repeat.
 fn Translator.send_position(edit self, key: KeyCode, holder: KeyCode) {
   is_repeating = @repeats == :by_remote and @remote.holders.get(key) == holder
-  if not is_repeating { @remote.hold(key, holder) }
+  if holder.kind != :function {
+    @send_key(key, holder)
+  } else if not is_repeating {
+    @remote.hold(key, holder)
+  }
 }
 
 fn Translator.remote_level(self) -> Level { @remote_layout.level(@remote.modifiers) }

@@ -76,6 +76,14 @@ fn Session.play(edit self, step: Step) {
   expect @remote.alt_graph()
     == (@local.alt_graph() and @remote.has_alt_graph() and not @remote.is_windows())
   expect @remote.locks == @local.locks and @remote.accent is none
+
+  // Such a machine may repeat a key at any time, so what that types would be its own choice.
+  if @repeats == :by_remote {
+    for key in @remote.down {
+      expect @remote.would_do(key) is some(effects)
+        and not effects.any(effect => effect is :typed(_))
+    }
+  }
 }
 
 // Sends the output to the remote machine, and compares what that does with what was meant.
@@ -154,7 +162,7 @@ fn Session.outcome_of(self, meant: Effect, output: Output) -> Outcome {
 
       // The remote machine repeats this one for itself.
       is_repeating =
-        @repeats == :by_remote and @remote.down.has(sent) and not output.events.has(:down(sent))
+        @repeats == :by_remote and @chosen.get(key) == sent and not output.events.has(:down(sent))
       Outcome { arrived: if is_repeating { [] } else { [:function(commands, shift, sent)] } }
     }
   }

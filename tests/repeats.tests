@@ -16,3 +16,11 @@ test "a key that goes by position is held, and left to repeat there" {
   expect play(edit translator, "+backspace +backspace +backspace") == "+backspace"
   expect play(edit translator, "-backspace") == "-backspace"
 }
+
+test "Space and the keypad aren't left down, where letting go of a modifier would make them type" {
+  var translator = Translator(german(), us(), :by_remote)
+  expect play(edit translator, "num_lock +shift_left +numpad_decimal -shift_left +numpad_decimal")
+    == "num_lock +shift_left numpad_decimal -shift_left comma"
+  expect play(edit translator, "+control_left +space +space -control_left")
+    == "+control_left space space -control_left"
+}
