@@ -4,6 +4,7 @@
 - **Is Ctrl+Shift+7 on a German keyboard "Ctrl+/" or "Ctrl+Shift+7"?** Programs disagree. It's taken as the character, Ctrl+/, since otherwise that shortcut couldn't be sent at all.
 - **What if the remote keyboard has no key for a shortcut's character,** as with Ctrl+ü on a US one? The key in the same place could run some other command, so nothing is sent, and the character is reported.
 - **What does a release lift if its key is already up?** Two local keys can choose the same remote key. The later press has to lift it to press it again, so it takes the key over, and the earlier key's release sends nothing.
+- **Should the same layout at both ends send every key in its own place?** It doesn't. An accent key would be left waiting on the remote machine, where a change of focus couldn't drop it, and it would spoil the next character. A game uses `samples.by_position()`.
 
 ## Rules that must always hold
 1. What I type arrives as the same characters. If the remote layout can't produce one, I'm told, and nothing arrives in its place.
