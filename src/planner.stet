@@ -2,6 +2,7 @@
 
 import ./keys { KeyCode, Locks }
 import ./layout { Layout, Level, Symbol }
+import ./strokes { ending_in, is_split, just, spelled_by }
 
 // One press, with the state that it needs. `is_locked` is about the one lock that affects the key.
 pub data Chord { key: KeyCode, level: Level, is_locked: Bool }
@@ -15,6 +16,10 @@ pub fn Chord.locks(self, current: Locks) -> Locks {
   }
 }
 
+pub spec fn Chord.symbol(self, layout: Layout) -> Symbol? {
+  layout.symbol(@key, @level, @locks(Locks {}))
+}
+
 // The symbols to type for a text, in order, and the characters that they leave out.
 pub data Spelling { symbols: List<Symbol> = [], missing: List<Char> = [] }
 
@@ -25,15 +30,29 @@ pub type Planner {
   // waiting.
   pieces: Map<List<Char>, List<Symbol>>,
   longest_piece: Int,
+  pub readonly layout: ProofOnly<Layout>,
+}
+  claim are_chords_right(@layout, @chords)
+  claim every piece, way in @pieces { spelled_by(@layout, way) == just(piece) }
+
+spec fn are_chords_right(layout: Layout, chords: Map<Symbol, List<Chord>>) -> Bool {
+  every symbol, ways in chords {
+    every chord in ways { chord.symbol(layout) == symbol }
+  }
 }
 
 pub fn Planner.new(layout: Layout) -> Planner {
+  claim identical(result.layout, layout)
+
   chords = list_chords(layout)
   pieces = list_pieces(layout, chords.keys())
-  Planner { chords, pieces, longest_piece: pieces.map((piece, _) => piece.size).max() else 0 }
+  longest_piece = pieces.map((piece, _) => piece.size).max() else 0
+  Planner { chords, pieces, longest_piece, layout: proof_only(layout) }
 }
 
 fn list_chords(layout: Layout) -> Map<Symbol, List<Chord>> {
+  claim are_chords_right(layout, result)
+
   var chords = Map<Symbol, List<Chord>>()
   for key in KeyCode.all {
     for level in Level.all {
@@ -52,15 +71,25 @@ fn list_chords(layout: Layout) -> Map<Symbol, List<Chord>> {
 // A breadth-first search over the accents that can be left waiting. It uses only the combinations
 // that the layout has, since systems differ in what they do with an accent that doesn't combine.
 fn list_pieces(layout: Layout, symbols: [Symbol]) -> Map<List<Char>, List<Symbol>> {
+  claim every piece, way in result { spelled_by(layout, way) == just(piece) }
+
   var found = Found {}, searched = 0
-  for symbol in symbols { found.add(symbol, [symbol]) }
+  for symbol in symbols {
+    invariant found.is_right(layout)
+
+    found.add(symbol, [symbol])
+  }
 
   // A space goes first, as it's the one way to an accent alone that every system has.
   followers = symbols.sorted_by(symbol => symbol != :text(" "))
   while searched < found.accents.size {
+    invariant found.is_right(layout)
+
     accent = found.accents.key_at(searched)
     start = found.accents.value_at(searched)
     for next in followers {
+      invariant found.is_right(layout)
+
       if layout.combine(accent, next) is some(combined) { found.add(combined, start + [next]) }
     }
 
@@ -75,6 +104,11 @@ type Found {
   accents: Map<Char, List<Symbol>> = Map(),
 }
 
+spec fn Found.is_right(self, layout: Layout) -> Bool {
+  (every piece, way in @pieces { spelled_by(layout, way) == just(piece) })
+    and every accent, way in @accents { spelled_by(layout, way) == ending_in([], :accent(accent)) }
+}
+
 // Keeps the first way that's found to each result.
 fn Found.add(edit self, outcome: Symbol, take way: List<Symbol>) {
   match outcome {
@@ -86,6 +120,11 @@ fn Found.add(edit self, outcome: Symbol, take way: List<Symbol>) {
 // Spells a text so that as few characters as possible are missing. A key may type several
 // characters, so taking the longest piece each time could strand one that had a way.
 pub fn Planner.spell(self, text: Str) -> Spelling {
+  // The symbols type the text, apart from the missing characters, and leave no accent waiting.
+  claim spelled_by(@layout, result.symbols) is some(typed)
+    and typed.accent is none
+    and is_split(text.chars.remaining(), typed.text, result.missing)
+
   chars = text.char_list()
 
   // For the text from each position on: how many characters are lost, and the size of the piece to
@@ -102,13 +141,21 @@ pub fn Planner.spell(self, text: Str) -> Spelling {
   }
 
   var spelling = Spelling {}, at = 0
+  spec var kept: [Char] = []
   while at < chars.size {
+    invariant spelled_by(@layout, spelling.symbols) == just(kept)
+    invariant at <= chars.size and is_split(chars[..at], kept, spelling.missing)
+
     if sizes[at] == 0 {
       spelling.missing.push(chars[at])
       at += 1
     } else {
-      spelling.symbols.extend(@pieces[chars[at..at + sizes[at]]])
-      at += sizes[at]
+      piece = chars[at..at + sizes[at]]
+      proof strokes.spelling_more(@layout, spelling.symbols, @pieces[piece], kept)
+      proof strokes.keeping_more(chars[..at], kept, spelling.missing, piece)
+      spec kept = kept + piece
+      spelling.symbols.extend(@pieces[piece])
+      at += piece.size
     }
   }
 
@@ -124,6 +171,8 @@ pub fn Planner.chord(
   locks: Locks,
   pressed: KeyCode?,
 ) -> Chord? {
+  claim if result is some(chord) { chord.symbol(@layout) == symbol }
+
   chords = try @chords.get(symbol)
   try chords.min_by(chord => cost(chord, level, locks, pressed))
 }
