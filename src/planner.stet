@@ -1,8 +1,10 @@
 // Works out which presses give a text on a layout.
 
+part proofs/planner
+
 import ./keys { KeyCode, Locks }
 import ./layout { Layout, Level, Symbol }
-import ./strokes { ending_in, is_split, just, spelled_by }
+import ./strokes { Stroke, can_type, ending_in, is_split, just, spelled_by, typed_by, typed_symbol }
 
 // One press, with the state that it needs. `is_locked` is about the one lock that affects the key.
 pub data Chord { key: KeyCode, level: Level, is_locked: Bool }
@@ -32,36 +34,61 @@ pub type Planner {
   longest_piece: Int,
   pub readonly layout: ProofOnly<Layout>,
 }
-  claim are_chords_right(@layout, @chords)
+  claim are_chords_right(@layout, @chords) and has_every_chord(@layout, @chords)
   claim every piece, way in @pieces { spelled_by(@layout, way) == just(piece) }
-
-spec fn are_chords_right(layout: Layout, chords: Map<Symbol, List<Chord>>) -> Bool {
-  every symbol, ways in chords {
-    every chord in ways { chord.symbol(layout) == symbol }
-  }
-}
+  claim every piece, _ in @pieces { piece.size <= @longest_piece }
+  claim has_every_piece(@layout, @pieces)
 
 pub fn Planner.new(layout: Layout) -> Planner {
   claim identical(result.layout, layout)
 
   chords = list_chords(layout)
+  prove every stroke: Stroke {
+    if typed_symbol(layout, stroke) is some(symbol) { chords.keys().has(symbol) }
+  } by {
+    has_a_chord(layout, chords, stroke)
+  }
+
   pieces = list_pieces(layout, chords.keys())
   longest_piece = pieces.map((piece, _) => piece.size).max() else 0
   Planner { chords, pieces, longest_piece, layout: proof_only(layout) }
 }
 
 fn list_chords(layout: Layout) -> Map<Symbol, List<Chord>> {
-  claim are_chords_right(layout, result)
+  claim are_chords_right(layout, result) and has_every_chord(layout, result)
 
   var chords = Map<Symbol, List<Chord>>()
-  for key in KeyCode.all {
-    for level in Level.all {
-      for is_locked in [false, true] {
-        chord = Chord { key, level, is_locked }
-        if layout.symbol(key, level, chord.locks(Locks {})) is some(symbol) {
-          chords.get_or_insert(symbol, []).push(chord)
+  candidates = all_chords()
+  for at, chord in candidates {
+    invariant are_chords_right(layout, chords)
+    invariant every done in candidates[..at] { is_listed(layout, chords, done) }
+
+    if layout.symbol(chord.key, chord.level, chord.locks(Locks {})) is some(symbol) {
+      chords.get_or_insert(symbol, []).push(chord)
+    }
+  }
+
+  chords
+}
+
+fn all_chords() -> List<Chord> {
+  claim every chord: Chord { result.has(chord) }
+
+  var chords = List<Chord>()
+  for key_at, key in KeyCode.all {
+    invariant every chord: Chord {
+      if Int(chord.key) < key_at { chords.has(chord) }
+    }
+
+    for level_at, level in Level.all {
+      invariant every chord: Chord {
+        if Int(chord.key) < key_at or (chord.key == key and Int(chord.level) < level_at) {
+          chords.has(chord)
         }
       }
+
+      chords.push(Chord { key, level, is_locked: false })
+      chords.push(Chord { key, level, is_locked: true })
     }
   }
 
@@ -71,11 +98,16 @@ fn list_chords(layout: Layout) -> Map<Symbol, List<Chord>> {
 // A breadth-first search over the accents that can be left waiting. It uses only the combinations
 // that the layout has, since systems differ in what they do with an accent that doesn't combine.
 fn list_pieces(layout: Layout, symbols: [Symbol]) -> Map<List<Char>, List<Symbol>> {
+  proved require every stroke: Stroke {
+    if typed_symbol(layout, stroke) is some(symbol) { symbols.has(symbol) }
+  }
+
   claim every piece, way in result { spelled_by(layout, way) == just(piece) }
+  claim has_every_piece(layout, result)
 
   var found = Found {}, searched = 0
-  for symbol in symbols {
-    invariant found.is_right(layout)
+  for at, symbol in symbols {
+    invariant found.is_right(layout) and every done in symbols[..at] { found.has(done) }
 
     found.add(symbol, [symbol])
   }
@@ -83,17 +115,27 @@ fn list_pieces(layout: Layout, symbols: [Symbol]) -> Map<List<Char>, List<Symbol
   // A space goes first, as it's the one way to an accent alone that every system has.
   followers = symbols.sorted_by(symbol => symbol != :text(" "))
   while searched < found.accents.size {
-    invariant found.is_right(layout)
+    invariant found.is_right(layout) and found.is_searched(layout, symbols, searched)
 
     accent = found.accents.key_at(searched)
     start = found.accents.value_at(searched)
-    for next in followers {
-      invariant found.is_right(layout)
+    for at, next in followers {
+      invariant found.is_right(layout) and found.is_searched(layout, symbols, searched)
+      invariant searched < found.accents.size and found.accents.key_at(searched) == accent
+      invariant every done in followers[..at] {
+        if layout.combine(accent, done) is some(combined) { found.has(combined) }
+      }
 
       if layout.combine(accent, next) is some(combined) { found.add(combined, start + [next]) }
     }
 
     searched += 1
+  }
+
+  prove every presses: List<Stroke> {
+    if typed_by(layout, presses) is some(typed) { is_made_of(found.pieces, typed.text) }
+  } by {
+    nothing_else_is_typed(layout, symbols, found, presses)
   }
 
   found.pieces
@@ -104,13 +146,15 @@ type Found {
   accents: Map<Char, List<Symbol>> = Map(),
 }
 
-spec fn Found.is_right(self, layout: Layout) -> Bool {
-  (every piece, way in @pieces { spelled_by(layout, way) == just(piece) })
-    and every accent, way in @accents { spelled_by(layout, way) == ending_in([], :accent(accent)) }
-}
-
 // Keeps the first way that's found to each result.
 fn Found.add(edit self, outcome: Symbol, take way: List<Symbol>) {
+  claim @has(outcome) and every other: Symbol {
+    if (old self).has(other) { @has(other) }
+  }
+
+  claim @accents.size >= old @accents.size
+    and every at in 0..old @accents.size { @accents.key_at(at) == (old @accents).key_at(at) }
+
   match outcome {
     :text(text) => _ = @pieces.get_or_insert(text.char_list(), way)
     :accent(accent) => _ = @accents.get_or_insert(accent, way)
@@ -125,14 +169,27 @@ pub fn Planner.spell(self, text: Str) -> Spelling {
     and typed.accent is none
     and is_split(text.chars.remaining(), typed.text, result.missing)
 
+  // Nothing is missing from a text that can be typed, and nor is a character that can be.
+  claim if can_type(@layout, text.chars.remaining()) { result.missing == [] }
+  claim every char in result.missing { not can_type(@layout, [char]) }
+
   chars = text.char_list()
 
   // For the text from each position on: how many characters are lost, and the size of the piece to
   // start with. That's 0 if the first character is lost.
   var lost = List.filled(chars.size + 1, 0), sizes = List.filled(chars.size, 0)
   for at in reverse 0..chars.size {
+    invariant lost[chars.size] == 0
+      and every done in at..chars.size { @is_best_at(chars, lost, sizes, done) }
+    invariant every left in 0..at { sizes[left] == 0 }
+
     lost[at] = lost[at + 1] + 1
-    for size in 1..=min(@longest_piece, chars.size - at) {
+    for size in 1..min(@longest_piece, chars.size - at) + 1 {
+      invariant lost[chars.size] == 0
+        and every done in at + 1..chars.size { @is_best_at(chars, lost, sizes, done) }
+      invariant every left in 0..at { sizes[left] == 0 }
+      invariant @is_best_before(chars, lost, sizes, at, at + size)
+
       if lost[at + size] <= lost[at] and @pieces.has(chars[at..at + size]) {
         lost[at] = lost[at + size]
         sizes[at] = size
@@ -140,11 +197,14 @@ pub fn Planner.spell(self, text: Str) -> Spelling {
     }
   }
 
+  proof @loses_nothing(chars, lost, sizes, chars.size)
   var spelling = Spelling {}, at = 0
   spec var kept: [Char] = []
   while at < chars.size {
     invariant spelled_by(@layout, spelling.symbols) == just(kept)
     invariant at <= chars.size and is_split(chars[..at], kept, spelling.missing)
+    invariant spelling.missing.size + lost[at] == lost[0]
+    invariant every char in spelling.missing { not is_made_of(@pieces, [char]) }
 
     if sizes[at] == 0 {
       spelling.missing.push(chars[at])

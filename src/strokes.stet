@@ -75,7 +75,11 @@ pub spec fn typed_by(layout: Layout, strokes: [Stroke]) -> Typed? {
   typed_next(layout, before, try typed_symbol(layout, last))
 }
 
-// The same, given the strokes' symbols.
+pub spec fn can_type(layout: Layout, text: [Char]) -> Bool {
+  any strokes: List<Stroke> { typed_by(layout, strokes) == just(text) }
+}
+
+// The same as `typed_by`, given the strokes' symbols.
 pub spec fn spelled_by(layout: Layout, symbols: [Symbol]) -> Typed? {
   last = symbols.last() else return just([])
   typed_next(layout, try spelled_by(layout, symbols[..symbols.size - 1]), last)
