@@ -2,6 +2,7 @@
 
 import ./keys { KeyCode, Locks }
 import ./layout { Level }
+import ./strokes { Modifiers, Stroke, modifiers_among }
 
 // A `down` for a key that's already down is an auto-repeat.
 pub type Event = down(KeyCode) | up(KeyCode)
@@ -64,6 +65,45 @@ pub spec fn is_left_down(events: [Event], key: KeyCode) -> Bool {
   }
 }
 
+spec fn modifiers_after(events: [Event]) -> Modifiers {
+  Modifiers {
+    shift: is_left_down(events, :shift_left) or is_left_down(events, :shift_right),
+    control_left: is_left_down(events, :control_left),
+    control_right: is_left_down(events, :control_right),
+    alt_left: is_left_down(events, :alt_left),
+    alt_right: is_left_down(events, :alt_right),
+    meta: is_left_down(events, :meta_left) or is_left_down(events, :meta_right),
+  }
+}
+
+// The strokes that these events make, on a machine that began with the `first` locks and has had
+// the `earlier` events since. A repeat is a stroke too.
+pub spec fn strokes_in(events: [Event], earlier: [Event], first: Locks) -> [Stroke] {
+  last = events.last() else return []
+  before = events[..events.size - 1]
+  if last is :down(key) and key.kind is not :modifier | :lock {
+    // Toggling is its own inverse, so `locks_before` also gives the locks after.
+    locks = locks_before(earlier + before, first)
+    stroke = Stroke { key, modifiers: modifiers_after(earlier + before), locks }
+    return strokes_in(before, earlier, first) + [stroke]
+  }
+
+  strokes_in(before, earlier, first)
+}
+
+// The strokes among the events that haven't been taken yet.
+pub spec fn Remote.strokes(self) -> [Stroke] { strokes_in(@unsent, @sent, @first_locks()) }
+
+// The stroke that a press of this key would be now.
+pub spec fn Remote.stroke(self, key: KeyCode) -> Stroke {
+  Stroke { key, modifiers: modifiers_among(@modifiers), locks: @locks }
+}
+
+// Whether all that has been pressed since `before` is this key, with the modifiers as they were.
+spec fn Remote.has_pressed(self, before: Remote, key: KeyCode) -> Bool {
+  @strokes() == before.strokes() + if key.kind == :lock { [] } else { [before.stroke(key)] }
+}
+
 pub fn Remote.new() -> Remote { Remote {} }
 
 // Returns the events since the last call.
@@ -78,13 +118,21 @@ pub fn Remote.set_modifiers(edit self, wanted: Set<KeyCode>) {
   proved require every key in wanted { key.kind == :modifier }
   claim every key: KeyCode { @modifiers.has(key) == wanted.has(key) }
   claim identical(self, Remote { ..old self, modifiers: @modifiers, unsent: @unsent })
+  claim @strokes() == (old self).strokes()
 
+  spec first = @first_locks()
   for key in @modifiers.difference(wanted) {
+    invariant strokes_in(@unsent, @sent, first) == (old self).strokes()
+    invariant locks_before(@sent + @unsent, @locks) == first
+
     @modifiers.swap_remove(key)
     @unsent.push(:up(key))
   }
 
   for key in wanted {
+    invariant strokes_in(@unsent, @sent, first) == (old self).strokes()
+    invariant locks_before(@sent + @unsent, @locks) == first
+
     if @modifiers.add(key) { @unsent.push(:down(key)) }
   }
 }
@@ -94,6 +142,7 @@ pub fn Remote.set_modifiers(edit self, wanted: Set<KeyCode>) {
 pub fn Remote.set_locks(edit self, wanted: Locks) {
   claim @locks == wanted and @follows(old self, none)
   claim if old @locks == wanted { identical(self, old self) }
+  claim @strokes() == (old self).strokes()
 
   if @locks == wanted { return }
   @set_modifiers(Set())
@@ -104,7 +153,8 @@ pub fn Remote.set_locks(edit self, wanted: Locks) {
 
 // Sets these locks, and leaves down the modifiers of this level and no others.
 pub fn Remote.prepare_to_type(edit self, level: Level, locks: Locks) {
-  claim @follows(old self, none)
+  claim @follows(old self, none) and @strokes() == (old self).strokes()
+  claim @locks == locks and modifiers_among(@modifiers) == strokes.modifiers_for(level)
 
   // On Linux, a lock doesn't go off until its key is up.
   @lift(:caps_lock)
@@ -115,6 +165,9 @@ pub fn Remote.prepare_to_type(edit self, level: Level, locks: Locks) {
 
 // The modifier keys that choose a level. A Shift key that's down already is kept.
 pub fn Remote.keys_for(self, level: Level) -> Set<KeyCode> {
+  claim every key in result { key.kind == :modifier }
+  claim modifiers_among(result) == strokes.modifiers_for(level)
+
   var wanted = Set<KeyCode>()
   if level.has_shift {
     if @modifiers.has(:shift_right) { wanted.add(:shift_right) }
@@ -131,7 +184,7 @@ pub fn Remote.report_locks(edit self, locks: Locks) { @locks = locks }
 // Presses a key and lets it go.
 pub fn Remote.tap(edit self, key: KeyCode) {
   require key.kind != :modifier
-  claim @follows(old self, none)
+  claim @follows(old self, none) and @has_pressed(old self, key)
 
   @lift(key)
   @unsent.push(:down(key))
@@ -143,7 +196,7 @@ pub fn Remote.tap(edit self, key: KeyCode) {
 // If another does, the key is lifted first, so that the press counts.
 pub fn Remote.hold(edit self, key: KeyCode, holder: KeyCode) {
   require key.kind != :modifier
-  claim @follows(old self, holder)
+  claim @follows(old self, holder) and @has_pressed(old self, key)
 
   if @holders.get(key) != holder {
     @release(holder)
@@ -162,8 +215,11 @@ pub fn Remote.release(edit self, holder: KeyCode) {
       == if (old @holders).get(key) == holder { none } else { (old @holders).get(key) }
   }
 
+  claim @strokes() == (old self).strokes()
+
   before = copy @holders
   for key, held_by in before {
+    invariant @strokes() == (old self).strokes()
     invariant every other: KeyCode {
       is_lifted = before.get(other) == holder and not _rest.has(other)
       @holders.get(other) == if is_lifted { none } else { before.get(other) }
@@ -176,11 +232,19 @@ pub fn Remote.release(edit self, holder: KeyCode) {
 // Lifts every key. The modifiers go last, or a key that's still down could repeat without them.
 pub fn Remote.release_all(edit self) {
   claim every key: KeyCode { not @holders.has(key) and not @modifiers.has(key) }
+  claim @strokes() == (old self).strokes()
 
-  for key in @holders.keys() { @lift(key) }
+  for key in @holders.keys() {
+    invariant @strokes() == (old self).strokes()
+
+    @lift(key)
+  }
+
   @set_modifiers(Set())
 }
 
 pub fn Remote.lift(edit self, key: KeyCode) {
+  claim @strokes() == (old self).strokes()
+
   if @holders.swap_remove(key) is not none { @unsent.push(:up(key)) }
 }

@@ -18,6 +18,17 @@ pub data Modifiers {
   meta: Bool,
 }
 
+pub spec fn modifiers_among(down: Set<KeyCode>) -> Modifiers {
+  Modifiers {
+    shift: down.has(:shift_left) or down.has(:shift_right),
+    control_left: down.has(:control_left),
+    control_right: down.has(:control_right),
+    alt_left: down.has(:alt_left),
+    alt_right: down.has(:alt_right),
+    meta: down.has(:meta_left) or down.has(:meta_right),
+  }
+}
+
 pub data Commands { control: Bool, alt: Bool, meta: Bool }
 
 // Whether a program sees Ctrl, Alt and Meta.
@@ -43,6 +54,18 @@ pub spec fn chosen_level(layout: Layout, down: Modifiers) -> Level {
 
 spec fn with_alt_graph(down: Modifiers) -> Level {
   if down.shift { :shift_alt_graph } else { :alt_graph }
+}
+
+// The modifiers that choose a level, and no others.
+pub spec fn modifiers_for(level: Level) -> Modifiers {
+  Modifiers {
+    shift: level.has_shift,
+    control_left: false,
+    control_right: false,
+    alt_left: false,
+    alt_right: level.has_alt_graph,
+    meta: false,
+  }
 }
 
 // What a stroke types. With Ctrl, Alt or Meta that's nothing, unless Windows takes them for AltGr.
