@@ -2,6 +2,7 @@
 
 import unicode
 import ./keys { KeyCode, Locks }
+import ./strokes { Stroke, chosen_level, has_command, is_shortcut, modifiers_among, typed_symbol }
 
 // What one press types. That's nearly always one character, but some layouts have keys for several.
 pub type KeyText = Text where it.size > 0
@@ -37,6 +38,8 @@ pub type Layout {
   locked: Map<KeyCode, Symbols> = Map(),
   combinations: Map<(Char, Symbol), Symbol> = Map(),
 }
+  claim every key, _ in @unlocked { key.kind is not :modifier | :lock }
+  claim every key, _ in @locked { key.kind is not :modifier | :lock }
 
 // Symbols were given to a key that means the same in every layout, such as Enter or Shift.
 pub data NotATypingKey { key: KeyCode }
@@ -155,6 +158,14 @@ pub fn Layout.is_phantom(self, key: KeyCode, down: Set<KeyCode>) -> Bool {
 
 // The level at which a key types while these keys are down, or none if it's a shortcut.
 pub fn Layout.typing_level(self, key: KeyCode, down: Set<KeyCode>, locks: Locks) -> Level? {
+  spec stroke = Stroke { key, modifiers: modifiers_among(down), locks }
+
+  claim (result is none) == is_shortcut(self, stroke)
+  claim if result is some(level) {
+    @symbol(key, level, locks) == typed_symbol(self, stroke)
+      and (has_command(self, stroke.modifiers) or level == chosen_level(self, stroke.modifiers))
+  }
+
   commands = @command_keys(down)
   if commands.is_empty() { return @level(down) }
 

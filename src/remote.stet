@@ -100,7 +100,7 @@ pub spec fn Remote.stroke(self, key: KeyCode) -> Stroke {
 }
 
 // Whether all that has been pressed since `before` is this key, with the modifiers as they were.
-spec fn Remote.has_pressed(self, before: Remote, key: KeyCode) -> Bool {
+pub spec fn Remote.has_pressed(self, before: Remote, key: KeyCode) -> Bool {
   @strokes() == before.strokes() + if key.kind == :lock { [] } else { [before.stroke(key)] }
 }
 

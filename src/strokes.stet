@@ -86,6 +86,10 @@ pub spec fn typed_symbol(layout: Layout, stroke: Stroke) -> Symbol? {
   }
 }
 
+pub spec fn is_shortcut(layout: Layout, stroke: Stroke) -> Bool {
+  has_command(layout, stroke.modifiers) and typed_symbol(layout, stroke) is none
+}
+
 // The text so far, and the accent that waits for the next key.
 pub spec data Typed { text: List<Char>, accent: Char? }
 

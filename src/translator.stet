@@ -1,9 +1,13 @@
 // Decides what each local event means, and has the remote keyboard do the same.
 
+import ./arrival { Meaning, alone, text_arrives }
 import ./keys { KeyCode, Locks }
 import ./layout { Layout, Level, RightAlt, Symbol }
 import ./planner { Chord, Planner }
-import ./remote { Event, Remote, is_left_down, locks_before }
+import ./remote { Event, Remote, is_left_down, locks_before, strokes_in }
+import ./strokes {
+  Stroke, Typed, ending_in, modifiers_among, spelled_by, typed_by, typed_next, typed_symbol,
+}
 
 pub data Output {
   // What to send to the remote machine, in order.
@@ -37,12 +41,26 @@ pub type Translator {
   accent: Char? = none,
   has_focus: Bool = true,
 }
+  claim identical(@planner.layout, @remote_layout)
+
+  // It keeps to the layouts and the kind of repeats that it was given.
+  claim every pub method {
+    identical(@local_layout, old @local_layout)
+      and identical(@remote_layout, old @remote_layout)
+      and @repeats == old @repeats
+  }
+
   // No call leaves anything borrowed, and the caller is given every event.
   claim every pub method { @is_restored() }
 
   // A remote key is down only for a local key that's down too.
   claim every pub method {
     if (old self).has_no_stray_key() { @has_no_stray_key() }
+  }
+
+  // Only `lose_focus` stops presses from being handled.
+  claim every pub method except [lose_focus] {
+    if old @has_focus { @has_focus }
   }
 
   // The events toggle a remote lock exactly when the local one changes.
@@ -57,8 +75,13 @@ pub fn Translator.new(
   take remote: Layout,
   repeats: Repeats = :forwarded,
 ) -> Translator {
+  claim identical(result.local_layout, old local) and identical(result.remote_layout, old remote)
+  claim result.repeats == repeats
   claim result.is_restored() and result.has_no_stray_key() and result.sent() == []
-  claim result.held.is_empty() and result.locks == Locks {}
+  claim result.held.is_empty()
+    and result.locks == Locks {}
+    and result.accent is none
+    and result.has_focus
 
   Translator {
     planner: Planner(remote),
@@ -83,6 +106,12 @@ pub fn Translator.press(edit self, key: KeyCode) -> Output {
   // The only remote key that changes hands goes to this local key.
   claim every remote_key, holder in @remote.holders {
     holder == key or (old @remote.holders).get(remote_key) == holder
+  }
+
+  // What's typed arrives as the same characters, or is reported.
+  claim if (old self).is_restored() and (old self).meaning(key) is :text(meant) {
+    text_arrives(@remote_layout, meant.text, @strokes_since(old self, result), result.missing)
+      and @accent == meant.accent
   }
 
   // Without the focus, the release might never be seen.
@@ -115,7 +144,8 @@ pub fn Translator.release(edit self, key: KeyCode) -> Output {
     @held.has(other) == ((old @held).has(other) and other != key)
   }
 
-  claim @locks == old @locks
+  claim @locks == old @locks and @accent == old @accent
+  claim if (old self).is_restored() { @types_nothing(old self, result) }
 
   // It lifts the remote key that its press chose, and leaves the others as they were.
   claim if (old self).is_restored() {
@@ -136,7 +166,13 @@ pub fn Translator.release(edit self, key: KeyCode) -> Output {
 // is typed as Enter, and a tab as Tab. This leaves no key down, so it doesn't need the focus.
 pub fn Translator.type_text(edit self, text: Str) -> Output {
   claim if (old self).is_restored() { @sent() == (old self).sent() + result.events }
-  claim identical(@held, old @held) and @locks == old @locks
+  claim identical(@held, old @held) and @locks == old @locks and @accent is none
+
+  // The text arrives as the same characters, or is reported.
+  claim if (old self).is_restored() {
+    meant = alone(old @accent) + text.replace("\r\n", "\n").chars.remaining()
+    text_arrives(@remote_layout, meant, @strokes_since(old self, result), result.missing)
+  }
 
   missing = @send_text(@take_accent() + text.replace("\r\n", "\n"), none)
   @finish(missing)
@@ -146,7 +182,8 @@ pub fn Translator.type_text(edit self, text: Str) -> Output {
 pub fn Translator.lose_focus(edit self) -> Output {
   claim if (old self).is_restored() { @sent() == (old self).sent() + result.events }
   claim every key: KeyCode { not is_left_down(@sent(), key) }
-  claim @held.is_empty() and @locks == old @locks
+  claim @held.is_empty() and @locks == old @locks and @accent is none
+  claim if (old self).is_restored() { @types_nothing(old self, result) }
 
   @has_focus = false
   @held.clear()
@@ -166,6 +203,8 @@ pub fn Translator.gain_focus(
 ) -> Output {
   claim if (old self).is_restored() { @sent() == (old self).sent() + result.events }
   claim @locks == locks and every key: KeyCode { @held.has(key) == held.has(key) }
+  claim @has_focus and @accent is none
+  claim if (old self).is_restored() { @types_nothing(old self, result) }
 
   // The events take the remote locks from what they were to the local ones.
   claim if (old self).is_restored() {
@@ -176,8 +215,8 @@ pub fn Translator.gain_focus(
   @held = Set.of(held)
   @locks = locks
   @accent = none
-  @remote.release_all()
   if remote_locks is some(reported) { @remote.report_locks(reported) }
+  @remote.release_all()
   @finish([])
 }
 
@@ -223,6 +262,16 @@ fn Translator.is_remote_shortcut(self, chord: Chord, modifiers: Set<KeyCode>) ->
 
 fn Translator.press_typing_key(edit self, key: KeyCode, level: Level) -> List<Char> {
   claim @only_typed(old self, key)
+  claim if (old @remote).strokes() == []
+      and @local_layout.symbol(key, level, @locks) is some(symbol) {
+    meant = arrival.after_symbol(@local_layout, old @accent, symbol)
+    text_arrives(@remote_layout, meant.text, @remote.strokes(), result) and @accent == meant.accent
+  }
+
+  claim if @local_layout.symbol(key, level, @locks) is none
+      and (key.kind != :keypad or level.has_alt_graph) {
+    identical(self, old self) and result == []
+  }
 
   if @local_layout.symbol(key, level, @locks) is some(symbol) {
     @send_text(@compose(symbol), key)
@@ -235,37 +284,50 @@ fn Translator.press_typing_key(edit self, key: KeyCode, level: Level) -> List<Ch
 
 // The text that a symbol completes. An accent that doesn't combine with it comes first, alone.
 fn Translator.compose(edit self, symbol: Symbol) -> Text {
+  claim identical(self, Translator { ..old self, accent: @accent })
+  claim arrival.after_symbol(@local_layout, old @accent, symbol)
+    == Typed { text: result.chars.remaining(), accent: @accent }
+
   var outcome = symbol
   if @accent is some(waiting) and @local_layout.combine(waiting, symbol) is some(combined) {
     @accent = none
     outcome = combined
   }
 
-  alone = @take_accent()
+  first = @take_accent()
   match outcome {
-    :text(text) => alone + text
+    :text(text) => first + text
     :accent(accent) => {
       @accent = accent
-      alone
+      first
     }
   }
 }
 
 fn Translator.take_accent(edit self) -> Text {
+  claim identical(self, Translator { ..old self, accent: none })
+  claim result.chars.remaining() == alone(old @accent)
+    and result.is_empty() == (old @accent is none)
+
   if @accent.take() is some(accent) { "{accent}" } else { "" }
 }
 
 // Sends a key by its position, after any accent that was waiting.
 fn Translator.press_function_key(edit self, key: KeyCode) -> List<Char> {
-  claim @only_typed(old self, key)
+  claim @only_typed(old self, key) and @accent is none
+  claim if old @accent is not none and key is :backspace | :escape {
+    identical(@remote, old @remote) and result == []
+  }
 
-  alone = @take_accent()
+  accent = @take_accent()
 
   // The user means to take back the accent, and not the character before it.
-  if not alone.is_empty() and key is :backspace | :escape { return [] }
+  if not accent.is_empty() and key is :backspace | :escape { return [] }
 
-  missing = @send_text(alone, none)
+  missing = @send_text(accent, none)
+  prove @only_typed(old self, key)
   @restore()
+  prove @only_typed(old self, key)
   if @position_for(key) is some(remote_key) { @send_position(remote_key, key) }
   missing
 }
@@ -279,30 +341,52 @@ fn Translator.position_for(self, key: KeyCode) -> KeyCode? {
 
 // Types a text, and leaves its last key down for the local key that was pressed, if one was.
 fn Translator.send_text(edit self, text: Str, pressed: KeyCode?) -> List<Char> {
-  claim @only_typed(old self, pressed)
+  claim @only_typed(old self, pressed) and @accent == old @accent
+  claim if (old @remote).strokes() == [] {
+    text_arrives(@remote_layout, text.chars.remaining(), @remote.strokes(), result)
+  }
 
   spelling = @planner.spell(text)
   for index, symbol in spelling.symbols {
-    invariant @only_typed(old self, pressed)
-
-    chord = @planner.chord(symbol, @remote_level(), @remote.locks, pressed)
-      else panic("a spelling has only symbols that can be pressed")
-
-    @remote.prepare_to_type(chord.level, chord.locks(@remote.locks))
-    if index == spelling.symbols.size - 1 and pressed is some(holder) {
-      @send_key(chord.key, holder)
-    } else {
-      // Otherwise the last press would be a repeat, which the remote machine may ignore.
-      if pressed is some(holder) { @remote.release(holder) }
-      @remote.tap(chord.key)
+    invariant @only_typed(old self, pressed) and @accent == old @accent
+    invariant if (old @remote).strokes() == [] {
+      typed_by(@remote_layout, @remote.strokes())
+        == spelled_by(@remote_layout, spelling.symbols[..index])
     }
+
+    @send_symbol(symbol, pressed, is_last: index == spelling.symbols.size - 1)
   }
 
   spelling.missing
 }
 
+// Presses the key for a symbol, and leaves what it borrows for the caller to restore.
+fn Translator.send_symbol(edit self, symbol: Symbol, pressed: KeyCode?, is_last: Bool) {
+  claim @only_typed(old self, pressed) and @accent == old @accent
+  claim @remote.strokes().last() is some(stroke)
+    and @remote.strokes() == (old @remote).strokes() + [stroke]
+    and typed_symbol(@remote_layout, stroke) == symbol
+
+  chord = @planner.chord(symbol, @remote_level(), @remote.locks, pressed)
+    else panic("a spelling has only symbols that can be pressed")
+
+  @remote.prepare_to_type(chord.level, chord.locks(@remote.locks))
+  prove chord.key.kind != :lock
+    and typed_symbol(@remote_layout, @remote.stroke(chord.key)) == symbol
+  if is_last and pressed is some(holder) {
+    @send_key(chord.key, holder)
+  } else {
+    // Otherwise the last press would be a repeat, which the remote machine may ignore.
+    if pressed is some(holder) { @remote.release(holder) }
+    @remote.tap(chord.key)
+  }
+}
+
 // Presses a key that could type, once its modifiers are in place.
 fn Translator.send_key(edit self, key: KeyCode, holder: KeyCode) {
+  claim @only_typed(old self, holder) and @accent == old @accent
+  claim @remote.has_pressed(old @remote, key)
+
   match @repeats {
     :forwarded => @remote.hold(key, holder)
     :by_remote => {
@@ -315,6 +399,8 @@ fn Translator.send_key(edit self, key: KeyCode, holder: KeyCode) {
 // Space or a keypad key would start to type if a modifier were let go while it's down, so only a
 // function key is left for the remote machine to repeat.
 fn Translator.send_position(edit self, key: KeyCode, holder: KeyCode) {
+  claim @only_typed(old self, holder) and @accent == old @accent
+
   is_repeating = @repeats == :by_remote and @remote.holders.get(key) == holder
   if holder.kind != :function {
     @send_key(key, holder)
@@ -327,6 +413,9 @@ fn Translator.remote_level(self) -> Level { @remote_layout.level(@remote.modifie
 
 // Every call ends here, so that the remote modifiers and locks are the user's again.
 fn Translator.finish(edit self, take missing: List<Char>) -> Output {
+  claim result.missing == old missing and @accent == old @accent
+  claim strokes_in(result.events, (old self).sent(), @first_locks()) == (old @remote).strokes()
+
   @restore()
   Output { events: @remote.take_events(), missing }
 }
@@ -334,7 +423,7 @@ fn Translator.finish(edit self, take missing: List<Char>) -> Output {
 fn Translator.restore(edit self) {
   claim identical(self, Translator { ..old self, remote: @remote })
     and @remote.follows(old @remote, none)
-  claim @remote.locks == @locks
+  claim @remote.locks == @locks and @remote.strokes() == (old @remote).strokes()
   claim every key: KeyCode {
     @remote.modifiers.has(key) == (key.kind == :modifier and @is_meant_to_be_down(key))
   }
@@ -385,6 +474,25 @@ table mirror_right_alt(local: RightAlt, remote: RightAlt) -> KeyCode? {
 pub spec fn Translator.sent(self) -> [Event] { @remote.sent }
 
 pub spec fn Translator.first_locks(self) -> Locks { locks_before(@sent(), @locks) }
+
+// The strokes that the remote machine gets from a call's output, given the translator before it.
+spec fn Translator.strokes_since(self, before: Translator, output: Output) -> [Stroke] {
+  strokes_in(output.events, before.sent(), @first_locks())
+}
+
+spec fn Translator.types_nothing(self, before: Translator, output: Output) -> Bool {
+  @strokes_since(before, output) == [] and output.missing == []
+}
+
+// The stroke that a press of this local key would be now.
+spec fn Translator.stroke(self, key: KeyCode) -> Stroke {
+  Stroke { key, modifiers: modifiers_among(@held), locks: @locks }
+}
+
+spec fn Translator.meaning(self, key: KeyCode) -> Meaning {
+  if not @has_focus { return :text(Typed { text: [], accent: @accent }) }
+  arrival.meaning(@local_layout, @accent, @stroke(key))
+}
 
 pub spec fn Translator.is_restored(self) -> Bool {
   @remote.unsent.size == 0 and @remote.locks == @locks and every key: KeyCode {
