@@ -1,6 +1,6 @@
 // Decides what each local event means, and has the remote keyboard do the same.
 
-import ./arrival { Meaning, alone, text_arrives }
+import ./arrival { Meaning, alone, looks_the_same, position_arrives, text_arrives }
 import ./keys { KeyCode, Locks }
 import ./layout { Layout, Level, RightAlt, Symbol }
 import ./planner { Chord, Planner }
@@ -108,10 +108,9 @@ pub fn Translator.press(edit self, key: KeyCode) -> Output {
     holder == key or (old @remote.holders).get(remote_key) == holder
   }
 
-  // What's typed arrives as the same characters, or is reported.
-  claim if (old self).is_restored() and (old self).meaning(key) is :text(meant) {
-    text_arrives(@remote_layout, meant.text, @strokes_since(old self, result), result.missing)
-      and @accent == meant.accent
+  // What the press means arrives, or is reported.
+  claim if (old self).is_restored() {
+    @has_sent(old self, key, @strokes_since(old self, result), result.missing)
   }
 
   // Without the focus, the release might never be seen.
@@ -261,17 +260,10 @@ fn Translator.is_remote_shortcut(self, chord: Chord, modifiers: Set<KeyCode>) ->
 }
 
 fn Translator.press_typing_key(edit self, key: KeyCode, level: Level) -> List<Char> {
+  proved require key.kind is :writing | :keypad
+  proved require @local_layout.typing_level(key, @held, @locks) == level
   claim @only_typed(old self, key)
-  claim if (old @remote).strokes() == []
-      and @local_layout.symbol(key, level, @locks) is some(symbol) {
-    meant = arrival.after_symbol(@local_layout, old @accent, symbol)
-    text_arrives(@remote_layout, meant.text, @remote.strokes(), result) and @accent == meant.accent
-  }
-
-  claim if @local_layout.symbol(key, level, @locks) is none
-      and (key.kind != :keypad or level.has_alt_graph) {
-    identical(self, old self) and result == []
-  }
+  claim if (old self).is_ready() { @has_sent(old self, key, @remote.strokes(), result) }
 
   if @local_layout.symbol(key, level, @locks) is some(symbol) {
     @send_text(@compose(symbol), key)
@@ -315,6 +307,10 @@ fn Translator.take_accent(edit self) -> Text {
 // Sends a key by its position, after any accent that was waiting.
 fn Translator.press_function_key(edit self, key: KeyCode) -> List<Char> {
   claim @only_typed(old self, key) and @accent is none
+  claim if (old self).is_ready() and (old self).meaning(key) is :position(_) {
+    @has_sent(old self, key, @remote.strokes(), result)
+  }
+
   claim if old @accent is not none and key is :backspace | :escape {
     identical(@remote, old @remote) and result == []
   }
@@ -328,13 +324,71 @@ fn Translator.press_function_key(edit self, key: KeyCode) -> List<Char> {
   prove @only_typed(old self, key)
   @restore()
   prove @only_typed(old self, key)
-  if @position_for(key) is some(remote_key) { @send_position(remote_key, key) }
+  prove looks_the_same(@local_layout, @remote_layout, @stroke(key), @remote.stroke(key))
+  spec is_position = (old self).is_ready() and (old self).meaning(key) is :position(_)
+  spec so_far = @remote.strokes()
+  prove if is_position {
+    (old self).meaning(key) is :position(first) and first == alone(old @accent)
+  }
+
+  prove if is_position {
+    text_arrives(@remote_layout, alone(old @accent), so_far, missing)
+  }
+
+  prove if is_position {
+    @position_for(key) == arrival.position_there(@remote_layout, @stroke(key))
+  }
+
+  prove if @may_repeat(key) { (old self).may_repeat(key) }
+  prove @stroke(key) == (old self).stroke(key)
+  prove if is_position {
+    key.kind == :function
+      or (key.kind == :keypad and not strokes.has_command(@local_layout, modifiers_among(@held)))
+  }
+
+  if @position_for(key) is some(remote_key) {
+    spec last = @remote.stroke(remote_key)
+    prove looks_the_same(@local_layout, @remote_layout, @stroke(key), last)
+    prove if is_position {
+      remote_key.kind == :function
+        or (remote_key.kind == :keypad and typed_symbol(@remote_layout, last) is none)
+    }
+
+    @send_position(remote_key, key)
+    prove if is_position and @remote.strokes() != so_far {
+      @remote.strokes().last() == last and @remote.strokes()[..@remote.strokes().size - 1] == so_far
+    }
+  }
+
+  prove if is_position {
+    position_arrives(
+      @local_layout,
+      @remote_layout,
+      alone(old @accent),
+      (old self).stroke(key),
+      (old self).may_repeat(key),
+      @remote.strokes(),
+      missing,
+    )
+  }
+
   missing
 }
 
 // If a keypad key moves the cursor here but would type there, the key that moves the same way goes
 // in its place.
 fn Translator.position_for(self, key: KeyCode) -> KeyCode? {
+  claim if result is some(sent) {
+    sent.kind == :function
+      or (sent == key
+        and (key.kind != :keypad
+          or @remote_layout.symbol(
+            key,
+            strokes.chosen_level(@remote_layout, modifiers_among(@remote.modifiers)),
+            @remote.locks,
+          ) is none))
+  }
+
   would_type = @remote_layout.symbol(key, @remote_level(), @remote.locks) is not none
   if key.kind == :keypad and would_type { keys.navigation_key(key) } else { key }
 }
@@ -399,7 +453,10 @@ fn Translator.send_key(edit self, key: KeyCode, holder: KeyCode) {
 // Space or a keypad key would start to type if a modifier were let go while it's down, so only a
 // function key is left for the remote machine to repeat.
 fn Translator.send_position(edit self, key: KeyCode, holder: KeyCode) {
+  proved require key == holder or holder.kind != :function
   claim @only_typed(old self, holder) and @accent == old @accent
+  claim @remote.has_pressed(old @remote, key)
+    or ((old self).may_repeat(holder) and key == holder and identical(self, old self))
 
   is_repeating = @repeats == :by_remote and @remote.holders.get(key) == holder
   if holder.kind != :function {
@@ -479,6 +536,40 @@ pub spec fn Translator.first_locks(self) -> Locks { locks_before(@sent(), @locks
 spec fn Translator.strokes_since(self, before: Translator, output: Output) -> [Stroke] {
   strokes_in(output.events, before.sent(), @first_locks())
 }
+
+// Whether these strokes and this report are right for a press, and the right accent is left
+// waiting.
+spec fn Translator.has_sent(
+  self,
+  before: Translator,
+  key: KeyCode,
+  sent: [Stroke],
+  missing: [Char],
+) -> Bool {
+  match before.meaning(key) {
+    :text(meant) =>
+      text_arrives(@remote_layout, meant.text, sent, missing) and @accent == meant.accent
+    :position(accent) => @accent is none
+      and position_arrives(
+        @local_layout,
+        @remote_layout,
+        accent,
+        before.stroke(key),
+        before.may_repeat(key),
+        sent,
+        missing,
+      )
+    :shortcut => true
+  }
+}
+
+// Whether a function key is down already, on a machine that repeats it by itself.
+spec fn Translator.may_repeat(self, key: KeyCode) -> Bool {
+  @repeats == :by_remote and key.kind == :function and @remote.holders.get(key) == key
+}
+
+// The state in which a press starts to be sent.
+spec fn Translator.is_ready(self) -> Bool { @has_focus and @remote.strokes() == [] }
 
 spec fn Translator.types_nothing(self, before: Translator, output: Output) -> Bool {
   @strokes_since(before, output) == [] and output.missing == []
