@@ -1,11 +1,11 @@
 // Rules 1 and 2 of NOTES.md: what a local press means, and what it takes for that to have arrived.
 // The translator's claims are written in these terms, and none of it runs.
 
-import ./keys { KeyCode }
+import ./keys { KeyCode, Locks }
 import ./layout { Layout, Level, Symbol }
 import ./strokes {
-  Stroke, Typed, can_type, chosen_level, commands, ending_in, is_shortcut, is_split, just, typed_by,
-  typed_next, typed_symbol,
+  Stroke, Typed, can_type, chosen_level, commands, ending_in, is_shortcut, is_split, just, printed,
+  typed_by, typed_next, typed_symbol,
 }
 
 pub spec type Meaning =
@@ -86,4 +86,58 @@ pub spec fn looks_the_same(local: Layout, remote: Layout, meant: Stroke, sent: S
   commands(remote, sent.modifiers) == commands(local, meant.modifiers)
     and sent.modifiers.shift == meant.modifiers.shift
     and sent.locks == meant.locks
+}
+
+// One end's layout, and the layout that names its shortcuts.
+pub spec data End { layout: Layout, names: Layout }
+
+// All that's sent for a shortcut is one stroke, which is the same shortcut. Or nothing is sent and
+// its characters are reported, but only if there's no such stroke.
+pub spec fn shortcut_arrives(
+  local: End,
+  remote: End,
+  meant: Stroke,
+  may_repeat: Bool,
+  sent: [Stroke],
+  missing: [Char],
+) -> Bool {
+  if sent.size == 1 {
+    return is_same_shortcut(local, remote, meant, sent[0]) and missing == []
+  }
+
+  sent.size == 0
+    and ((may_repeat and missing == [])
+      or (missing == shortcut_name(local, meant) and not can_send(local, remote, meant)))
+}
+
+// It doesn't type, it has the same Ctrl, Alt and Meta, and it's on the same character. On Space,
+// the keypad or a function key, it's in the same place, with the same Shift.
+pub spec fn is_same_shortcut(local: End, remote: End, meant: Stroke, sent: Stroke) -> Bool {
+  if not is_shortcut(remote.layout, sent) or sent.locks != meant.locks { return false }
+  if not is_named_by_character(meant.key) {
+    return sent.key == meant.key and looks_the_same(local.layout, remote.layout, meant, sent)
+  }
+
+  is_named_by_character(sent.key)
+    and commands(remote.layout, sent.modifiers) == commands(local.layout, meant.modifiers)
+    and shortcut_name(local, meant).size > 0
+    and shortcut_name(remote, sent) == shortcut_name(local, meant)
+    // Windows would add Ctrl+Alt to it.
+    and not (sent.modifiers.alt_right and remote.layout.right_alt == :windows_alt_graph)
+}
+
+pub spec fn can_send(local: End, remote: End, meant: Stroke) -> Bool {
+  any sent: Stroke { is_same_shortcut(local, remote, meant, sent) }
+}
+
+pub spec fn is_named_by_character(key: KeyCode) -> Bool { key.kind == :writing and key != :space }
+
+// The characters on a shortcut's key. Caps Lock doesn't change a name.
+pub spec fn shortcut_name(end: End, stroke: Stroke) -> [Char] {
+  level = chosen_level(end.layout, stroke.modifiers)
+  if is_named_by_character(stroke.key) {
+    return printed(end.names.symbol(stroke.key, level, Locks {}))
+  }
+
+  printed(end.layout.symbol(stroke.key, level, stroke.locks))
 }

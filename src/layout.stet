@@ -143,6 +143,15 @@ pub fn Layout.level(self, down: Set<KeyCode>) -> Level {
 
 // Those of these keys that turn a press into a shortcut: Ctrl, Alt and Meta.
 pub fn Layout.command_keys(self, down: Set<KeyCode>) -> Set<KeyCode> {
+  claim every key: KeyCode {
+    result.has(key)
+      == (down.has(key)
+        and key.kind == :modifier
+        and key is not :shift_left | :shift_right
+        and not @is_phantom(key, down)
+        and (key != :alt_right or @right_alt == :alt))
+  }
+
   down.filter(key => match key {
     :control_left => not @is_phantom(key, down)
     :control_right | :alt_left | :meta_left | :meta_right => true
@@ -181,6 +190,8 @@ pub fn Layout.typing_level(self, key: KeyCode, down: Set<KeyCode>, locks: Locks)
 // The layout that gives shortcuts their names. A keyboard with no Latin letters uses US QWERTY for
 // that, so Ctrl+С in Russian is Ctrl+C.
 pub fn Layout.for_shortcuts(self) -> Layout {
+  claim result.right_alt == @right_alt
+
   if KeyCode.all.any(key => @types_latin_letter(key)) { return self }
 
   var qwerty = Layout(@right_alt)

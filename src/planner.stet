@@ -4,7 +4,9 @@ part proofs/planner
 
 import ./keys { KeyCode, Locks }
 import ./layout { Layout, Level, Symbol }
-import ./strokes { Stroke, can_type, ending_in, is_split, just, spelled_by, typed_by, typed_symbol }
+import ./strokes {
+  Stroke, can_type, ending_in, is_split, just, printed, spelled_by, typed_by, typed_symbol,
+}
 
 // One press, with the state that it needs. `is_locked` is about the one lock that affects the key.
 pub data Chord { key: KeyCode, level: Level, is_locked: Bool }
@@ -245,15 +247,43 @@ pub fn Planner.shortcut_chords(
   level: Level,
   pressed: KeyCode,
 ) -> List<Chord> {
-  [some(symbol), lookalike(symbol)].flat_map(wanted => {
-    chords = @chords.get(wanted else return []) else return []
-    chords
-      .filter(chord => chord.key.has_character_shortcuts() and not chord.is_locked)
-      .sorted_by(chord => cost(chord, level, Locks {}, pressed))
-  })
+  claim every chord: Chord {
+    result.has(chord)
+      == (chord.key.kind == :writing
+        and chord.key != :space
+        and not chord.is_locked
+        and printed(chord.symbol(@layout)) == printed(symbol))
+  }
+
+  exact = @exact_shortcut_chords(symbol, level, pressed)
+  other = lookalike(symbol) else return exact
+  exact + @exact_shortcut_chords(other, level, pressed)
+}
+
+fn Planner.exact_shortcut_chords(
+  self,
+  symbol: Symbol,
+  level: Level,
+  pressed: KeyCode,
+) -> List<Chord> {
+  claim every chord: Chord {
+    result.has(chord)
+      == (chord.key.has_character_shortcuts()
+        and not chord.is_locked
+        and chord.symbol(@layout) == symbol)
+  }
+
+  chords = @chords.get(symbol) else return []
+  chords
+    .filter(chord => chord.key.has_character_shortcuts() and not chord.is_locked)
+    .sorted_by(chord => cost(chord, level, Locks {}, pressed))
 }
 
 fn lookalike(symbol: Symbol) -> Symbol? {
+  claim every other: Symbol {
+    (printed(other) == printed(symbol)) == (other == symbol or result == other)
+  }
+
   match symbol {
     :accent(accent) => :text("{accent}")
     :text(text) => if text.char_list() is [only] { :accent(only) } else { none }

@@ -125,6 +125,17 @@ pub spec fn ending_in(text: [Char], symbol: Symbol) -> Typed {
   }
 }
 
+// How a symbol looks on its key, where an accent is just its character.
+pub spec fn printed(symbol: Symbol?) -> [Char] {
+  claim (result.size == 0) == (symbol is none)
+
+  match symbol {
+    none => []
+    some(:text(text)) => text.chars.remaining()
+    some(:accent(accent)) => [accent]
+  }
+}
+
 // Whether each character of `whole` went to one of the other two, in order, and they have no
 // others.
 pub spec fn is_split(whole: [Char], kept: [Char], lost: [Char]) -> Bool {

@@ -1,12 +1,18 @@
 // Decides what each local event means, and has the remote keyboard do the same.
 
-import ./arrival { Meaning, alone, looks_the_same, position_arrives, text_arrives }
+part proofs/translator
+
+import ./arrival {
+  End, Meaning, alone, is_same_shortcut, looks_the_same, position_arrives, shortcut_arrives,
+  text_arrives,
+}
 import ./keys { KeyCode, Locks }
 import ./layout { Layout, Level, RightAlt, Symbol }
 import ./planner { Chord, Planner }
 import ./remote { Event, Remote, is_left_down, locks_before, strokes_in }
 import ./strokes {
-  Stroke, Typed, ending_in, modifiers_among, spelled_by, typed_by, typed_next, typed_symbol,
+  Modifiers, Stroke, Typed, ending_in, modifiers_among, spelled_by, typed_by, typed_next,
+  typed_symbol,
 }
 
 pub data Output {
@@ -42,11 +48,12 @@ pub type Translator {
   has_focus: Bool = true,
 }
   claim identical(@planner.layout, @remote_layout)
+  claim @shortcut_planner.layout.right_alt == @remote_layout.right_alt
 
   // It keeps to the layouts and the kind of repeats that it was given.
   claim every pub method {
-    identical(@local_layout, old @local_layout)
-      and identical(@remote_layout, old @remote_layout)
+    identical(@local_end(), (old self).local_end())
+      and identical(@remote_end(), (old self).remote_end())
       and @repeats == old @repeats
   }
 
@@ -76,6 +83,8 @@ pub fn Translator.new(
   repeats: Repeats = :forwarded,
 ) -> Translator {
   claim identical(result.local_layout, old local) and identical(result.remote_layout, old remote)
+  claim identical(result.local_end().names, (old local).for_shortcuts())
+  claim identical(result.remote_end().names, (old remote).for_shortcuts())
   claim result.repeats == repeats
   claim result.is_restored() and result.has_no_stray_key() and result.sent() == []
   claim result.held.is_empty()
@@ -124,12 +133,12 @@ pub fn Translator.press(edit self, key: KeyCode) -> Output {
       @locks = @locks.after(key)
       @remote.hold(key, key)
     }
-    :function | :writing | :keypad => missing = match @local_layout.typing_level(
-      key, @held, @locks,
-    ) {
-      none => @press_shortcut(key)
-      some(_) if key.kind == :function => @press_function_key(key)
-      some(level) => @press_typing_key(key, level)
+    :function | :writing | :keypad => {
+      missing = match @local_layout.typing_level(key, @held, @locks) {
+        none => @press_shortcut(key)
+        some(_) if key.kind == :function => @press_function_key(key)
+        some(level) => @press_typing_key(key, level)
+      }
     }
   }
 
@@ -222,35 +231,93 @@ pub fn Translator.gain_focus(
 // Sends a key that's pressed with Ctrl, Alt or Meta. Like the functions below, it returns the
 // characters that are missing.
 fn Translator.press_shortcut(edit self, key: KeyCode) -> List<Char> {
+  proved require key.kind is not :modifier | :lock
   claim @only_typed(old self, key)
+  claim if (old self).is_ready() and (old self).meaning(key) is :shortcut {
+    @has_sent(old self, key, @remote.strokes(), result)
+  }
 
   // To type the accent would take lifting Alt or Meta, and a tap of one of those opens a menu.
   @accent = none
 
-  level = @local_layout.level(@held)
-  if not key.has_character_shortcuts() {
-    // On Windows, Ctrl+Alt types the third symbol of Space or a keypad key too.
-    if @remote_layout.typing_level(key, @remote.modifiers, @remote.locks) is not none {
-      return @local_layout.symbol(key, level, @locks)?.chars() else []
+  if key.has_character_shortcuts() {
+    @send_character_shortcut(key)
+  } else {
+    @send_position_shortcut(key)
+  }
+}
+
+fn Translator.send_position_shortcut(edit self, key: KeyCode) -> List<Char> {
+  proved require key.kind is not :modifier | :lock and not arrival.is_named_by_character(key)
+  claim @only_typed(old self, key) and @accent == old @accent
+  claim if (old self).is_ready_for_shortcut() {
+    (old self).is_shortcut_sent(key, @remote.strokes(), result)
+  }
+
+  prove if @is_ready() {
+    looks_the_same(@local_layout, @remote_layout, @stroke(key), @remote.stroke(key))
+  }
+
+  // On Windows, Ctrl+Alt types the third symbol of Space or a keypad key too.
+  if @remote_layout.typing_level(key, @remote.modifiers, @remote.locks) is not none {
+    prove if @is_ready_for_shortcut() {
+      not arrival.can_send(@local_end(), @remote_end(), @stroke(key))
     }
 
-    @send_position(key, key)
-    return []
+    return @local_layout.symbol(key, @local_layout.level(@held), @locks)?.chars() else []
+  }
+
+  @send_position(key, key)
+  []
+}
+
+fn Translator.send_character_shortcut(edit self, key: KeyCode) -> List<Char> {
+  proved require arrival.is_named_by_character(key)
+  claim @only_typed(old self, key) and @accent == old @accent
+  claim if (old self).is_ready_for_shortcut() {
+    (old self).is_shortcut_sent(key, @remote.strokes(), result)
   }
 
   // Caps Lock doesn't turn Ctrl+Z into Ctrl+Shift+Z.
-  symbol = @local_shortcuts.symbol(key, level, Locks {}) else return []
+  symbol = @local_shortcuts.symbol(key, @local_layout.level(@held), Locks {}) else return []
+  prove arrival.shortcut_name(@local_end(), @stroke(key)) == strokes.printed(symbol)
   chords = @shortcut_planner.shortcut_chords(symbol, @remote_level(), key)
-  for chord in chords {
-    modifiers = @remote_layout.command_keys(@remote.modifiers).union(@remote.keys_for(chord.level))
+  for at, chord in chords {
+    invariant identical(self, old self)
+    invariant every tried in chords[..at] { not @fits_shortcut(tried) }
+
+    modifiers = @shortcut_modifiers(chord.level)
     if @is_remote_shortcut(chord, modifiers) {
+      proof @is_the_shortcut(key, chord)
       @remote.set_modifiers(modifiers)
+      prove @remote.stroke(chord.key) == (old self).shortcut_stroke(chord)
       @send_key(chord.key, key)
       return []
     }
   }
 
+  prove every sent: Stroke {
+    if @is_ready_for_shortcut() {
+      not is_same_shortcut(@local_end(), @remote_end(), @stroke(key), sent)
+    }
+  } by {
+    @has_no_other_shortcut(key, chords, sent)
+  }
+
   symbol.chars()
+}
+
+// The Ctrl, Alt and Meta keys that are down there, and the keys that choose this level.
+fn Translator.shortcut_modifiers(self, level: Level) -> Set<KeyCode> {
+  claim every key in result { key.kind == :modifier }
+  claim modifiers_among(result) == @with_level(level)
+
+  commands = @remote_layout.command_keys(@remote.modifiers)
+  choosers = @remote.keys_for(level)
+  spec kept = commands
+  modifiers = commands.union(choosers)
+  prove every key: KeyCode { modifiers.has(key) == (kept.has(key) or choosers.has(key)) }
+  modifiers
 }
 
 // On Windows, AltGr would add Ctrl+Alt to a shortcut, and Ctrl+Alt may type a character.
@@ -382,11 +449,7 @@ fn Translator.position_for(self, key: KeyCode) -> KeyCode? {
     sent.kind == :function
       or (sent == key
         and (key.kind != :keypad
-          or @remote_layout.symbol(
-            key,
-            strokes.chosen_level(@remote_layout, modifiers_among(@remote.modifiers)),
-            @remote.locks,
-          ) is none))
+          or @remote_layout.symbol(key, @remote_level(), @remote.locks) is none))
   }
 
   would_type = @remote_layout.symbol(key, @remote_level(), @remote.locks) is not none
@@ -559,17 +622,28 @@ spec fn Translator.has_sent(
         sent,
         missing,
       )
-    :shortcut => true
+    :shortcut => @accent is none
+      and shortcut_arrives(
+        @local_end(),
+        @remote_end(),
+        before.stroke(key),
+        before.may_repeat(key),
+        sent,
+        missing,
+      )
   }
+}
+
+spec fn Translator.local_end(self) -> End { End { layout: @local_layout, names: @local_shortcuts } }
+
+spec fn Translator.remote_end(self) -> End {
+  End { layout: @remote_layout, names: @shortcut_planner.layout }
 }
 
 // Whether a function key is down already, on a machine that repeats it by itself.
 spec fn Translator.may_repeat(self, key: KeyCode) -> Bool {
   @repeats == :by_remote and key.kind == :function and @remote.holders.get(key) == key
 }
-
-// The state in which a press starts to be sent.
-spec fn Translator.is_ready(self) -> Bool { @has_focus and @remote.strokes() == [] }
 
 spec fn Translator.types_nothing(self, before: Translator, output: Output) -> Bool {
   @strokes_since(before, output) == [] and output.missing == []
@@ -610,10 +684,4 @@ spec fn Translator.is_meant_to_be_down(self, key: KeyCode) -> Bool {
 
 pub spec fn Translator.has_no_stray_key(self) -> Bool {
   every _, holder in @remote.holders { @held.has(holder) }
-}
-
-// Whether all that has happened since `before` is typing on behalf of this local key.
-spec fn Translator.only_typed(self, before: Translator, pressed: KeyCode?) -> Bool {
-  identical(self, Translator { ..before, remote: @remote, accent: @accent })
-    and @remote.follows(before.remote, pressed)
 }
