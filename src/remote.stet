@@ -197,6 +197,7 @@ pub fn Remote.tap(edit self, key: KeyCode) {
 pub fn Remote.hold(edit self, key: KeyCode, holder: KeyCode) {
   require key.kind != :modifier
   claim @follows(old self, holder) and @has_pressed(old self, key)
+  claim every other, _ in @holders { other == key or (old @holders).has(other) }
 
   if @holders.get(key) != holder {
     @release(holder)

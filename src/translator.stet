@@ -65,6 +65,11 @@ pub type Translator {
     if (old self).has_no_stray_key() { @has_no_stray_key() }
   }
 
+  // No key that could type is left down on a machine that would repeat it.
+  claim every pub method {
+    if (old self).leaves_nothing_to_type() { @leaves_nothing_to_type() }
+  }
+
   // Only `lose_focus` stops presses from being handled.
   claim every pub method except [lose_focus] {
     if old @has_focus { @has_focus }
@@ -85,7 +90,7 @@ pub fn Translator.new(
   claim identical(result.local_layout, old local) and identical(result.remote_layout, old remote)
   claim identical(result.local_end().names, (old local).for_shortcuts())
   claim identical(result.remote_end().names, (old remote).for_shortcuts())
-  claim result.repeats == repeats
+  claim result.repeats == repeats and result.leaves_nothing_to_type()
   claim result.is_restored() and result.has_no_stray_key() and result.sent() == []
   claim result.held.is_empty()
     and result.locks == Locks {}
@@ -176,6 +181,11 @@ pub fn Translator.type_text(edit self, text: Str) -> Output {
   claim if (old self).is_restored() { @sent() == (old self).sent() + result.events }
   claim identical(@held, old @held) and @locks == old @locks and @accent is none
 
+  // It leaves no key down that wasn't down already.
+  claim every remote_key, holder in @remote.holders {
+    (old @remote.holders).get(remote_key) == holder
+  }
+
   // The text arrives as the same characters, or is reported.
   claim if (old self).is_restored() {
     meant = alone(old @accent) + text.replace("\r\n", "\n").chars.remaining()
@@ -212,6 +222,7 @@ pub fn Translator.gain_focus(
   claim if (old self).is_restored() { @sent() == (old self).sent() + result.events }
   claim @locks == locks and every key: KeyCode { @held.has(key) == held.has(key) }
   claim @has_focus and @accent is none
+  claim every key: KeyCode { key.kind == :modifier or not is_left_down(@sent(), key) }
   claim if (old self).is_restored() { @types_nothing(old self, result) }
 
   // The events take the remote locks from what they were to the local ones.
@@ -680,6 +691,10 @@ spec fn Translator.is_meant_to_be_down(self, key: KeyCode) -> Bool {
       @held.has(key) and not (holds_alt_graph and @local_layout.right_alt == :windows_alt_graph)
     else => @held.has(key)
   }
+}
+
+spec fn Translator.leaves_nothing_to_type(self) -> Bool {
+  @repeats == :forwarded or every key, _ in @remote.holders { key.kind is :function | :lock }
 }
 
 pub spec fn Translator.has_no_stray_key(self) -> Bool {
