@@ -97,6 +97,10 @@ table num_lock_text(key: KeyCode) -> Str? {
 // Says what a key types. Unless `set_locked` says otherwise, Caps Lock exchanges a small letter
 // with the capital that Shift gives, except on the keypad, and changes nothing else.
 pub fn Layout.set_key(edit self, key: KeyCode, take symbols: Symbols) fails NotATypingKey {
+  claim fails == (key.kind is not :writing | :keypad)
+  claim if succeeds { @types_under(key, Locks {}, old symbols) }
+  claim @differs_only_on(old self, key)
+
   if key.kind is not :writing | :keypad { fail NotATypingKey { key } }
   @unlocked[key] = symbols
 }
@@ -104,6 +108,16 @@ pub fn Layout.set_key(edit self, key: KeyCode, take symbols: Symbols) fails NotA
 // Says what a key types while its lock is on. That's Num Lock on the keypad, and otherwise Caps
 // Lock.
 pub fn Layout.set_locked(edit self, key: KeyCode, take symbols: Symbols) fails NotATypingKey {
+  claim fails == (key.kind is not :writing | :keypad)
+  claim if succeeds {
+    @types_under(key, Locks { caps: key.kind == :writing, num: key.kind == :keypad }, old symbols)
+  }
+
+  claim @differs_only_on(old self, key)
+  claim every level: Level {
+    @symbol(key, level, Locks {}) == (old self).symbol(key, level, Locks {})
+  }
+
   if key.kind is not :writing | :keypad { fail NotATypingKey { key } }
   @locked[key] = symbols
 }
@@ -111,6 +125,13 @@ pub fn Layout.set_locked(edit self, key: KeyCode, take symbols: Symbols) fails N
 // Says what an accent and the next key give together. If that's an accent, it waits for a third
 // key.
 pub fn Layout.set_combination(edit self, accent: Char, take next: Symbol, take combined: Symbol) {
+  claim old next == :text("\n")
+    or old next == :text("\t")
+    or @combine(accent, old next) == old combined
+  claim every pair: (Char, Symbol) {
+    pair == (accent, old next) or @combine(pair.0, pair.1) == (old self).combine(pair.0, pair.1)
+  }
+
   @combinations[(accent, next)] = combined
 }
 
@@ -224,4 +245,18 @@ fn is_case_pair(symbols: Symbols, has_alt_graph: Bool) -> Bool {
     and symbol_at(symbols, level_of(true, has_alt_graph)) is some(:text(capital))
     and small.char_list().all(unicode.is_lower)
     and capital.char_list().all(unicode.is_upper)
+}
+
+// Whether a key types these symbols: alone, with Shift, and if there's an AltGr, with it and both.
+spec fn Layout.types_under(self, key: KeyCode, locks: Locks, symbols: [Symbol?]) -> Bool {
+  every at, level in [Level.plain, :shift, :alt_graph, :shift_alt_graph] {
+    is_there = at < symbols.size and (at < 2 or @right_alt != :alt)
+    @symbol(key, level, locks) == if is_there { symbols[at] } else { none }
+  }
+}
+
+spec fn Layout.differs_only_on(self, before: Layout, key: KeyCode) -> Bool {
+  every other: (KeyCode, Level, Locks) {
+    other.0 == key or @symbol(other.0, other.1, other.2) == before.symbol(other.0, other.1, other.2)
+  }
 }

@@ -65,7 +65,7 @@ pub spec fn is_left_down(events: [Event], key: KeyCode) -> Bool {
   }
 }
 
-spec fn modifiers_after(events: [Event]) -> Modifiers {
+pub spec fn modifiers_after(events: [Event]) -> Modifiers {
   Modifiers {
     shift: is_left_down(events, :shift_left) or is_left_down(events, :shift_right),
     control_left: is_left_down(events, :control_left),

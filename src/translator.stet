@@ -60,6 +60,14 @@ pub type Translator {
   // No call leaves anything borrowed, and the caller is given every event.
   claim every pub method { @is_restored() }
 
+  // So programs at both ends see the same Ctrl, Alt, Meta and Shift. AltGr never passes for one.
+  claim every pub method {
+    here = modifiers_among(@held)
+    there = remote.modifiers_after(@sent())
+    strokes.commands(@remote_layout, there) == strokes.commands(@local_layout, here)
+      and there.shift == here.shift
+  }
+
   // A remote key is down only for a local key that's down too.
   claim every pub method {
     if (old self).has_no_stray_key() { @has_no_stray_key() }
