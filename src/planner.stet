@@ -38,8 +38,11 @@ pub type Planner {
 }
   claim are_chords_right(@layout, @chords) and has_every_chord(@layout, @chords)
   claim every piece, way in @pieces { spelled_by(@layout, way) == just(piece) }
+  claim every _, way in @pieces { uses_only(@chords.keys(), way) }
   claim every piece, _ in @pieces { piece.size <= @longest_piece }
   claim has_every_piece(@layout, @pieces)
+
+pub spec fn Planner.can_press(self, symbol: Symbol) -> Bool { @chords.has(symbol) }
 
 pub fn Planner.new(layout: Layout) -> Planner {
   claim identical(result.layout, layout)
@@ -105,11 +108,12 @@ fn list_pieces(layout: Layout, symbols: [Symbol]) -> Map<List<Char>, List<Symbol
   }
 
   claim every piece, way in result { spelled_by(layout, way) == just(piece) }
+  claim every _, way in result { uses_only(symbols, way) }
   claim has_every_piece(layout, result)
 
   var found = Found {}, searched = 0
   for at, symbol in symbols {
-    invariant found.is_right(layout) and every done in symbols[..at] { found.has(done) }
+    invariant found.is_right(layout, symbols) and every done in symbols[..at] { found.has(done) }
 
     found.add(symbol, [symbol])
   }
@@ -117,12 +121,12 @@ fn list_pieces(layout: Layout, symbols: [Symbol]) -> Map<List<Char>, List<Symbol
   // A space goes first, as it's the one way to an accent alone that every system has.
   followers = symbols.sorted_by(symbol => symbol != :text(" "))
   while searched < found.accents.size {
-    invariant found.is_right(layout) and found.is_searched(layout, symbols, searched)
+    invariant found.is_right(layout, symbols) and found.is_searched(layout, symbols, searched)
 
     accent = found.accents.key_at(searched)
     start = found.accents.value_at(searched)
     for at, next in followers {
-      invariant found.is_right(layout) and found.is_searched(layout, symbols, searched)
+      invariant found.is_right(layout, symbols) and found.is_searched(layout, symbols, searched)
       invariant searched < found.accents.size and found.accents.key_at(searched) == accent
       invariant every done in followers[..at] {
         if layout.combine(accent, done) is some(combined) { found.has(combined) }
@@ -175,6 +179,8 @@ pub fn Planner.spell(self, text: Str) -> Spelling {
   claim if can_type(@layout, text.chars.remaining()) { result.missing == [] }
   claim every char in result.missing { not can_type(@layout, [char]) }
 
+  claim every symbol in result.symbols { @can_press(symbol) }
+
   chars = text.char_list()
 
   // For the text from each position on: how many characters are lost, and the size of the piece to
@@ -205,6 +211,7 @@ pub fn Planner.spell(self, text: Str) -> Spelling {
   while at < chars.size {
     invariant spelled_by(@layout, spelling.symbols) == just(kept)
     invariant at <= chars.size and is_split(chars[..at], kept, spelling.missing)
+    invariant every symbol in spelling.symbols { @can_press(symbol) }
     invariant spelling.missing.size + lost[at] == lost[0]
     invariant every char in spelling.missing { not is_made_of(@pieces, [char]) }
 
@@ -233,6 +240,7 @@ pub fn Planner.chord(
   locks: Locks,
   pressed: KeyCode?,
 ) -> Chord? {
+  claim (result is not none) == @can_press(symbol)
   claim if result is some(chord) { chord.symbol(@layout) == symbol }
 
   chords = try @chords.get(symbol)

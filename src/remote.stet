@@ -183,7 +183,7 @@ pub fn Remote.report_locks(edit self, locks: Locks) { @locks = locks }
 
 // Presses a key and lets it go.
 pub fn Remote.tap(edit self, key: KeyCode) {
-  require key.kind != :modifier
+  proved require key.kind != :modifier
   claim @follows(old self, none) and @has_pressed(old self, key)
 
   @lift(key)
@@ -195,7 +195,7 @@ pub fn Remote.tap(edit self, key: KeyCode) {
 // Presses a key, and keeps it down for a local key. If that one holds it already, this is a repeat.
 // If another does, the key is lifted first, so that the press counts.
 pub fn Remote.hold(edit self, key: KeyCode, holder: KeyCode) {
-  require key.kind != :modifier
+  proved require key.kind != :modifier
   claim @follows(old self, holder) and @has_pressed(old self, key)
   claim every other, _ in @holders { other == key or (old @holders).has(other) }
 

@@ -392,6 +392,7 @@ fn Translator.take_accent(edit self) -> Text {
 
 // Sends a key by its position, after any accent that was waiting.
 fn Translator.press_function_key(edit self, key: KeyCode) -> List<Char> {
+  proved require key.kind is :function | :keypad
   claim @only_typed(old self, key) and @accent is none
   claim if (old self).is_ready() and (old self).meaning(key) is :position(_) {
     @has_sent(old self, key, @remote.strokes(), result)
@@ -498,6 +499,7 @@ fn Translator.send_text(edit self, text: Str, pressed: KeyCode?) -> List<Char> {
 
 // Presses the key for a symbol, and leaves what it borrows for the caller to restore.
 fn Translator.send_symbol(edit self, symbol: Symbol, pressed: KeyCode?, is_last: Bool) {
+  proved require @planner.can_press(symbol)
   claim @only_typed(old self, pressed) and @accent == old @accent
   claim @remote.strokes().last() is some(stroke)
     and @remote.strokes() == (old @remote).strokes() + [stroke]
@@ -520,6 +522,7 @@ fn Translator.send_symbol(edit self, symbol: Symbol, pressed: KeyCode?, is_last:
 
 // Presses a key that could type, once its modifiers are in place.
 fn Translator.send_key(edit self, key: KeyCode, holder: KeyCode) {
+  proved require key.kind != :modifier
   claim @only_typed(old self, holder) and @accent == old @accent
   claim @remote.has_pressed(old @remote, key)
 
@@ -535,7 +538,7 @@ fn Translator.send_key(edit self, key: KeyCode, holder: KeyCode) {
 // Space or a keypad key would start to type if a modifier were let go while it's down, so only a
 // function key is left for the remote machine to repeat.
 fn Translator.send_position(edit self, key: KeyCode, holder: KeyCode) {
-  proved require key == holder or holder.kind != :function
+  proved require key.kind != :modifier and (key == holder or holder.kind != :function)
   claim @only_typed(old self, holder) and @accent == old @accent
   claim @remote.has_pressed(old @remote, key)
     or ((old self).may_repeat(holder) and key == holder and identical(self, old self))

@@ -4,7 +4,7 @@ part of planner
 
 spec fn are_chords_right(layout: Layout, chords: Map<Symbol, List<Chord>>) -> Bool {
   every symbol, ways in chords {
-    every chord in ways { chord.symbol(layout) == symbol }
+    ways.size > 0 and every chord in ways { chord.symbol(layout) == symbol }
   }
 }
 
@@ -81,8 +81,14 @@ proof fn one_more_piece(found: Found, text: [Char], outcome: Symbol) {
   if outcome is :text(more) { prove longer[text.size..] == more.chars.remaining() }
 }
 
-spec fn Found.is_right(self, layout: Layout) -> Bool {
-  (every piece, way in @pieces { spelled_by(layout, way) == just(piece) })
+spec fn uses_only(symbols: [Symbol], way: [Symbol]) -> Bool {
+  every symbol in way { symbols.has(symbol) }
+}
+
+spec fn Found.is_right(self, layout: Layout, symbols: [Symbol]) -> Bool {
+  (every _, way in @pieces { uses_only(symbols, way) })
+    and (every _, way in @accents { uses_only(symbols, way) })
+    and (every piece, way in @pieces { spelled_by(layout, way) == just(piece) })
     and every accent, way in @accents { spelled_by(layout, way) == ending_in([], :accent(accent)) }
 }
 
