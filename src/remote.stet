@@ -235,8 +235,10 @@ pub fn Remote.release_all(edit self) {
   claim every key: KeyCode { not @holders.has(key) and not @modifiers.has(key) }
   claim @strokes() == (old self).strokes()
 
-  for key in @holders.keys() {
+  down = @holders.keys()
+  for at, key in down {
     invariant @strokes() == (old self).strokes()
+    invariant every left, _ in @holders { down[at..].has(left) }
 
     @lift(key)
   }
@@ -246,6 +248,9 @@ pub fn Remote.release_all(edit self) {
 
 pub fn Remote.lift(edit self, key: KeyCode) {
   claim @strokes() == (old self).strokes()
+  claim every other: KeyCode {
+    @holders.get(other) == if other == key { none } else { (old @holders).get(other) }
+  }
 
   if @holders.swap_remove(key) is not none { @unsent.push(:up(key)) }
 }
