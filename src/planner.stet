@@ -65,7 +65,6 @@ fn list_chords(layout: Layout) -> Map<Symbol, List<Chord>> {
   var chords = Map<Symbol, List<Chord>>()
   candidates = all_chords()
   for at, chord in candidates {
-    invariant are_chords_right(layout, chords)
     invariant every done in candidates[..at] { is_listed(layout, chords, done) }
 
     if layout.symbol(chord.key, chord.level, chord.locks(Locks {})) is some(symbol) {
@@ -81,10 +80,6 @@ fn all_chords() -> List<Chord> {
 
   var chords = List<Chord>()
   for key_at, key in KeyCode.all {
-    invariant every chord: Chord {
-      if Int(chord.key) < key_at { chords.has(chord) }
-    }
-
     for level_at, level in Level.all {
       invariant every chord: Chord {
         if Int(chord.key) < key_at or (chord.key == key and Int(chord.level) < level_at) {

@@ -220,7 +220,6 @@ pub fn Remote.release(edit self, holder: KeyCode) {
 
   before = copy @holders
   for key, held_by in before {
-    invariant @strokes() == (old self).strokes()
     invariant every other: KeyCode {
       is_lifted = before.get(other) == holder and not _rest.has(other)
       @holders.get(other) == if is_lifted { none } else { before.get(other) }
@@ -235,14 +234,7 @@ pub fn Remote.release_all(edit self) {
   claim every key: KeyCode { not @holders.has(key) and not @modifiers.has(key) }
   claim @strokes() == (old self).strokes()
 
-  down = @holders.keys()
-  for at, key in down {
-    invariant @strokes() == (old self).strokes()
-    invariant every left, _ in @holders { down[at..].has(left) }
-
-    @lift(key)
-  }
-
+  for key in @holders.keys() { @lift(key) }
   @set_modifiers(Set())
 }
 

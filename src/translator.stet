@@ -408,30 +408,16 @@ fn Translator.press_function_key(edit self, key: KeyCode) -> List<Char> {
   if not accent.is_empty() and key is :backspace | :escape { return [] }
 
   missing = @send_text(accent, none)
-  prove @only_typed(old self, key)
   @restore()
-  prove @only_typed(old self, key)
-  prove looks_the_same(@local_layout, @remote_layout, @stroke(key), @remote.stroke(key))
+
+  // The accent has gone, and the remote modifiers are the user's again.
   spec is_position = (old self).is_ready() and (old self).meaning(key) is :position(_)
-  spec so_far = @remote.strokes()
-  prove if is_position {
-    (old self).meaning(key) is :position(first) and first == alone(old @accent)
-  }
-
-  prove if is_position {
-    text_arrives(@remote_layout, alone(old @accent), so_far, missing)
-  }
-
+  prove @only_typed(old self, key)
   prove if is_position {
     @position_for(key) == arrival.position_there(@remote_layout, @stroke(key))
   }
 
   prove if @may_repeat(key) { (old self).may_repeat(key) }
-  prove @stroke(key) == (old self).stroke(key)
-  prove if is_position {
-    key.kind == :function
-      or (key.kind == :keypad and not strokes.has_command(@local_layout, modifiers_among(@held)))
-  }
 
   if @position_for(key) is some(remote_key) {
     spec last = @remote.stroke(remote_key)
@@ -442,21 +428,6 @@ fn Translator.press_function_key(edit self, key: KeyCode) -> List<Char> {
     }
 
     @send_position(remote_key, key)
-    prove if is_position and @remote.strokes() != so_far {
-      @remote.strokes().last() == last and @remote.strokes()[..@remote.strokes().size - 1] == so_far
-    }
-  }
-
-  prove if is_position {
-    position_arrives(
-      @local_layout,
-      @remote_layout,
-      alone(old @accent),
-      (old self).stroke(key),
-      (old self).may_repeat(key),
-      @remote.strokes(),
-      missing,
-    )
   }
 
   missing

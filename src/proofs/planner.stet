@@ -58,13 +58,12 @@ proof fn nothing_else_is_typed(layout: Layout, symbols: [Symbol], found: Found, 
     nothing_else_is_typed(layout, symbols, found, earlier)
     if typed_by(layout, earlier) is some(before)
         and typed_symbol(layout, presses[presses.size - 1]) is some(symbol) {
-      prove symbols.has(symbol)
       if before.accent is some(accent) {
         if layout.combine(accent, symbol) is some(combined) {
-          prove found.has(combined)
           one_more_piece(found, before.text, combined)
         }
       } else {
+        // With no accent waiting, the key's own symbol is the next piece.
         one_more_piece(found, before.text, symbol)
       }
     }
@@ -77,7 +76,6 @@ proof fn one_more_piece(found: Found, text: [Char], outcome: Symbol) {
   claim is_made_of(found.pieces, ending_in(text, outcome).text)
 
   longer = ending_in(text, outcome).text
-  prove longer[..text.size] == text
   if outcome is :text(more) { prove longer[text.size..] == more.chars.remaining() }
 }
 

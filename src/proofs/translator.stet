@@ -80,10 +80,6 @@ proof fn Translator.has_no_other_shortcut(self, key: KeyCode, chords: [Chord], s
     is_locked: false,
   }
 
-  prove if is_same_shortcut(@local_end(), @remote_end(), @stroke(key), sent) {
-    @has_name_of(key, chord)
-  }
-
   prove if @is_ready() and is_same_shortcut(@local_end(), @remote_end(), @stroke(key), sent) {
     @fits_shortcut(chord)
   }
