@@ -56,3 +56,11 @@ test "Num Lock doesn't exchange a keypad key's letter with its capital" {
   layout.set_key(:numpad_add, [:text("a"), :text("A")])
   expect typed(layout, :numpad_add, Locks { num: true }) == typed(layout, :numpad_add, Locks {})
 }
+
+test "Caps Lock exchanges several small letters only with all capitals" {
+  var layout = Layout()
+  layout.set_key(:c, [:text("ch"), :text("CH")])
+  layout.set_key(:l, [:text("lj"), :text("Lj")])
+  expect layout.symbol(:c, :plain, Locks { caps: true }) == :text("CH")
+  expect layout.symbol(:l, :plain, Locks { caps: true }) == :text("lj")
+}

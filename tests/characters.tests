@@ -85,3 +85,14 @@ test "each keypad key has the stand-in that's printed on it" {
   expect play(edit translator, names.map(name => "numpad_{name}").join(" ") + " numpad_decimal")
     == "insert end arrow_down page_down arrow_left arrow_right home arrow_up page_up delete"
 }
+
+test "a long paste arrives whole" {
+  var translator = Translator(us(), german())
+  line = "Zé@ñ\r\n"
+  once = translator.type_text(line)
+  expect written(once) == "+shift_left y -shift_left equal e +alt_right q -alt_right enter ?ñ"
+
+  all = translator.type_text(line.repeat(20_000))
+  expect all.events == List.filled(20_000, once.events).flat_map(events => events)
+  expect all.missing == List.filled(20_000, 'ñ')
+}
