@@ -18,8 +18,10 @@
 - An accent that doesn't combine with the next key is typed alone, and then that key is handled as usual. That includes Enter, an arrow, another accent and `type_text`.
 - Backspace or Escape after an accent only takes the accent back. A shortcut or a change of focus drops it. Modifiers, locks and keys that type nothing leave it waiting.
 - If a remote key types several characters, text is split so that as few characters as possible are missing. A character that only comes as part of such a key is missing when it's typed alone.
+- A layout has a Latin letter, and so names its own shortcuts, if some key types one of a to z or A to Z with no modifier or lock. A shortcut on a key that has no name sends nothing, and nothing is reported.
+- Without a `locked` line, Caps Lock exchanges a key's several small letters with what Shift gives only if that's all capitals.
 - A writing key that types nothing in the local layout sends nothing.
-- A keypad key that moves the cursor locally, but would type remotely, is sent as the arrow or other key that moves the same way.
+- A keypad key that moves the cursor locally, but would type remotely, is sent as the arrow or other key that moves the same way. If there's none, as for the 5, nothing is sent.
 - A character's shortcut is never sent on Space or the keypad, even if they type that character, since there it would be another shortcut.
 - A Caps Lock or Num Lock key that's still down is lifted before a character is typed.
 - A held AltGr is passed on only to a remote layout with an AltGr that isn't Windows's. Elsewhere it would arrive as Alt or Ctrl+Alt. A right Alt is sent as the left one if the remote right Alt is AltGr.
