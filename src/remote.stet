@@ -99,6 +99,17 @@ pub spec fn Remote.stroke(self, key: KeyCode) -> Stroke {
   Stroke { key, modifiers: modifiers_among(@modifiers), locks: @locks }
 }
 
+// Whether each key that has been struck since `before`, and is still down, is this holder's.
+pub spec fn Remote.keeps_presses(self, before: Remote, holder: KeyCode?) -> Bool {
+  every key, held_by in @holders {
+    holder == held_by or not @has_struck(key) or before.has_struck(key)
+  }
+}
+
+pub spec fn Remote.has_struck(self, key: KeyCode) -> Bool {
+  any stroke in @strokes() { stroke.key == key }
+}
+
 // Whether all that has been pressed since `before` is this key, with the modifiers as they were.
 pub spec fn Remote.has_pressed(self, before: Remote, key: KeyCode) -> Bool {
   @strokes() == before.strokes() + if key.kind == :lock { [] } else { [before.stroke(key)] }
@@ -184,7 +195,7 @@ pub fn Remote.report_locks(edit self, locks: Locks) { @locks = locks }
 // Presses a key and lets it go.
 pub fn Remote.tap(edit self, key: KeyCode) {
   proved require key.kind != :modifier
-  claim @follows(old self, none) and @has_pressed(old self, key)
+  claim @follows(old self, none) and @has_pressed(old self, key) and not @holders.has(key)
 
   @lift(key)
   @unsent.push(:down(key))
@@ -196,7 +207,7 @@ pub fn Remote.tap(edit self, key: KeyCode) {
 // If another does, the key is lifted first, so that the press counts.
 pub fn Remote.hold(edit self, key: KeyCode, holder: KeyCode) {
   proved require key.kind != :modifier
-  claim @follows(old self, holder) and @has_pressed(old self, key)
+  claim @follows(old self, holder) and @has_pressed(old self, key) and @holders.get(key) == holder
   claim every other, _ in @holders { other == key or (old @holders).has(other) }
 
   if @holders.get(key) != holder {

@@ -130,6 +130,13 @@ pub fn Translator.press(edit self, key: KeyCode) -> Output {
     holder == key or (old @remote.holders).get(remote_key) == holder
   }
 
+  // Whatever it presses and leaves down is this local key's, even if another had it before.
+  claim if (old self).is_restored() {
+    every stroke in @strokes_since(old self, result) {
+      (@remote.holders.get(stroke.key) else key) == key
+    }
+  }
+
   // What the press means arrives, or is reported.
   claim if (old self).is_restored() {
     @has_sent(old self, key, @strokes_since(old self, result), result.missing)
@@ -527,6 +534,7 @@ fn Translator.remote_level(self) -> Level { @remote_layout.level(@remote.modifie
 // Every call ends here, so that the remote modifiers and locks are the user's again.
 fn Translator.finish(edit self, take missing: List<Char>) -> Output {
   claim result.missing == old missing and @accent == old @accent
+  claim every key, holder in @remote.holders { (old @remote.holders).get(key) == holder }
   claim strokes_in(result.events, (old self).sent(), @first_locks()) == (old @remote).strokes()
 
   @restore()

@@ -13,6 +13,7 @@ spec fn Translator.is_ready(self) -> Bool {
 spec fn Translator.only_typed(self, before: Translator, pressed: KeyCode?) -> Bool {
   identical(self, Translator { ..before, remote: @remote, accent: @accent })
     and @remote.follows(before.remote, pressed)
+    and @remote.keeps_presses(before.remote, pressed)
     and (@leaves_nothing_to_type() or not before.leaves_nothing_to_type())
 }
 
