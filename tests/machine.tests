@@ -21,6 +21,8 @@ pub data Machine {
   locks: Locks = Locks {},
   // The accent that's waiting, as a word such as "dead:^".
   accent: Text? = none,
+  // Whether the last key to go down was a modifier, and Alt or Meta was down then, without Ctrl.
+  is_tapping: Bool = false,
 }
 
 const operators: List<(Text, Text)> = [
@@ -152,9 +154,14 @@ pub fn Machine.press(edit self, key: KeyCode) -> List<Effect> {
   if is_new and key == :caps_lock { @locks.caps = not @locks.caps }
   if is_new and key == :num_lock { @locks.num = not @locks.num }
   if is_new and key == :scroll_lock { @locks.scroll = not @locks.scroll }
-  if key.kind is :modifier | :lock { return [] }
 
   commands = @commands()
+  if is_new or key.kind is not :modifier | :lock {
+    @is_tapping = key.kind == :modifier and (commands.alt or commands.meta) and not commands.control
+  }
+
+  if key.kind is :modifier | :lock { return [] }
+
   is_control_alt = @is_windows()
     and not commands.meta
     and (@alt_graph() or (commands.control and commands.alt))
@@ -174,6 +181,12 @@ pub fn Machine.press(edit self, key: KeyCode) -> List<Effect> {
   alone = @flush_accent()
   if key is :backspace | :escape and not alone.is_empty() { return [] }
   alone + [Effect.function(commands, @shift(), key)]
+}
+
+// Lets a key go. Returns whether that was a tap, which opens a menu or switches the layout.
+pub fn Machine.release(edit self, key: KeyCode) -> Bool {
+  commands = @commands()
+  @down.swap_remove(key) and key.kind == :modifier and @is_tapping and (commands.alt or commands.meta)
 }
 
 fn Machine.type_word(edit self, word: Str) -> List<Effect> {

@@ -37,6 +37,11 @@ fn Session.new(local: Str, remote: Str, repeats: Repeats) -> Session {
 fn Session.play(edit self, step: Step) {
   match step {
     :press(key) => {
+      // Such a machine has repeated the key by now, if this one has.
+      if @repeats == :by_remote and @chosen.get(key) == key and key.kind == :function {
+        @remote.is_tapping = false
+      }
+
       meant = if @has_focus { @local.press(key) } else { [] }
       output = @translator.press(key)
       @expect_arrival(meant, output)
@@ -47,12 +52,13 @@ fn Session.play(edit self, step: Step) {
       }
     }
     :release(key) => {
-      @local.down.swap_remove(key)
+      is_tap = @local.release(key)
       before = @remote.down.filter(held => held.kind != :modifier and @chosen.get(key) != held)
-      @expect_arrival([], @translator.release(key))
+      @expect_arrival([], @translator.release(key), may_tap: is_tap)
       expect @remote.down.filter(held => held.kind != :modifier) == before
     }
     :paste(text) => {
+      @local.is_tapping = false
       meant = @local.flush_accent() + typing(text.split_text("\r\n").list().join("\n"))
       @expect_arrival(meant, @translator.type_text(text))
     }
@@ -65,7 +71,7 @@ fn Session.play(edit self, step: Step) {
     }
     :come_back(held, locks, remote_locks) => {
       @has_focus = true
-      @local = Machine { ..@local, down: Set.of(held), locks, accent: none }
+      @local = Machine { ..@local, down: Set.of(held), locks, accent: none, is_tapping: false }
       @remote.locks = remote_locks else @remote.locks
       @expect_arrival([], @translator.gain_focus(held, locks, remote_locks))
       expect @remote.down.all(key => key.kind == :modifier)
@@ -87,7 +93,7 @@ fn Session.play(edit self, step: Step) {
 }
 
 // Sends the output to the remote machine, and compares what that does with what was meant.
-fn Session.expect_arrival(edit self, meant: [Effect], output: Output) {
+fn Session.expect_arrival(edit self, meant: [Effect], output: Output, may_tap: Bool = false) {
   var arrived = List<Effect>()
   for event in output.events {
     match event {
@@ -97,7 +103,9 @@ fn Session.expect_arrival(edit self, meant: [Effect], output: Output) {
         arrived.append(@remote.press(key))
       }
       :up(key) => {
-        expect @remote.down.swap_remove(key)
+        expect @remote.down.has(key)
+        is_tap = @remote.release(key)
+        expect may_tap or not is_tap
         @chosen.retain((_, sent) => sent != key)
       }
     }
