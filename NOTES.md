@@ -13,6 +13,7 @@
 4. Letting go of a key lifts the remote key that its press chose, and no other, whatever changed in between.
 5. When I leave the window, no key stays down on the remote machine.
 6. When I come back, the remote locks and modifiers match mine, whatever I pressed or toggled while I was away.
+7. The remote machine never sees a tap of Alt, Meta or Alt+Shift that I didn't make.
 
 ## Other rules
 - An accent that doesn't combine with the next key is typed alone, and then that key is handled as usual. That includes Enter, an arrow, another accent and `type_text`.

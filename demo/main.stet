@@ -52,6 +52,9 @@ fn main() {
   ])
 
   show(edit translator, "Pasting éñ uses the accent key:", [:paste("éñ")])
-  show(edit translator, "Leaving with Alt down releases it:", [:down(:alt_left), :blur])
+  show(edit translator, "Leaving with Alt down releases it, and opens no menu:", [
+    :down(:alt_left),
+    :blur,
+  ])
   show(edit translator, "Coming back with Caps Lock on:", [:focus(Locks { caps: true })])
 }

@@ -7,7 +7,7 @@ test "the demo shows what's sent for each action" {
     "  ↓ShiftLeft ↑ShiftLeft ↓AltRight ↓KeyQ ↑AltRight ↓ShiftLeft ↑KeyQ ↑ShiftLeft",
     "  ↓ControlLeft ↓KeyY ↑KeyY ↑ControlLeft",
     "  ↓Equal ↑Equal ↓KeyE ↑KeyE (can't type ñ)",
-    "  ↓AltLeft ↑AltLeft",
+    "  ↓AltLeft ↓ControlLeft ↑ControlLeft ↑AltLeft",
     "  ↓CapsLock ↑CapsLock",
   ]
 }

@@ -1,24 +1,29 @@
 // The remote keyboard, as the events that were sent have left it. Every event is made here.
 
 import ./keys { KeyCode, Locks }
-import ./layout { Level }
+import ./layout { Level, RightAlt }
 import ./strokes { Modifiers, Stroke, modifiers_among }
 
 // A `down` for a key that's already down is an auto-repeat.
 pub type Event = down(KeyCode) | up(KeyCode)
 
 pub type Remote {
+  right_alt: RightAlt = :alt,
   pub readonly locks: Locks = Locks {},
   // The modifier keys that are down.
   pub readonly modifiers: Set<KeyCode> = Set(),
   // Every other key that's down, with the local key that holds it there.
   pub readonly holders: Map<KeyCode, KeyCode> = Map(),
+  // Whether lifting a modifier now would be a tap of Alt or Meta, which opens a menu, or of
+  // Alt+Shift, which switches the layout.
+  pub readonly is_tapping: Bool = false,
   pub readonly unsent: List<Event> = [],
   // Every event that `take_events` has returned.
   pub readonly sent: ProofOnly<List<Event>> = proof_only([]),
 }
   claim every key in @modifiers { key.kind == :modifier }
   claim every key, _ in @holders { key.kind != :modifier }
+  claim if @is_tapping { can_be_tapped(@modifiers, @right_alt) }
 
   // The keys that are down here are the ones that the events leave down.
   claim every key: KeyCode {
@@ -115,7 +120,18 @@ pub spec fn Remote.has_pressed(self, before: Remote, key: KeyCode) -> Bool {
   @strokes() == before.strokes() + if key.kind == :lock { [] } else { [before.stroke(key)] }
 }
 
-pub fn Remote.new() -> Remote { Remote {} }
+pub spec fn Remote.has_only_moved_modifiers(self, before: Remote) -> Bool {
+  identical(self, Remote {
+    ..before,
+    modifiers: @modifiers,
+    is_tapping: @is_tapping,
+    unsent: @unsent,
+  })
+    and @first_locks() == before.first_locks()
+    and @strokes() == before.strokes()
+}
+
+pub fn Remote.new(right_alt: RightAlt) -> Remote { Remote { right_alt } }
 
 // Returns the events since the last call.
 pub fn Remote.take_events(edit self) -> List<Event> {
@@ -123,29 +139,85 @@ pub fn Remote.take_events(edit self) -> List<Event> {
   replace(edit @unsent, [])
 }
 
-// Leaves exactly these modifiers down. Those that have to go are lifted first, so that two which
-// aren't wanted together, such as Alt and Shift, never meet.
+// Leaves exactly these modifiers down, without tapping any.
 pub fn Remote.set_modifiers(edit self, wanted: Set<KeyCode>) {
   proved require every key in wanted { key.kind == :modifier }
   claim every key: KeyCode { @modifiers.has(key) == wanted.has(key) }
-  claim identical(self, Remote { ..old self, modifiers: @modifiers, unsent: @unsent })
-  claim @strokes() == (old self).strokes()
+  claim @has_only_moved_modifiers(old self)
 
-  spec first = @first_locks()
-  for key in @modifiers.difference(wanted) {
-    invariant strokes_in(@unsent, @sent, first) == (old self).strokes()
-    invariant locks_before(@sent + @unsent, @locks) == first
+  if not wanted.has_all(@modifiers) { @cancel_tap() }
+  @pass_modifiers(wanted)
+}
 
-    @modifiers.swap_remove(key)
-    @unsent.push(:up(key))
+// Spoils a tap that has begun, by pressing another key. Ctrl does nothing by itself.
+pub fn Remote.cancel_tap(edit self) {
+  claim every key: KeyCode { @modifiers.has(key) == (old @modifiers).has(key) }
+  claim @has_only_moved_modifiers(old self)
+
+  if not @is_tapping { return }
+  @press_modifier(:control_left)
+  @lift_modifier(:control_left)
+}
+
+// Leaves exactly these modifiers down, even if that's a tap. Those that have to go are lifted
+// first, so that two which aren't wanted together, such as Alt and Shift, never meet.
+pub fn Remote.pass_modifiers(edit self, wanted: Set<KeyCode>) {
+  proved require every key in wanted { key.kind == :modifier }
+  claim every key: KeyCode { @modifiers.has(key) == wanted.has(key) }
+  claim @has_only_moved_modifiers(old self)
+
+  unwanted = @modifiers.difference(wanted)
+  for key in unwanted {
+    invariant @has_only_moved_modifiers(old self)
+    invariant every other: KeyCode {
+      @modifiers.has(other)
+        == ((old @modifiers).has(other) and (wanted.has(other) or _rest.has(other)))
+    }
+
+    @lift_modifier(key)
   }
 
   for key in wanted {
-    invariant strokes_in(@unsent, @sent, first) == (old self).strokes()
-    invariant locks_before(@sent + @unsent, @locks) == first
+    invariant @has_only_moved_modifiers(old self)
+    invariant every other: KeyCode {
+      @modifiers.has(other)
+        == (wanted.has(other) and ((old @modifiers).has(other) or not _rest.has(other)))
+    }
 
-    if @modifiers.add(key) { @unsent.push(:down(key)) }
+    @press_modifier(key)
   }
+}
+
+fn Remote.press_modifier(edit self, key: KeyCode) {
+  proved require key.kind == :modifier
+  claim every other: KeyCode {
+    @modifiers.has(other) == ((old @modifiers).has(other) or other == key)
+  }
+
+  claim @has_only_moved_modifiers(old self)
+
+  if not @modifiers.add(key) { return }
+  @unsent.push(:down(key))
+  @is_tapping = can_be_tapped(@modifiers, @right_alt)
+}
+
+fn Remote.lift_modifier(edit self, key: KeyCode) {
+  claim every other: KeyCode {
+    @modifiers.has(other) == ((old @modifiers).has(other) and other != key)
+  }
+
+  claim @has_only_moved_modifiers(old self)
+
+  if not @modifiers.swap_remove(key) { return }
+  @unsent.push(:up(key))
+  @is_tapping = @is_tapping and can_be_tapped(@modifiers, @right_alt)
+}
+
+// Whether these modifiers include Alt or Meta, and not Ctrl.
+fn can_be_tapped(down: Set<KeyCode>, right_alt: RightAlt) -> Bool {
+  has_alt = down.has(:alt_left) or (down.has(:alt_right) and right_alt == :alt)
+  has_meta = down.has(:meta_left) or down.has(:meta_right)
+  (has_alt or has_meta) and not down.has(:control_left) and not down.has(:control_right)
 }
 
 // Taps each lock key that differs. That lifts the modifiers, since with one of them a lock key can
@@ -201,6 +273,7 @@ pub fn Remote.tap(edit self, key: KeyCode) {
   @unsent.push(:down(key))
   @unsent.push(:up(key))
   @locks = @locks.after(key)
+  @is_tapping = false
 }
 
 // Presses a key, and keeps it down for a local key. If that one holds it already, this is a repeat.
@@ -218,6 +291,7 @@ pub fn Remote.hold(edit self, key: KeyCode, holder: KeyCode) {
   }
 
   @unsent.push(:down(key))
+  @is_tapping = false
 }
 
 // Lifts what a local key holds.

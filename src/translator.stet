@@ -38,7 +38,7 @@ pub type Translator {
   local_shortcuts: Layout,
   shortcut_planner: Planner,
   repeats: Repeats,
-  remote: Remote = Remote(),
+  remote: Remote,
   // The local keys that are down, and the local locks.
   held: Set<KeyCode> = Set(),
   locks: Locks = Locks {},
@@ -109,6 +109,7 @@ pub fn Translator.new(
     planner: Planner(remote),
     local_shortcuts: local.for_shortcuts(),
     shortcut_planner: Planner(remote.for_shortcuts()),
+    remote: Remote(remote.right_alt),
     local_layout: local,
     remote_layout: remote,
     repeats,
@@ -145,6 +146,8 @@ pub fn Translator.press(edit self, key: KeyCode) -> Output {
   // Without the focus, the release might never be seen.
   if not @has_focus { return @finish([]) }
 
+  // A key that the remote machine repeats ends a tap by itself, and mustn't repeat with Ctrl.
+  may_tap = key.kind == :modifier or @is_left_to_repeat(key)
   is_repeat = not @held.add(key)
   var missing = List<Char>()
   match key.kind {
@@ -162,7 +165,7 @@ pub fn Translator.press(edit self, key: KeyCode) -> Output {
     }
   }
 
-  @finish(missing)
+  @finish(missing, may_tap)
 }
 
 // Handles a local key going up.
@@ -187,7 +190,7 @@ pub fn Translator.release(edit self, key: KeyCode) -> Output {
 
   @held.swap_remove(key)
   @remote.release(key)
-  @finish([])
+  @finish([], may_tap: true)
 }
 
 // Types text that didn't come from keys, such as a paste or an input method's result. A line break
@@ -263,7 +266,7 @@ fn Translator.press_shortcut(edit self, key: KeyCode) -> List<Char> {
     @has_sent(old self, key, @remote.strokes(), result)
   }
 
-  // To type the accent would take lifting Alt or Meta, and a tap of one of those opens a menu.
+  // The user has given up on the accent, and typing it would take lifting the shortcut's modifiers.
   @accent = none
 
   if key.has_character_shortcuts() {
@@ -521,23 +524,34 @@ fn Translator.send_position(edit self, key: KeyCode, holder: KeyCode) {
   claim @remote.has_pressed(old @remote, key)
     or ((old self).may_repeat(holder) and key == holder and identical(self, old self))
 
-  is_repeating = @repeats == :by_remote and @remote.holders.get(key) == holder
   if holder.kind != :function {
     @send_key(key, holder)
-  } else if not is_repeating {
+  } else if not @is_left_to_repeat(key) {
     @remote.hold(key, holder)
   }
 }
 
+fn Translator.is_left_to_repeat(self, key: KeyCode) -> Bool {
+  @repeats == :by_remote and key.kind == :function and @remote.holders.get(key) == key
+}
+
 fn Translator.remote_level(self) -> Level { @remote_layout.level(@remote.modifiers) }
 
-// Every call ends here, so that the remote modifiers and locks are the user's again.
-fn Translator.finish(edit self, take missing: List<Char>) -> Output {
-  claim result.missing == old missing and @accent == old @accent
+// Every call ends here, so that the remote modifiers and locks are the user's again. With
+// `may_tap`, the user may be tapping Alt or Meta. Otherwise, letting go of one later mustn't look
+// like a tap.
+fn Translator.finish(edit self, take missing: List<Char>, may_tap: Bool = false) -> Output {
+  claim result.missing == old missing
+    and identical(self, Translator { ..old self, remote: @remote })
+  claim @is_restored() and @first_locks() == (old @remote).first_locks()
+  claim @sent() == (old self).sent() + result.events
+  claim if old @remote.locks == @locks { identical(@remote.holders, old @remote.holders) }
   claim every key, holder in @remote.holders { (old @remote.holders).get(key) == holder }
   claim strokes_in(result.events, (old self).sent(), @first_locks()) == (old @remote).strokes()
 
+  if may_tap { @remote.pass_modifiers(@mirrored_modifiers()) }
   @restore()
+  if not may_tap { @remote.cancel_tap() }
   Output { events: @remote.take_events(), missing }
 }
 

@@ -186,7 +186,10 @@ pub fn Machine.press(edit self, key: KeyCode) -> List<Effect> {
 // Lets a key go. Returns whether that was a tap, which opens a menu or switches the layout.
 pub fn Machine.release(edit self, key: KeyCode) -> Bool {
   commands = @commands()
-  @down.swap_remove(key) and key.kind == :modifier and @is_tapping and (commands.alt or commands.meta)
+  @down.swap_remove(key)
+    and key.kind == :modifier
+    and @is_tapping
+    and (commands.alt or commands.meta)
 }
 
 fn Machine.type_word(edit self, word: Str) -> List<Effect> {
