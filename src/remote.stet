@@ -8,7 +8,7 @@ import ./strokes { Modifiers, Stroke, modifiers_among }
 pub type Event = down(KeyCode) | up(KeyCode)
 
 pub type Remote {
-  right_alt: RightAlt = :alt,
+  pub readonly right_alt: RightAlt = :alt,
   pub readonly locks: Locks = Locks {},
   // The modifier keys that are down.
   pub readonly modifiers: Set<KeyCode> = Set(),
@@ -23,6 +23,7 @@ pub type Remote {
 }
   claim every key in @modifiers { key.kind == :modifier }
   claim every key, _ in @holders { key.kind != :modifier }
+  claim @is_tapping == is_tap_begun(@sent + @unsent, @right_alt)
   claim if @is_tapping { can_be_tapped(@modifiers, @right_alt) }
 
   // The keys that are down here are the ones that the events leave down.
@@ -32,6 +33,9 @@ pub type Remote {
 
   // The locks here change exactly when the events toggle them.
   claim every pub method except [report_locks] { @first_locks() == (old self).first_locks() }
+
+  // No other method taps Alt or Meta.
+  claim every pub method except [pass_modifiers] { @taps() == (old self).taps() }
 
 // Whether these events press a key an odd number of times, leaving out repeats. For a lock key,
 // that's whether they change its lock.
@@ -52,10 +56,12 @@ pub spec fn locks_before(events: [Event], now: Locks) -> Locks {
 
 pub spec fn Remote.first_locks(self) -> Locks { locks_before(@sent + @unsent, @locks) }
 
-// Whether nothing has been taken or reported since `before`, and no key has gone to another holder
-// than this one.
+// Whether nothing has been taken, reported or tapped since `before`, and no key has gone to another
+// holder than this one.
 pub spec fn Remote.follows(self, before: Remote, holder: KeyCode?) -> Bool {
   @sent == before.sent
+    and @right_alt == before.right_alt
+    and @taps() == before.taps()
     and @first_locks() == before.first_locks()
     and every key, held_by in @holders { holder == held_by or before.holders.get(key) == held_by }
 }
@@ -80,6 +86,28 @@ pub spec fn modifiers_after(events: [Event]) -> Modifiers {
     meta: is_left_down(events, :meta_left) or is_left_down(events, :meta_right),
   }
 }
+
+// Whether the last key to go down was a modifier, and Alt or Meta has been down since, without
+// Ctrl.
+pub spec fn is_tap_begun(events: [Event], right_alt: RightAlt) -> Bool {
+  last = events.last() else return false
+  down = modifiers_after(events)
+  has_menu_key = down.alt_left or (down.alt_right and right_alt == :alt) or down.meta
+  has_menu_key and not down.control_left and not down.control_right and match last {
+    :down(key) => key.kind == :modifier
+    :up(_) => is_tap_begun(events[..events.size - 1], right_alt)
+  }
+}
+
+// How often these events lift a modifier while a tap is begun.
+pub spec fn taps_in(events: [Event], right_alt: RightAlt) -> Int {
+  last = events.last() else return 0
+  before = events[..events.size - 1]
+  is_tap = last is :up(key) and key.kind == :modifier and is_tap_begun(before, right_alt)
+  taps_in(before, right_alt) + if is_tap { 1 } else { 0 }
+}
+
+pub spec fn Remote.taps(self) -> Int { taps_in(@sent + @unsent, @right_alt) }
 
 // The strokes that these events make, on a machine that began with the `first` locks and has had
 // the `earlier` events since. A repeat is a stroke too.
@@ -153,6 +181,7 @@ pub fn Remote.set_modifiers(edit self, wanted: Set<KeyCode>) {
 pub fn Remote.cancel_tap(edit self) {
   claim every key: KeyCode { @modifiers.has(key) == (old @modifiers).has(key) }
   claim @has_only_moved_modifiers(old self)
+  claim not @is_tapping
 
   if not @is_tapping { return }
   @press_modifier(:control_left)
@@ -165,10 +194,18 @@ pub fn Remote.pass_modifiers(edit self, wanted: Set<KeyCode>) {
   proved require every key in wanted { key.kind == :modifier }
   claim every key: KeyCode { @modifiers.has(key) == wanted.has(key) }
   claim @has_only_moved_modifiers(old self)
+  claim if not (old self).is_tapping or wanted.has_all(old @modifiers) {
+    @taps() == (old self).taps()
+  }
 
   unwanted = @modifiers.difference(wanted)
   for key in unwanted {
+    invariant if @is_tapping { old @is_tapping }
     invariant @has_only_moved_modifiers(old self)
+    invariant if not (old self).is_tapping or wanted.has_all(old @modifiers) {
+      @taps() == (old self).taps()
+    }
+
     invariant every other: KeyCode {
       @modifiers.has(other)
         == ((old @modifiers).has(other) and (wanted.has(other) or _rest.has(other)))
@@ -179,6 +216,10 @@ pub fn Remote.pass_modifiers(edit self, wanted: Set<KeyCode>) {
 
   for key in wanted {
     invariant @has_only_moved_modifiers(old self)
+    invariant if not (old self).is_tapping or wanted.has_all(old @modifiers) {
+      @taps() == (old self).taps()
+    }
+
     invariant every other: KeyCode {
       @modifiers.has(other)
         == (wanted.has(other) and ((old @modifiers).has(other) or not _rest.has(other)))
@@ -195,6 +236,7 @@ fn Remote.press_modifier(edit self, key: KeyCode) {
   }
 
   claim @has_only_moved_modifiers(old self)
+  claim @taps() == (old self).taps()
 
   if not @modifiers.add(key) { return }
   @unsent.push(:down(key))
@@ -207,6 +249,7 @@ fn Remote.lift_modifier(edit self, key: KeyCode) {
   }
 
   claim @has_only_moved_modifiers(old self)
+  claim if not old @is_tapping { @taps() == (old self).taps() and not @is_tapping }
 
   if not @modifiers.swap_remove(key) { return }
   @unsent.push(:up(key))

@@ -48,6 +48,7 @@ pub type Translator {
   has_focus: Bool = true,
 }
   claim identical(@planner.layout, @remote_layout)
+  claim @remote.right_alt == @remote_layout.right_alt
   claim @shortcut_planner.layout.right_alt == @remote_layout.right_alt
 
   // It keeps to the layouts and the kind of repeats that it was given.
@@ -143,6 +144,11 @@ pub fn Translator.press(edit self, key: KeyCode) -> Output {
     @has_sent(old self, key, @strokes_since(old self, result), result.missing)
   }
 
+  // Any other key than a modifier taps neither Alt nor Meta, and spoils a tap that was begun.
+  claim if (old self).is_restored() and key.kind != :modifier {
+    @taps() == (old self).taps() and (not @is_tap_begun() or (old self).may_repeat(key))
+  }
+
   // Without the focus, the release might never be seen.
   if not @has_focus { return @finish([]) }
 
@@ -151,20 +157,21 @@ pub fn Translator.press(edit self, key: KeyCode) -> Output {
   is_repeat = not @held.add(key)
   var missing = List<Char>()
   match key.kind {
-    :modifier => {}
+    :modifier => @remote.pass_modifiers(@mirrored_modifiers())
     :lock => if not is_repeat {
       @locks = @locks.after(key)
       @remote.hold(key, key)
     }
-    :function | :writing | :keypad => {
-      missing = match @local_layout.typing_level(key, @held, @locks) {
-        none => @press_shortcut(key)
-        some(_) if key.kind == :function => @press_function_key(key)
-        some(level) => @press_typing_key(key, level)
-      }
-    }
+    :function | :writing | :keypad => missing = @press_key(key)
   }
 
+  // The strokes are right already, and restoring the modifiers and locks adds none.
+  prove if (old self).is_restored() and key.kind is :modifier | :lock { @remote.strokes() == [] }
+  prove if (old self).is_restored() {
+    every stroke in @remote.strokes() { (@remote.holders.get(stroke.key) else key) == key }
+  }
+
+  prove if (old self).is_restored() { @has_sent(old self, key, @remote.strokes(), missing) }
   @finish(missing, may_tap)
 }
 
@@ -190,6 +197,7 @@ pub fn Translator.release(edit self, key: KeyCode) -> Output {
 
   @held.swap_remove(key)
   @remote.release(key)
+  @remote.pass_modifiers(@mirrored_modifiers())
   @finish([], may_tap: true)
 }
 
@@ -210,6 +218,8 @@ pub fn Translator.type_text(edit self, text: Str) -> Output {
     text_arrives(@remote_layout, meant, @strokes_since(old self, result), result.missing)
   }
 
+  claim if (old self).is_restored() { @taps() == (old self).taps() and not @is_tap_begun() }
+
   missing = @send_text(@take_accent() + text.replace("\r\n", "\n"), none)
   @finish(missing)
 }
@@ -220,6 +230,7 @@ pub fn Translator.lose_focus(edit self) -> Output {
   claim every key: KeyCode { not is_left_down(@sent(), key) }
   claim @held.is_empty() and @locks == old @locks and @accent is none
   claim if (old self).is_restored() { @types_nothing(old self, result) }
+  claim if (old self).is_restored() { @taps() == (old self).taps() and not @is_tap_begun() }
 
   @has_focus = false
   @held.clear()
@@ -242,6 +253,7 @@ pub fn Translator.gain_focus(
   claim @has_focus and @accent is none
   claim every key: KeyCode { key.kind == :modifier or not is_left_down(@sent(), key) }
   claim if (old self).is_restored() { @types_nothing(old self, result) }
+  claim if (old self).is_restored() { @taps() == (old self).taps() and not @is_tap_begun() }
 
   // The events take the remote locks from what they were to the local ones.
   claim if (old self).is_restored() {
@@ -257,8 +269,24 @@ pub fn Translator.gain_focus(
   @finish([])
 }
 
-// Sends a key that's pressed with Ctrl, Alt or Meta. Like the functions below, it returns the
-// characters that are missing.
+// Sends any key but a modifier or a lock. Like the functions below, it returns the characters that
+// are missing.
+fn Translator.press_key(edit self, key: KeyCode) -> List<Char> {
+  proved require key.kind is not :modifier | :lock
+  claim @only_typed(old self, key)
+  claim if (old self).is_ready() { @has_sent(old self, key, @remote.strokes(), result) }
+  claim if (old self).is_ready() {
+    every stroke in @remote.strokes() { (@remote.holders.get(stroke.key) else key) == key }
+  }
+
+  match @local_layout.typing_level(key, @held, @locks) {
+    none => @press_shortcut(key)
+    some(_) if key.kind == :function => @press_function_key(key)
+    some(level) => @press_typing_key(key, level)
+  }
+}
+
+// Sends a key that's pressed with Ctrl, Alt or Meta.
 fn Translator.press_shortcut(edit self, key: KeyCode) -> List<Char> {
   proved require key.kind is not :modifier | :lock
   claim @only_typed(old self, key)
@@ -548,8 +576,8 @@ fn Translator.finish(edit self, take missing: List<Char>, may_tap: Bool = false)
   claim if old @remote.locks == @locks { identical(@remote.holders, old @remote.holders) }
   claim every key, holder in @remote.holders { (old @remote.holders).get(key) == holder }
   claim strokes_in(result.events, (old self).sent(), @first_locks()) == (old @remote).strokes()
+  claim @remote.taps() == (old @remote).taps() and (may_tap or not @remote.is_tapping)
 
-  if may_tap { @remote.pass_modifiers(@mirrored_modifiers()) }
   @restore()
   if not may_tap { @remote.cancel_tap() }
   Output { events: @remote.take_events(), missing }
@@ -662,6 +690,13 @@ spec fn Translator.may_repeat(self, key: KeyCode) -> Bool {
 
 spec fn Translator.types_nothing(self, before: Translator, output: Output) -> Bool {
   @strokes_since(before, output) == [] and output.missing == []
+}
+
+// How many taps of Alt or Meta the remote machine has seen, and whether it could be seeing another.
+spec fn Translator.taps(self) -> Int { remote.taps_in(@sent(), @remote_layout.right_alt) }
+
+spec fn Translator.is_tap_begun(self) -> Bool {
+  remote.is_tap_begun(@sent(), @remote_layout.right_alt)
 }
 
 // The stroke that a press of this local key would be now.
