@@ -96,3 +96,9 @@ test "a long paste arrives whole" {
   expect all.events == List.filled(20_000, once.events).flat_map(events => events)
   expect all.missing == List.filled(20_000, 'ñ')
 }
+
+test "Num Lock is let go before a keypad key moves the cursor, or Linux would type its digit" {
+  var translator = Translator(us(), german())
+  expect play(edit translator, "num_lock +num_lock") == "num_lock +num_lock"
+  expect play(edit translator, "numpad_4 -num_lock") == "-num_lock numpad_4"
+}
