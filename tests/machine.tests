@@ -19,6 +19,8 @@ pub data Machine {
   has_latin_letter: Bool = true,
   down: Set<KeyCode> = Set(),
   locks: Locks = Locks {},
+  // Whether a lock that's turned off still counts until its key is up, as on Linux.
+  has_slow_locks: Bool = false,
   // The accent that's waiting, as a word such as "dead:^".
   accent: Text? = none,
   // Whether the last key to go down was a modifier, and Alt or Meta was down then, without Ctrl.
@@ -106,6 +108,7 @@ pub fn Machine.plain_word(self, key: KeyCode) -> Text? {
 }
 
 pub fn Machine.is_locked(self, key: KeyCode) -> Bool {
+  if @has_slow_locks and @down.has(if key.kind == :keypad { :num_lock } else { :caps_lock }) { return true }
   if key.kind == :keypad { @locks.num } else { @locks.caps }
 }
 

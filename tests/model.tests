@@ -28,7 +28,7 @@ fn Session.new(local: Str, remote: Str, repeats: Repeats) -> Session {
   Session {
     translator: Translator(parse_layout(local), parse_layout(remote), repeats),
     local: Machine(local),
-    remote: Machine(remote),
+    remote: Machine { ..Machine(remote), has_slow_locks: not Machine(remote).is_windows() },
     repertoire: Machine(remote).repertoire(),
     repeats,
   }
