@@ -24,7 +24,7 @@
 - A writing key that types nothing in the local layout sends nothing.
 - A keypad key that moves the cursor locally, but would type remotely, is sent as the arrow or other key that moves the same way. If there's none, as for the 5, nothing is sent.
 - A character's shortcut is never sent on Space or the keypad, even if they type that character, since there it would be another shortcut.
-- A Caps Lock or Num Lock key that's still down is lifted before a character is typed.
+- A Caps Lock or Num Lock key that's still down is lifted before a character is typed, and a Num Lock key before any keypad key is sent.
 - A held AltGr is passed on only to a remote layout with an AltGr that isn't Windows's. Elsewhere it would arrive as Alt or Ctrl+Alt. A right Alt is sent as the left one if the remote right Alt is AltGr.
 - With a Windows layout, the left Ctrl doesn't count while AltGr is down, since Windows reports it with every AltGr.
 - A shortcut isn't sent to a Windows layout if it would need AltGr there, or if it's a Ctrl+Alt that would type a character under the locks that are on. That includes Space and the keypad. Its character is reported, if it has one.

@@ -552,6 +552,9 @@ fn Translator.send_position(edit self, key: KeyCode, holder: KeyCode) {
   claim @remote.has_pressed(old @remote, key)
     or ((old self).may_repeat(holder) and key == holder and identical(self, old self))
 
+  // On Linux, the keypad would go on typing until Num Lock's key is up.
+  if key.kind == :keypad { @remote.lift(:num_lock) }
+
   if holder.kind != :function {
     @send_key(key, holder)
   } else if not @is_left_to_repeat(key) {

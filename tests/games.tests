@@ -28,7 +28,7 @@ test "every key goes down, repeats and goes up in its own place, under any modif
   }
 }
 
-test "keys that overlap are sent just as they came, except that typing lifts a lock key" (
+test "keys that overlap are sent just as they came, but typing or the keypad lifts a lock key" (
   seed: u64,
 ) {
   var rng = random.new(seed), translator = for_a_game()
@@ -47,10 +47,9 @@ test "keys that overlap are sent just as they came, except that typing lifts a l
     key = keys[rng.below(keys.size)]
     if not held.add(key) { continue }
     if key == :num_lock { has_num_lock = not has_num_lock }
-    if types(key, held, has_num_lock) {
-      for lock in [KeyCode.caps_lock, :num_lock] {
-        if held_there.swap_remove(lock) { expected.push(:up(lock)) }
-      }
+    for lock in [KeyCode.caps_lock, :num_lock] {
+      is_lifted = types(key, held, has_num_lock) or (lock == :num_lock and key.kind == :keypad)
+      if is_lifted and held_there.swap_remove(lock) { expected.push(:up(lock)) }
     }
 
     held_there.add(key)

@@ -108,7 +108,10 @@ pub fn Machine.plain_word(self, key: KeyCode) -> Text? {
 }
 
 pub fn Machine.is_locked(self, key: KeyCode) -> Bool {
-  if @has_slow_locks and @down.has(if key.kind == :keypad { :num_lock } else { :caps_lock }) { return true }
+  if @has_slow_locks and @down.has(if key.kind == :keypad { :num_lock } else { :caps_lock }) {
+    return true
+  }
+
   if key.kind == :keypad { @locks.num } else { @locks.caps }
 }
 
