@@ -102,3 +102,17 @@ test "Num Lock is let go before a keypad key moves the cursor, or Linux would ty
   expect play(edit translator, "num_lock +num_lock") == "num_lock +num_lock"
   expect play(edit translator, "numpad_4 -num_lock") == "-num_lock numpad_4"
 }
+
+test "the keypad still works while AltGr is down, as it is after typing a brace" {
+  var translator = Translator(german(), german())
+  expect play(edit translator, "+alt_right digit_0 numpad_4 numpad_decimal")
+    == "+alt_right digit_0 numpad_4 numpad_decimal"
+  expect play(edit translator, "num_lock numpad_4 numpad_decimal")
+    == "num_lock numpad_4 numpad_decimal"
+}
+
+test "a keypad key gets a stand-in under AltGr if it would type there, or do nothing" {
+  var translator = Translator(german(), parse_layout("altgr\nNumpad4 none none ←\nNumpad6 6"))
+  expect play(edit translator, "+alt_right numpad_4 numpad_6 numpad_8")
+    == "+alt_right arrow_left arrow_right numpad_8"
+}
