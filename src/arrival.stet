@@ -4,8 +4,8 @@
 import ./keys { KeyCode, Locks }
 import ./layout { Layout, Level, Symbol }
 import ./strokes {
-  Stroke, Typed, can_type, chosen_level, commands, ending_in, is_shortcut, is_split, just, printed,
-  typed_by, typed_next, typed_symbol,
+  Modifiers, Stroke, Typed, can_type, chosen_level, commands, ending_in, is_shortcut, is_split,
+  just, printed, typed_by, typed_next, typed_symbol,
 }
 
 pub spec type Meaning =
@@ -25,8 +25,11 @@ pub spec fn meaning(local: Layout, accent: Char?, stroke: Stroke) -> Meaning {
     return :text(after_symbol(local, accent, symbol))
   }
 
-  moves_cursor = key.kind == :keypad and not chosen_level(local, stroke.modifiers).has_alt_graph
-  if key.kind != :function and not moves_cursor { return :text(waiting) }
+  level = chosen_level(local, stroke.modifiers)
+  if key.kind != :function and not moves_cursor(local, key, level, stroke.locks) {
+    return :text(waiting)
+  }
+
   if accent is not none and key is :backspace | :escape { return :text(just([])) }
   :position(alone(accent))
 }
@@ -64,7 +67,7 @@ pub spec fn position_arrives(
   missing: [Char],
 ) -> Bool {
   is_only_the_accent = text_arrives(remote, accent, sent, missing)
-  key = position_there(remote, meant) else return is_only_the_accent
+  key = position_there(local, remote, meant) else return is_only_the_accent
   (may_repeat and is_only_the_accent)
     or (sent.last() is some(last)
       and text_arrives(remote, accent, sent[..sent.size - 1], missing)
@@ -73,12 +76,23 @@ pub spec fn position_arrives(
       and (key.kind == :function or typed_symbol(remote, last) is none))
 }
 
-// A keypad key that would type there is replaced by the key that moves the same way, if any does.
-pub spec fn position_there(remote: Layout, meant: Stroke) -> KeyCode? {
-  level: Level = if meant.modifiers.shift { :shift } else { :plain }
-  would_type =
-    meant.key.kind == :keypad and remote.symbol(meant.key, level, meant.locks) is not none
-  if would_type { keys.navigation_key(meant.key) } else { meant.key }
+// A keypad key that wouldn't move the cursor there is replaced by the key that moves the same way,
+// if any does.
+pub spec fn position_there(local: Layout, remote: Layout, meant: Stroke) -> KeyCode? {
+  is_passed_on = local.right_alt != :alt and remote.right_alt == :alt_graph
+  down = Modifiers { ..meant.modifiers, alt_right: meant.modifiers.alt_right and is_passed_on }
+  is_replaced = meant.key.kind == :keypad
+    and not moves_cursor(remote, meant.key, chosen_level(remote, down), meant.locks)
+  if is_replaced { keys.navigation_key(meant.key) } else { meant.key }
+}
+
+// A keypad key moves the cursor unless it types at this level, or would without AltGr.
+spec fn moves_cursor(layout: Layout, key: KeyCode, level: Level, locks: Locks) -> Bool {
+  key.kind == :keypad and every other: Level {
+    if other.has_shift == level.has_shift and (level.has_alt_graph or not other.has_alt_graph) {
+      layout.symbol(key, other, locks) is none
+    }
+  }
 }
 
 // Whether a program sees the same Ctrl, Alt, Meta, Shift and locks with both strokes.

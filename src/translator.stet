@@ -452,7 +452,7 @@ fn Translator.press_function_key(edit self, key: KeyCode) -> List<Char> {
   spec is_position = (old self).is_ready() and (old self).meaning(key) is :position(_)
   prove @only_typed(old self, key)
   prove if is_position {
-    @position_for(key) == arrival.position_there(@remote_layout, @stroke(key))
+    @position_for(key) == arrival.position_there(@local_layout, @remote_layout, @stroke(key))
   }
 
   prove if @may_repeat(key) { (old self).may_repeat(key) }

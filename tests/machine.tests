@@ -183,7 +183,8 @@ pub fn Machine.press(edit self, key: KeyCode) -> List<Effect> {
     return @type_word(word)
   }
 
-  if key.kind == :writing or (key.kind == :keypad and @alt_graph()) { return [] }
+  // AltGr can silence a key that types, but doesn't stop one that moves the cursor.
+  if key.kind == :writing or @word(key, @shift(), false, @is_locked(key)) is not none { return [] }
   alone = @flush_accent()
   if key is :backspace | :escape and not alone.is_empty() { return [] }
   alone + [Effect.function(commands, @shift(), key)]

@@ -327,3 +327,21 @@ test "every press on each sample layout arrives on each other one" {
     }
   }
 }
+
+test "AltGr changes nothing about the keypad of a sample layout" {
+  local = sample_files[each(0..sample_files.size)].1.utf8_lossy()
+  remote = sample_files[each(0..sample_files.size)].1.utf8_lossy()
+  if not Machine(local).has_alt_graph() { return }
+
+  locks = Locks { num: each(false, true) }
+  shift: List<KeyCode> = if each(false, true) { [:shift_left] } else { [] }
+  var plain = Session(local, remote, :forwarded)
+  var with_alt_graph = Session(local, remote, :forwarded)
+  plain.play(:come_back(shift, locks, none))
+  with_alt_graph.play(:come_back(shift + [KeyCode.alt_right], locks, none))
+  for key in KeyCode.all.filter(key => key.kind == :keypad) {
+    expect with_alt_graph.local.would_do(key) == plain.local.would_do(key)
+    with_alt_graph.play(:press(key))
+    with_alt_graph.play(:release(key))
+  }
+}
