@@ -22,7 +22,7 @@
 - A layout has a Latin letter, and so names its own shortcuts, if some key types one of a to z or A to Z with no modifier or lock. A shortcut on a key that has no name sends nothing, and nothing is reported.
 - Without a `locked` line, Caps Lock exchanges a key's several small letters with what Shift gives only if that's all capitals.
 - A writing key that types nothing in the local layout sends nothing.
-- A keypad key that moves the cursor locally, but would type remotely, is sent as the arrow or other key that moves the same way. If there's none, as for the 5, nothing is sent.
+- A keypad key moves the cursor unless it types, or would without AltGr. One that moves it locally, but wouldn't remotely, is sent as the arrow or other key that moves the same way. If there's none, as for the 5, nothing is sent.
 - A character's shortcut is never sent on Space or the keypad, even if they type that character, since there it would be another shortcut.
 - A Caps Lock or Num Lock key that's still down is lifted before a character is typed, and a Num Lock key before any keypad key is sent.
 - A held AltGr is passed on only to a remote layout with an AltGr that isn't Windows's. Elsewhere it would arrive as Alt or Ctrl+Alt. A right Alt is sent as the left one if the remote right Alt is AltGr.

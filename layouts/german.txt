@@ -52,7 +52,7 @@ Slash         - _
 
 locked Minus ẞ ? \
 locked KeyM M m
-locked NumpadDecimal ,
+locked NumpadDecimal , none ,
 
 accent ^  a â  e ê  i î  o ô  u û
 accent ^  A Â  E Ê  I Î  O Ô  U Û

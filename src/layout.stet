@@ -146,6 +146,14 @@ pub fn Layout.symbol(self, key: KeyCode, level: Level, locks: Locks) -> Symbol? 
   symbol_at(symbols, level_of(level.has_shift != is_exchanged, level.has_alt_graph))
 }
 
+// Whether this is a keypad key that isn't typing. AltGr may silence a digit, as it does on Windows,
+// but doesn't make it an arrow.
+pub fn Layout.moves_cursor(self, key: KeyCode, level: Level, locks: Locks) -> Bool {
+  key.kind == :keypad
+    and @symbol(key, level, locks) is none
+    and @symbol(key, level_of(level.has_shift, false), locks) is none
+}
+
 // What an accent and the next key give together, or none if they don't combine. Unless the layout
 // says otherwise, a space gives the accent alone. Enter and Tab never combine, whatever it says.
 pub fn Layout.combine(self, accent: Char, next: Symbol) -> Symbol? {

@@ -391,7 +391,7 @@ fn Translator.press_typing_key(edit self, key: KeyCode, level: Level) -> List<Ch
 
   if @local_layout.symbol(key, level, @locks) is some(symbol) {
     @send_text(@compose(symbol), key)
-  } else if key.kind == :keypad and not level.has_alt_graph {
+  } else if @local_layout.moves_cursor(key, level, @locks) {
     @press_function_key(key)
   } else {
     []
@@ -471,7 +471,7 @@ fn Translator.press_function_key(edit self, key: KeyCode) -> List<Char> {
   missing
 }
 
-// If a keypad key moves the cursor here but would type there, the key that moves the same way goes
+// If a keypad key moves the cursor here but wouldn't there, the key that moves the same way goes
 // in its place.
 fn Translator.position_for(self, key: KeyCode) -> KeyCode? {
   claim if result is some(sent) {
@@ -481,8 +481,8 @@ fn Translator.position_for(self, key: KeyCode) -> KeyCode? {
           or @remote_layout.symbol(key, @remote_level(), @remote.locks) is none))
   }
 
-  would_type = @remote_layout.symbol(key, @remote_level(), @remote.locks) is not none
-  if key.kind == :keypad and would_type { keys.navigation_key(key) } else { key }
+  moves_cursor = @remote_layout.moves_cursor(key, @remote_level(), @remote.locks)
+  if key.kind == :keypad and not moves_cursor { keys.navigation_key(key) } else { key }
 }
 
 // Types a text, and leaves its last key down for the local key that was pressed, if one was.

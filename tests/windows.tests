@@ -12,7 +12,8 @@ test "the Ctrl that comes with AltGr doesn't make a shortcut" {
   var translator = Translator(windows(), us())
   expect play(edit translator, "+control_left +alt_right +control_left +alt_right")
     == "control_left"
-  expect play(edit translator, "digit_8 w backspace numpad_4") == "bracket_left backspace"
+  expect play(edit translator, "digit_8 w backspace numpad_4") == "bracket_left backspace numpad_4"
+  expect play(edit translator, "num_lock numpad_4") == "num_lock"
   expect play(edit translator, "-control_left -alt_right") == ""
 }
 
