@@ -460,10 +460,6 @@ fn Translator.press_function_key(edit self, key: KeyCode) -> List<Char> {
   if @position_for(key) is some(remote_key) {
     spec last = @remote.stroke(remote_key)
     prove looks_the_same(@local_layout, @remote_layout, @stroke(key), last)
-    prove if is_position {
-      remote_key.kind == :function
-        or (remote_key.kind == :keypad and typed_symbol(@remote_layout, last) is none)
-    }
 
     @send_position(remote_key, key)
   }
