@@ -103,6 +103,12 @@ test "Num Lock is let go before a keypad key moves the cursor, or Linux would ty
   expect play(edit translator, "numpad_4 -num_lock") == "-num_lock numpad_4"
 }
 
+test "a keypad key that would type once Num Lock is off isn't sent while that key is still down" {
+  var translator = Translator(us(), parse_layout("Numpad5 5 a"))
+  expect play(edit translator, "num_lock +num_lock +shift_left numpad_5")
+    == "num_lock +num_lock +shift_left"
+}
+
 test "the keypad still works while AltGr is down, as it is after typing a brace" {
   var translator = Translator(german(), german())
   expect play(edit translator, "+alt_right digit_0 numpad_4 numpad_decimal")

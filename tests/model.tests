@@ -161,7 +161,8 @@ fn Session.outcome_of(self, meant: Effect, output: Output) -> Outcome {
       Outcome { missing: name.char_list() }
     }
     :function(commands, shift, key) => {
-      is_same_there = @remote.would_do(key) == [meant]
+      // What should be sent depends on the locks, and not on a lock key that has yet to be lifted.
+      is_same_there = Machine { ..@remote, has_slow_locks: false }.would_do(key) == [meant]
       if commands != no_commands and not is_same_there {
         return Outcome { missing: text_of(@local.plain_word(key) else "").char_list() }
       }
