@@ -1,10 +1,15 @@
 # Notes
 
 ## Open questions
-- **Is Ctrl+Shift+7 on a German keyboard "Ctrl+/" or "Ctrl+Shift+7"?** Programs disagree. It's taken as the character, Ctrl+/, since otherwise that shortcut couldn't be sent at all.
+- **Is Ctrl+Shift+7 on a German keyboard "Ctrl+/" or "Ctrl+Shift+7"?** Programs disagree. It's taken as the character, Ctrl+/, since otherwise that shortcut couldn't be sent at all. The same rule sends a US Ctrl+1 to a French keyboard with Shift, and a French Ctrl+& to a US one as Ctrl+Shift+7.
 - **What if the remote keyboard has no key for a shortcut's character,** as with Ctrl+ü on a US one? The key in the same place could run some other command, so nothing is sent, and the character is reported.
 - **What does a release lift if its key is already up?** Two local keys can choose the same remote key. The later press has to lift it to press it again, so it takes the key over, and the earlier key's release sends nothing.
 - **Should the same layout at both ends send every key in its own place?** It doesn't. An accent key would be left waiting on the remote machine, where a change of focus couldn't drop it, and it would spoil the next character. A game uses `samples.by_position()`.
+- **Is Ctrl the right key to spoil a tap of Alt or Meta?** It's the only one on every keyboard that does nothing by itself, but a game may notice it on a change of focus. The other choice is to let the menu open.
+- **Should a tap of Ctrl+Shift be spoiled too?** A German Ctrl+Shift+7 lifts Shift while Ctrl is down, and Windows can be set to switch layouts on that. It's sent as it is, since spoiling it would take a tap of Alt.
+- **Should a lock key be sent without the modifiers that are held?** Ctrl+Num Lock is sent as it is, and counted as a toggle. A machine that takes it for Pause has the wrong lock until `gain_focus` reports it. Lifting the modifiers would lose shortcuts on lock keys.
+- **Should pasted text be tidied?** It isn't. A CR with no LF is reported, and not typed as Enter. An e with a separate combining accent arrives as e, and the accent is reported, even if the remote layout has é.
+- **Should a layout be able to say that it's a Mac's?** It can't, so Alt+F is sent as a shortcut to a Mac, where the left Option key would type ƒ. Holding such shortcuts back would lose them in programs that take Option for Alt.
 
 ## Rules that must always hold
 1. What I type arrives as the same characters. If the remote layout can't produce one, I'm told, and nothing arrives in its place.
