@@ -34,7 +34,7 @@ pub type Remote {
   // The locks here change exactly when the events toggle them.
   claim every pub method except [report_locks] { @first_locks() == (old self).first_locks() }
 
-  // No other method taps Alt or Meta.
+  // No other method makes a tap.
   claim every pub method except [pass_modifiers] { @taps() == (old self).taps() }
 
 // Whether these events press a key an odd number of times, leaving out repeats. For a lock key,
@@ -87,23 +87,29 @@ pub spec fn modifiers_after(events: [Event]) -> Modifiers {
   }
 }
 
-// Whether the last key to go down was a modifier, and Alt or Meta has been down since, without
-// Ctrl.
+// Whether the last key to go down was a modifier, and what has been down since is Alt or Meta
+// without Ctrl, or else Ctrl and Shift without Alt or Meta.
 pub spec fn is_tap_begun(events: [Event], right_alt: RightAlt) -> Bool {
   last = events.last() else return false
   down = modifiers_after(events)
   has_menu_key = down.alt_left or (down.alt_right and right_alt == :alt) or down.meta
-  has_menu_key and not down.control_left and not down.control_right and match last {
+  has_control = down.control_left or down.control_right
+  (if has_menu_key { not has_control } else { has_control and down.shift }) and match last {
     :down(key) => key.kind == :modifier
     :up(_) => is_tap_begun(events[..events.size - 1], right_alt)
   }
 }
 
-// How often these events lift a modifier while a tap is begun.
+// How often these events lift a modifier while a tap is begun. For a tap of Ctrl+Shift, it has to
+// be one of those two.
 pub spec fn taps_in(events: [Event], right_alt: RightAlt) -> Int {
   last = events.last() else return 0
   before = events[..events.size - 1]
-  is_tap = last is :up(key) and key.kind == :modifier and is_tap_begun(before, right_alt)
+  has_control = is_left_down(before, :control_left) or is_left_down(before, :control_right)
+  is_tap = last is :up(key)
+    and key.kind == :modifier
+    and is_tap_begun(before, right_alt)
+    and (not has_control or key is :control_left | :control_right | :shift_left | :shift_right)
   taps_in(before, right_alt) + if is_tap { 1 } else { 0 }
 }
 

@@ -144,9 +144,10 @@ pub fn Translator.press(edit self, key: KeyCode) -> Output {
     @has_sent(old self, key, @strokes_since(old self, result), result.missing)
   }
 
-  // Any other key than a modifier taps neither Alt nor Meta, and spoils a tap that was begun.
+  // No press makes a tap, and any other key than a modifier spoils one that was begun.
+  claim if (old self).is_restored() { @taps() == (old self).taps() }
   claim if (old self).is_restored() and key.kind != :modifier {
-    @taps() == (old self).taps() and (not @is_tap_begun() or (old self).may_repeat(key))
+    not @is_tap_begun() or (old self).may_repeat(key)
   }
 
   // Without the focus, the release might never be seen.
@@ -193,6 +194,11 @@ pub fn Translator.release(edit self, key: KeyCode) -> Output {
           == (is_left_down((old self).sent(), remote_key)
             and (old @remote.holders).get(remote_key) != key)
     }
+  }
+
+  // It can finish a tap that a press began, but can't begin one.
+  claim if (old self).is_restored() and not (old self).is_tap_begun() {
+    @taps() == (old self).taps() and not @is_tap_begun()
   }
 
   @held.swap_remove(key)
@@ -691,7 +697,8 @@ spec fn Translator.types_nothing(self, before: Translator, output: Output) -> Bo
   @strokes_since(before, output) == [] and output.missing == []
 }
 
-// How many taps of Alt or Meta the remote machine has seen, and whether it could be seeing another.
+// How many taps of Alt, Meta, Alt+Shift or Ctrl+Shift the remote machine has seen, and whether it
+// could be seeing another.
 spec fn Translator.taps(self) -> Int { remote.taps_in(@sent(), @remote_layout.right_alt) }
 
 spec fn Translator.is_tap_begun(self) -> Bool {

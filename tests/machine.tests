@@ -25,6 +25,8 @@ pub data Machine {
   accent: Text? = none,
   // Whether the last key to go down was a modifier, and Alt or Meta was down then, without Ctrl.
   is_tapping: Bool = false,
+  // The same for Ctrl and Shift, without Alt or Meta.
+  is_tapping_control_shift: Bool = false,
 }
 
 const operators: List<(Text, Text)> = [
@@ -164,6 +166,7 @@ pub fn Machine.press(edit self, key: KeyCode) -> List<Effect> {
   commands = @commands()
   if is_new or key.kind is not :modifier | :lock {
     @is_tapping = key.kind == :modifier and (commands.alt or commands.meta) and not commands.control
+    @is_tapping_control_shift = key.kind == :modifier and @holds_control_shift()
   }
 
   if key.kind is :modifier | :lock { return [] }
@@ -193,10 +196,20 @@ pub fn Machine.press(edit self, key: KeyCode) -> List<Effect> {
 // Lets a key go. Returns whether that was a tap, which opens a menu or switches the layout.
 pub fn Machine.release(edit self, key: KeyCode) -> Bool {
   commands = @commands()
-  @down.swap_remove(key)
-    and key.kind == :modifier
-    and @is_tapping
-    and (commands.alt or commands.meta)
+  taps_menu_key = key.kind == :modifier and @is_tapping and (commands.alt or commands.meta)
+  taps_control_shift = key is :control_left | :control_right | :shift_left | :shift_right
+    and @is_tapping_control_shift
+    and @holds_control_shift()
+  @down.swap_remove(key) and (taps_menu_key or taps_control_shift)
+}
+
+fn Machine.holds_control_shift(self) -> Bool {
+  @shift() and @commands() == Commands { ..no_commands, control: true }
+}
+
+pub fn Machine.end_tap(edit self) {
+  @is_tapping = false
+  @is_tapping_control_shift = false
 }
 
 fn Machine.type_word(edit self, word: Str) -> List<Effect> {

@@ -39,7 +39,7 @@ fn Session.play(edit self, step: Step) {
     :press(key) => {
       // Such a machine has repeated the key by now, if this one has.
       if @repeats == :by_remote and @chosen.get(key) == key and key.kind == :function {
-        @remote.is_tapping = false
+        @remote.end_tap()
       }
 
       meant = if @has_focus { @local.press(key) } else { [] }
@@ -58,7 +58,7 @@ fn Session.play(edit self, step: Step) {
       expect @remote.down.filter(held => held.kind != :modifier) == before
     }
     :paste(text) => {
-      @local.is_tapping = false
+      @local.end_tap()
       meant = @local.flush_accent() + typing(text.split_text("\r\n").list().join("\n"))
       @expect_arrival(meant, @translator.type_text(text))
     }
@@ -71,7 +71,8 @@ fn Session.play(edit self, step: Step) {
     }
     :come_back(held, locks, remote_locks) => {
       @has_focus = true
-      @local = Machine { ..@local, down: Set.of(held), locks, accent: none, is_tapping: false }
+      @local = Machine { ..@local, down: Set.of(held), locks, accent: none }
+      @local.end_tap()
       @remote.locks = remote_locks else @remote.locks
       @expect_arrival([], @translator.gain_focus(held, locks, remote_locks))
       expect @remote.down.all(key => key.kind == :modifier)
@@ -100,6 +101,9 @@ fn Session.expect_arrival(edit self, meant: [Effect], output: Output, may_tap: B
       :down(key) => {
         expect not @remote.down.has(key)
           or (@repeats == :forwarded and key.kind is not :modifier | :lock)
+
+        // An Alt that the user doesn't hold is only ever pressed to spoil a tap.
+        expect key != :alt_left or @local.commands().alt or @remote.is_tapping_control_shift
         arrived.append(@remote.press(key))
       }
       :up(key) => {
