@@ -6,7 +6,6 @@
 - **What does a release lift if its key is already up?** Two local keys can choose the same remote key. The later press has to lift it to press it again, so it takes the key over, and the earlier key's release sends nothing.
 - **Should the same layout at both ends send every key in its own place?** It doesn't. An accent key would be left waiting on the remote machine, where a change of focus couldn't drop it, and it would spoil the next character. A game uses `samples.by_position()`.
 - **Is Ctrl the right key to spoil a tap of Alt or Meta?** It's the only one on every keyboard that does nothing by itself, but a game may notice it on a change of focus. The other choice is to let the menu open.
-- **Should a tap of Ctrl+Shift be spoiled too?** A German Ctrl+Shift+7 lifts Shift while Ctrl is down, and Windows can be set to switch layouts on that. It's sent as it is, since spoiling it would take a tap of Alt.
 - **Should a lock key be sent without the modifiers that are held?** Ctrl+Num Lock is sent as it is, and counted as a toggle. A machine that takes it for Pause has the wrong lock until `gain_focus` reports it. Lifting the modifiers would lose shortcuts on lock keys.
 - **Should pasted text be tidied?** It isn't. A CR with no LF is reported, and not typed as Enter. An e with a separate combining accent arrives as e, and the accent is reported, even if the remote layout has é.
 - **Should a layout be able to say that it's a Mac's?** It can't, so Alt+F is sent as a shortcut to a Mac, where the left Option key would type ƒ. Holding such shortcuts back would lose them in programs that take Option for Alt.
@@ -18,7 +17,7 @@
 4. Letting go of a key lifts the remote key that its press chose, and no other, whatever changed in between.
 5. When I leave the window, no key stays down on the remote machine.
 6. When I come back, the remote locks and modifiers match mine, whatever I pressed or toggled while I was away.
-7. The remote machine never sees a tap of Alt, Meta or Alt+Shift that I didn't make.
+7. The remote machine never sees a tap of Alt, Meta, Alt+Shift or Ctrl+Shift that I didn't make.
 
 ## Other rules
 - An accent that doesn't combine with the next key is typed alone, and then that key is handled as usual. That includes Enter, an arrow, another accent and `type_text`.
@@ -31,5 +30,6 @@
 - A character's shortcut is never sent on Space or the keypad, even if they type that character, since there it would be another shortcut.
 - A Caps Lock or Num Lock key that's still down is lifted before a character is typed, and a Num Lock key before any keypad key is sent.
 - A held AltGr is passed on only to a remote layout with an AltGr that isn't Windows's. Elsewhere it would arrive as Alt or Ctrl+Alt. A right Alt is sent as the left one if the remote right Alt is AltGr.
-- With a Windows layout, the left Ctrl doesn't count while AltGr is down, since Windows reports it with every AltGr.
+- With a Windows layout, the left Ctrl doesn't count while AltGr is down, since Windows reports it with every AltGr. If Shift is down, Alt is tapped before that Ctrl is lifted, and after it's pressed again because AltGr went up first.
+- A tap of Ctrl+Shift is a modifier's press that leaves Ctrl and Shift down, without Alt or Meta, and then the lifting of either, with no press between. AltGr doesn't count as Alt, and lifting it isn't such a tap.
 - A shortcut isn't sent to a Windows layout if it would need AltGr there, or if it's a Ctrl+Alt that would type a character under the locks that are on. That includes Space and the keypad. Its character is reported, if it has one.

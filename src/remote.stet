@@ -15,7 +15,7 @@ pub type Remote {
   // Every other key that's down, with the local key that holds it there.
   pub readonly holders: Map<KeyCode, KeyCode> = Map(),
   // Whether lifting a modifier now would be a tap of Alt or Meta, which opens a menu, or of
-  // Alt+Shift, which switches the layout.
+  // Alt+Shift or Ctrl+Shift, which can switch the layout.
   pub readonly is_tapping: Bool = false,
   pub readonly unsent: List<Event> = [],
   // Every event that `take_events` has returned.
@@ -93,8 +93,8 @@ pub spec fn is_tap_begun(events: [Event], right_alt: RightAlt) -> Bool {
   last = events.last() else return false
   down = modifiers_after(events)
   has_menu_key = down.alt_left or (down.alt_right and right_alt == :alt) or down.meta
-  has_control = down.control_left or down.control_right
-  (if has_menu_key { not has_control } else { has_control and down.shift }) and match last {
+  is_control_down = down.control_left or down.control_right
+  (if has_menu_key { not is_control_down } else { is_control_down and down.shift }) and match last {
     :down(key) => key.kind == :modifier
     :up(_) => is_tap_begun(events[..events.size - 1], right_alt)
   }
@@ -105,11 +105,11 @@ pub spec fn is_tap_begun(events: [Event], right_alt: RightAlt) -> Bool {
 pub spec fn taps_in(events: [Event], right_alt: RightAlt) -> Int {
   last = events.last() else return 0
   before = events[..events.size - 1]
-  has_control = is_left_down(before, :control_left) or is_left_down(before, :control_right)
+  is_control_down = is_left_down(before, :control_left) or is_left_down(before, :control_right)
   is_tap = last is :up(key)
     and key.kind == :modifier
     and is_tap_begun(before, right_alt)
-    and (not has_control or key is :control_left | :control_right | :shift_left | :shift_right)
+    and (not is_control_down or key is :control_left | :control_right | :shift_left | :shift_right)
   taps_in(before, right_alt) + if is_tap { 1 } else { 0 }
 }
 
@@ -179,19 +179,26 @@ pub fn Remote.set_modifiers(edit self, wanted: Set<KeyCode>) {
   claim every key: KeyCode { @modifiers.has(key) == wanted.has(key) }
   claim @has_only_moved_modifiers(old self)
 
-  if not wanted.has_all(@modifiers) { @cancel_tap() }
+  if @would_tap(wanted) { @cancel_tap() }
   @pass_modifiers(wanted)
 }
 
-// Spoils a tap that has begun, by pressing another key. Ctrl does nothing by itself.
+// Whether it would be a tap to leave only these modifiers down.
+fn Remote.would_tap(self, wanted: Set<KeyCode>) -> Bool {
+  @is_tapping and @modifiers.any(key => not wanted.has(key) and finishes_tap(key, @modifiers))
+}
+
+// Spoils a tap that has begun, by pressing another key. Ctrl does nothing by itself, and nor does
+// Alt while Ctrl is down.
 pub fn Remote.cancel_tap(edit self) {
   claim every key: KeyCode { @modifiers.has(key) == (old @modifiers).has(key) }
   claim @has_only_moved_modifiers(old self)
   claim not @is_tapping
 
   if not @is_tapping { return }
-  @press_modifier(:control_left)
-  @lift_modifier(:control_left)
+  spoiler: KeyCode = if has_control(@modifiers) { :alt_left } else { :control_left }
+  @press_modifier(spoiler)
+  @lift_modifier(spoiler)
 }
 
 // Leaves exactly these modifiers down, even if that's a tap. Those that have to go are lifted
@@ -200,18 +207,13 @@ pub fn Remote.pass_modifiers(edit self, wanted: Set<KeyCode>) {
   proved require every key in wanted { key.kind == :modifier }
   claim every key: KeyCode { @modifiers.has(key) == wanted.has(key) }
   claim @has_only_moved_modifiers(old self)
-  claim if not (old self).is_tapping or wanted.has_all(old @modifiers) {
-    @taps() == (old self).taps()
-  }
+  claim if not (old self).would_tap(wanted) { @taps() == (old self).taps() }
 
   unwanted = @modifiers.difference(wanted)
   for key in unwanted {
     invariant if @is_tapping { old @is_tapping }
     invariant @has_only_moved_modifiers(old self)
-    invariant if not (old self).is_tapping or wanted.has_all(old @modifiers) {
-      @taps() == (old self).taps()
-    }
-
+    invariant if not (old self).would_tap(wanted) { @taps() == (old self).taps() }
     invariant every other: KeyCode {
       @modifiers.has(other)
         == ((old @modifiers).has(other) and (wanted.has(other) or _rest.has(other)))
@@ -222,10 +224,7 @@ pub fn Remote.pass_modifiers(edit self, wanted: Set<KeyCode>) {
 
   for key in wanted {
     invariant @has_only_moved_modifiers(old self)
-    invariant if not (old self).is_tapping or wanted.has_all(old @modifiers) {
-      @taps() == (old self).taps()
-    }
-
+    invariant if not (old self).would_tap(wanted) { @taps() == (old self).taps() }
     invariant every other: KeyCode {
       @modifiers.has(other)
         == (wanted.has(other) and ((old @modifiers).has(other) or not _rest.has(other)))
@@ -255,19 +254,31 @@ fn Remote.lift_modifier(edit self, key: KeyCode) {
   }
 
   claim @has_only_moved_modifiers(old self)
-  claim if not old @is_tapping { @taps() == (old self).taps() and not @is_tapping }
+  claim if not old @is_tapping { not @is_tapping }
+  claim if not (old @is_tapping and finishes_tap(key, old @modifiers)) {
+    @taps() == (old self).taps()
+  }
 
   if not @modifiers.swap_remove(key) { return }
   @unsent.push(:up(key))
   @is_tapping = @is_tapping and can_be_tapped(@modifiers, @right_alt)
 }
 
-// Whether these modifiers include Alt or Meta, and not Ctrl.
+// Whether these modifiers include Alt or Meta but not Ctrl, or Ctrl and Shift but not Alt or Meta.
 fn can_be_tapped(down: Set<KeyCode>, right_alt: RightAlt) -> Bool {
   has_alt = down.has(:alt_left) or (down.has(:alt_right) and right_alt == :alt)
   has_meta = down.has(:meta_left) or down.has(:meta_right)
-  (has_alt or has_meta) and not down.has(:control_left) and not down.has(:control_right)
+  has_shift = down.has(:shift_left) or down.has(:shift_right)
+  if has_alt or has_meta { not has_control(down) } else { has_control(down) and has_shift }
 }
+
+// Whether lifting one of these modifiers finishes the tap that they've begun. AltGr is no part of a
+// tap of Ctrl+Shift.
+fn finishes_tap(key: KeyCode, down: Set<KeyCode>) -> Bool {
+  key != :alt_right or not has_control(down)
+}
+
+fn has_control(down: Set<KeyCode>) -> Bool { down.has(:control_left) or down.has(:control_right) }
 
 // Taps each lock key that differs. That lifts the modifiers, since with one of them a lock key can
 // mean something else, as Ctrl+Num Lock means Pause.

@@ -11,8 +11,11 @@ test "only the modifiers that differ are sent, and the lifts go first" {
   var remote = Remote {}
   remote.set_modifiers(Set.of([KeyCode.shift_left, :control_left]))
   expect remote.take_events() == [:down(:shift_left), :down(:control_left)]
+
+  // Alt is tapped before that, since the lift would be a tap of Ctrl+Shift.
   remote.set_modifiers(Set.of([KeyCode.alt_right, :control_left]))
-  expect remote.take_events() == [:up(:shift_left), :down(:alt_right)]
+  expect remote.take_events()
+    == [:down(:alt_left), :up(:alt_left), :up(:shift_left), :down(:alt_right)]
 }
 
 test "a lock is toggled with no modifier down" {

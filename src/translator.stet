@@ -153,12 +153,14 @@ pub fn Translator.press(edit self, key: KeyCode) -> Output {
   // Without the focus, the release might never be seen.
   if not @has_focus { return @finish([]) }
 
-  // A key that the remote machine repeats ends a tap by itself, and mustn't repeat with Ctrl.
+  // A key that the remote machine repeats ends a tap by itself, and mustn't repeat with Ctrl or
+  // Alt.
   may_tap = key.kind == :modifier or @is_left_to_repeat(key)
   is_repeat = not @held.add(key)
   var missing = List<Char>()
   match key.kind {
-    :modifier => @remote.pass_modifiers(@mirrored_modifiers())
+    // Windows's AltGr lifts the Ctrl that came with it, which mustn't be a tap.
+    :modifier => @remote.set_modifiers(@mirrored_modifiers())
     :lock => if not is_repeat {
       @locks = @locks.after(key)
       @remote.hold(key, key)
@@ -201,10 +203,12 @@ pub fn Translator.release(edit self, key: KeyCode) -> Output {
     @taps() == (old self).taps() and not @is_tap_begun()
   }
 
+  // If Windows's AltGr goes up before its Ctrl, that Ctrl is pressed, which mustn't begin a tap.
+  may_tap = @remote.is_tapping
   @held.swap_remove(key)
   @remote.release(key)
   @remote.pass_modifiers(@mirrored_modifiers())
-  @finish([], may_tap: true)
+  @finish([], may_tap)
 }
 
 // Types text that didn't come from keys, such as a paste or an input method's result. A line break
@@ -571,7 +575,7 @@ fn Translator.is_left_to_repeat(self, key: KeyCode) -> Bool {
 fn Translator.remote_level(self) -> Level { @remote_layout.level(@remote.modifiers) }
 
 // Every call ends here, so that the remote modifiers and locks are the user's again. With
-// `may_tap`, the user may be tapping Alt or Meta. Otherwise, letting go of one later mustn't look
+// `may_tap`, the user may be tapping modifiers. Otherwise, letting go of one later mustn't look
 // like a tap.
 fn Translator.finish(edit self, take missing: List<Char>, may_tap: Bool = false) -> Output {
   claim result.missing == old missing

@@ -29,7 +29,8 @@ test "Caps Lock doesn't change a shortcut" {
 }
 
 test "Shift and AltGr are borrowed for a shortcut's symbol, and Ctrl stays down" {
-  expect with_control(german(), us(), "+shift_left +digit_7") == "shift_left +slash +shift_left"
+  expect with_control(german(), us(), "+shift_left +digit_7")
+    == "+shift_left alt_left -shift_left +slash +shift_left alt_left"
   expect with_control(us(), german(), "+bracket_left") == "+alt_right +digit_8 -alt_right"
 }
 
@@ -41,7 +42,8 @@ test "a keyboard with no Latin letters names its shortcuts as a US one does" {
 
 test "an accent key stands for its character in a shortcut" {
   expect with_control(us(), german(), "+backquote") == "+shift_left +equal -shift_left"
-  expect with_control(german(), us(), "+shift_left +equal") == "shift_left +backquote +shift_left"
+  expect with_control(german(), us(), "+shift_left +equal")
+    == "+shift_left alt_left -shift_left +backquote +shift_left alt_left"
 }
 
 test "a shortcut that has no key there is reported, and no other is sent" {
@@ -61,5 +63,5 @@ test "a shortcut drops a waiting accent" {
 
 test "a character's shortcut never arrives as one on Space" {
   remote = parse_layout("KeyA a A\nSpace space _")
-  expect with_control(us(), remote, "+shift_left minus") == "+shift_left ?_"
+  expect with_control(us(), remote, "+shift_left minus") == "+shift_left alt_left ?_"
 }
