@@ -203,7 +203,7 @@ pub fn Machine.release(edit self, key: KeyCode) -> Bool {
   @down.swap_remove(key) and (taps_menu_key or taps_control_shift)
 }
 
-fn Machine.holds_control_shift(self) -> Bool {
+pub fn Machine.holds_control_shift(self) -> Bool {
   @shift() and @commands() == Commands { ..no_commands, control: true }
 }
 

@@ -22,6 +22,9 @@ type Session {
   has_focus: Bool = true,
   // The remote key that each local key's latest press left down.
   chosen: Map<KeyCode, KeyCode> = Map(),
+  // Whether the last press that was sent began a tap of Ctrl+Shift. The remote machine may have
+  // ended it since by repeating a key, but the translator can't be sure of that.
+  has_sent_control_shift: Bool = false,
 }
 
 fn Session.new(local: Str, remote: Str, repeats: Repeats) -> Session {
@@ -103,8 +106,11 @@ fn Session.expect_arrival(edit self, meant: [Effect], output: Output, may_tap: B
           or (@repeats == :forwarded and key.kind is not :modifier | :lock)
 
         // An Alt that the user doesn't hold is only ever pressed to spoil a tap.
-        expect key != :alt_left or @local.commands().alt or @remote.is_tapping_control_shift
+        expect key != :alt_left
+          or @local.commands().alt
+          or (@has_sent_control_shift and @remote.holds_control_shift())
         arrived.append(@remote.press(key))
+        @has_sent_control_shift = @remote.is_tapping_control_shift
       }
       :up(key) => {
         expect @remote.down.has(key)

@@ -129,3 +129,11 @@ test "Alt isn't tapped for a key that the remote machine repeats" {
   expect play(edit translator, "+delete +control_left +shift_left +delete")
     == "+delete +control_left +shift_left"
 }
+
+test "a later press still spoils the tap, since the remote machine may not have repeated the key" {
+  var translator = Translator(german(), us(), :by_remote)
+  (modifier, spoiler) = each(("control_left", "alt_left"), ("alt_left", "control_left"))
+  expect play(edit translator, "+shift_left +backspace +{modifier} +backspace")
+    == "+shift_left +backspace +{modifier}"
+  expect play(edit translator, "bracket_left") == "{spoiler} ?Ü"
+}
