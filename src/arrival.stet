@@ -3,6 +3,7 @@
 
 import ./keys { KeyCode, Locks }
 import ./layout { Layout, Level, Symbol }
+import ./letters { composed_form, is_mark }
 import ./strokes {
   Modifiers, Stroke, Typed, can_type, chosen_level, commands, ending_in, is_shortcut, is_split,
   just, printed, typed_by, typed_next, typed_symbol,
@@ -41,6 +42,32 @@ pub spec fn after_symbol(local: Layout, accent: Char?, symbol: Symbol) -> Typed 
 
 pub spec fn alone(accent: Char?) -> [Char] {
   if accent is some(waiting) { [waiting] } else { [] }
+}
+
+// What a paste means, after an accent that may be waiting. It's left as it was written if the
+// remote can type it whole.
+pub spec fn pasted(remote: Layout, accent: [Char], text: [Char]) -> [Char] {
+  is_whole = can_type(remote, text) or can_type(remote, accent + text)
+  accent + if is_whole { text } else { with_letters_composed(remote, text) }
+}
+
+// A letter is a character and the marks that follow it, if there are any. It means its composed
+// form if the remote can type only that.
+pub spec fn with_letters_composed(remote: Layout, text: [Char]) -> [Char] {
+  if text.size == 0 { return [] }
+  start = text.find_last_where(char => not is_mark(char)) else 0
+  with_letters_composed(remote, text[..start]) + form_to_type(remote, text[start..])
+}
+
+pub spec fn form_to_type(remote: Layout, written: [Char]) -> [Char] {
+  if written.size > 1
+      and composed_form(written) returns composed
+      and can_type(remote, composed)
+      and not can_type(remote, written) {
+    return composed
+  }
+
+  written
 }
 
 // Every stroke types, so none is a shortcut. Together they type the text that was meant, less the

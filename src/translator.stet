@@ -222,9 +222,10 @@ pub fn Translator.type_text(edit self, text: Str) -> Output {
     (old @remote.holders).get(remote_key) == holder
   }
 
-  // The text arrives as the same characters, or is reported.
+  // The text arrives as the same characters or as composed letters, or is reported.
   claim if (old self).is_restored() {
-    meant = alone(old @accent) + text.replace("\r\n", "\n").chars.remaining()
+    written = text.replace("\r\n", "\n").chars.remaining()
+    meant = arrival.pasted(@remote_layout, alone(old @accent), written)
     text_arrives(@remote_layout, meant, @strokes_since(old self, result), result.missing)
   }
 

@@ -3,6 +3,7 @@
 
 import keybridge { KeyCode, Locks, Output, Repeats, Translator, parse_layout }
 import random
+import unicode
 import ./machine { Commands, Effect, Machine, no_commands, text_of, typing }
 
 type Step =
@@ -62,8 +63,8 @@ fn Session.play(edit self, step: Step) {
     }
     :paste(text) => {
       @local.end_tap()
-      meant = @local.flush_accent() + typing(text.split_text("\r\n").list().join("\n"))
-      @expect_arrival(meant, @translator.type_text(text))
+      (meant, needed) = @pasted(@local.flush_accent(), text.split_text("\r\n").list().join("\n"))
+      @expect_arrival(meant, @translator.type_text(text), needed: needed)
     }
     :leave => {
       @has_focus = false
@@ -96,8 +97,46 @@ fn Session.play(edit self, step: Step) {
   }
 }
 
+// What a paste means after a waiting accent, and the positions in that of the letters that have to
+// arrive whole.
+fn Session.pasted(self, accent: [Effect], text: Str) -> (List<Effect>, List<Int>) {
+  as_written = accent + typing(text)
+  if @can_type(text.char_list()) or @can_type(chars_of(as_written)) { return (as_written, []) }
+
+  var parts = List<Text>()
+  for char in text.chars {
+    if parts.is_empty() or char is not '\u{300}'..='\u{36f}' { parts.push("") }
+    parts[parts.size - 1].push_char(char)
+  }
+
+  var meant = copy accent, needed = List<Int>()
+  for part in parts {
+    composed = unicode.nfc(part)
+    must_arrive = part.char_count() > 1 and @can_type(composed.char_list())
+    is_composed = must_arrive and not @can_type(part.char_list())
+    for effect in typing(if is_composed { composed } else { part }) {
+      if must_arrive { needed.push(meant.size) }
+      meant.push(effect)
+    }
+  }
+
+  (meant, needed)
+}
+
+fn Session.can_type(self, chars: [Char]) -> Bool { @best_outcomes(chars, [])[0].missing.is_empty() }
+
+fn chars_of(effects: [Effect]) -> List<Char> {
+  effects.filter_map(effect => if effect is :typed(char) { some(char) } else { none })
+}
+
 // Sends the output to the remote machine, and compares what that does with what was meant.
-fn Session.expect_arrival(edit self, meant: [Effect], output: Output, may_tap: Bool = false) {
+fn Session.expect_arrival(
+  edit self,
+  meant: [Effect],
+  output: Output,
+  may_tap: Bool = false,
+  needed: [Int] = [],
+) {
   var arrived = List<Effect>()
   for event in output.events {
     match event {
@@ -122,10 +161,10 @@ fn Session.expect_arrival(edit self, meant: [Effect], output: Output, may_tap: B
   }
 
   // Any text comes first, and then at most one shortcut or key that goes by position.
-  chars = meant.filter_map(effect => if effect is :typed(char) { some(char) } else { none })
+  chars = chars_of(meant)
   var last = Outcome {}
   if meant.size > chars.size { last = @outcome_of(meant[chars.size], output) }
-  allowed = @best_outcomes(chars).map(text => text.then(last))
+  allowed = @best_outcomes(chars, needed).map(text => text.then(last))
   expect allowed.has(Outcome { arrived, missing: output.missing })
 }
 
@@ -136,20 +175,24 @@ fn Outcome.then(self, next: Outcome) -> Outcome {
   Outcome { arrived: @arrived + next.arrived, missing: @missing + next.missing }
 }
 
-// Tries every way to type some of these characters, and keeps the ways that leave out the fewest.
-// There can be several only if a key types several characters.
-fn Session.best_outcomes(self, chars: [Char]) -> List<Outcome> {
-  if chars.is_empty() { return [Outcome {}] }
+// Tries every way to type some of these characters, including those at the `needed` positions, and
+// keeps the ways that leave out the fewest. There can be several only if a key types several
+// characters.
+fn Session.best_outcomes(self, chars: [Char], needed: [Int], start: Int = 0) -> List<Outcome> {
+  if start == chars.size { return [Outcome {}] }
 
   var outcomes = List<Outcome>(), piece = ""
-  for at, char in chars {
-    piece.push_char(char)
+  for at in start..chars.size {
+    piece.push_char(chars[at])
     first = Outcome { arrived: @arrival_of(piece) else continue }
-    outcomes.append(@best_outcomes(chars[at + 1..]).map(rest => first.then(rest)))
+    outcomes.append(@best_outcomes(chars, needed, at + 1).map(rest => first.then(rest)))
   }
 
-  skipped = Outcome { missing: [chars[0]] }
-  outcomes.append(@best_outcomes(chars[1..]).map(rest => skipped.then(rest)))
+  if not needed.has(start) {
+    skipped = Outcome { missing: [chars[start]] }
+    outcomes.append(@best_outcomes(chars, needed, start + 1).map(rest => skipped.then(rest)))
+  }
+
   fewest = outcomes.map(outcome => outcome.missing.size).min()
   outcomes.filter(outcome => outcome.missing.size == fewest)
 }
@@ -223,6 +266,8 @@ fn Session.has_shortcut(self, commands: Commands, name: Str) -> Bool {
 const words: List<Text> =
   "a A b B é @ ^ 1 space text:ab text:AB text:b@ dead:´ dead:^ none".words().map(word => copy word)
 
+const pastes: List<Text> = ["", "aéB", "â^´@ ", "^ab@", "ABab", "a\r\n\t\r\n", "a\u{302}be\u{301}"]
+
 const typing_keys: List<KeyCode> = [
   :a,
   :b,
@@ -294,7 +339,7 @@ fn random_step(edit rng: random.Rng, held: [KeyCode]) -> Step {
       random_locks(edit rng),
       if rng.below(2) == 0 { random_locks(edit rng) } else { none },
     )
-    3 | 4 => :paste(pick(edit rng, ["", "aéB", "â^´@ ", "^ab@", "ABab", "a\r\n\t\r\n"]))
+    3 | 4 => :paste(pick(edit rng, pastes))
     5 => :release(pick(edit rng, typing_keys + other_keys))
     6..=11 => :press(pick(edit rng, other_keys))
     12..=24 if not held.is_empty() => :release(pick(edit rng, held))
@@ -311,6 +356,33 @@ test "a random session between random layouts arrives as it was meant" (
   for _ in 0..300 {
     session.play(random_step(edit rng, session.local.down.keys()))
   }
+}
+
+// Few characters, which compose in many ways. U+0341 is another spelling of U+0301, and an accent
+// that's waiting could compose with that too.
+const letter_parts: List<Text> =
+  "e e ẹ é b ¨ \u{301} \u{301} \u{323} \u{341}".words().map(word => copy word)
+
+fn random_letters(edit rng: random.Rng, most: Int) -> Text {
+  var text = ""
+  for _ in 0..=rng.below(most) { text.add(pick(edit rng, letter_parts)) }
+  text
+}
+
+test "a random paste of letters and marks arrives as it was meant" (seed: u64) {
+  var rng = random.new(seed), remote = "KeyZ ΅\n"
+  pasted = random_letters(edit rng, 6)
+
+  // Keys for parts of the paste, as it's written or composed, overlap its letters in every way.
+  for key in ["KeyA", "KeyB", "KeyC", "KeyD", "KeyE"] {
+    source = "¨" + if rng.below(4) == 0 { random_letters(edit rng, 3) } else { pasted }
+    chars = (if rng.below(2) == 0 { unicode.nfc(source) } else { source }).char_list()
+    part = chars[rng.below(chars.size)..].first_items(1 + rng.below(4))
+    remote.add("{key} text:{Text.from_chars(part)}\n")
+  }
+
+  var session = Session("KeyA dead:¨", remote, :forwarded)
+  for step in [Step.paste(pasted), :press(:a), :paste(pasted)] { session.play(step) }
 }
 
 const sample_files = embed "../layouts/"
