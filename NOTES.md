@@ -7,22 +7,24 @@
 - **Should the same layout at both ends send every key in its own place?** It doesn't. An accent key would be left waiting on the remote machine, where a change of focus couldn't drop it, and it would spoil the next character. A game uses `samples.by_position()`.
 - **Is Ctrl the right key to spoil a tap of Alt or Meta?** It's the only one on every keyboard that does nothing by itself, but a game may notice it on a change of focus. The other choice is to let the menu open.
 - **Should a lock key be sent without the modifiers that are held?** Ctrl+Num Lock is sent as it is, and counted as a toggle. A machine that takes it for Pause has the wrong lock until `gain_focus` reports it. Lifting the modifiers would lose shortcuts on lock keys.
-- **Should pasted text be tidied?** It isn't. A CR with no LF is reported, and not typed as Enter. An e with a separate combining accent arrives as e, and the accent is reported, even if the remote layout has é.
 - **Should a layout be able to say that it's a Mac's?** It can't, so Alt+F is sent as a shortcut to a Mac, where the left Option key would type ƒ. Holding such shortcuts back would lose them in programs that take Option for Alt.
 
 ## Rules that must always hold
-1. What I type arrives as the same characters. If the remote layout can't produce one, I'm told, and nothing arrives in its place.
+1. What I type arrives as the same characters, apart from rule 8. If the remote layout can't produce one, I'm told, and nothing arrives in its place.
 2. My shortcut arrives as the same shortcut, or not at all. It never turns into text, and my text never turns into a shortcut.
 3. Once a key has been handled, the remote machine holds the modifiers that I hold, and its locks are as mine are, whatever was borrowed on the way.
 4. Letting go of a key lifts the remote key that its press chose, and no other, whatever changed in between.
 5. When I leave the window, no key stays down on the remote machine.
 6. When I come back, the remote locks and modifiers match mine, whatever I pressed or toggled while I was away.
 7. The remote machine never sees a tap of Alt, Meta, Alt+Shift or Ctrl+Shift that I didn't make.
+8. A pasted letter that the remote can type in its composed form arrives with its accent, however it was written.
 
 ## Other rules
 - An accent that doesn't combine with the next key is typed alone, and then that key is handled as usual. That includes Enter, an arrow, another accent and `type_text`.
 - Backspace or Escape after an accent only takes the accent back. A shortcut or a change of focus drops it. Modifiers, locks and keys that type nothing leave it waiting.
-- If a remote key types several characters, text is split so that as few characters as possible are missing. A character that only comes as part of such a key is missing when it's typed alone.
+- If a remote key types several characters, text is split so that as few characters as possible are missing. A character that only comes as part of such a key is missing when it's typed alone. Rule 8 comes first, so such a key never takes part of that letter and leaves the rest, even if more is then missing beside it.
+- A combining mark is any character of Unicode's category M. Whether a letter can be typed, in either form, is judged without its neighbors.
+- An accent that was waiting is no part of a pasted letter. A paste counts as one that can be typed whole if that's so with the accent or without it.
 - A layout has a Latin letter, and so names its own shortcuts, if some key types one of a to z or A to Z with no modifier or lock. A shortcut on a key that has no name sends nothing, and nothing is reported.
 - Without a `locked` line, Caps Lock exchanges a key's several small letters with what Shift gives only if that's all capitals.
 - A writing key that types nothing in the local layout sends nothing.

@@ -54,6 +54,8 @@ pub spec fn pasted(remote: Layout, accent: [Char], text: [Char]) -> [Char] {
 // A letter is a character and the marks that follow it, if there are any. It means its composed
 // form if the remote can type only that.
 pub spec fn with_letters_composed(remote: Layout, text: [Char]) -> [Char] {
+  claim if not text.any(char => is_mark(char)) { result == text }
+
   if text.size == 0 { return [] }
   start = text.find_last_where(char => not is_mark(char)) else 0
   with_letters_composed(remote, text[..start]) + form_to_type(remote, text[start..])

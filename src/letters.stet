@@ -2,6 +2,59 @@
 // accented letter. A letter here is a character and the one or more combining marks that follow it.
 
 import unicode
+import ./arrival { form_to_type, pasted, with_letters_composed }
+import ./planner { Planner }
+import ./strokes
+
+// A text to type, and the positions among its characters of the letters that have to arrive whole.
+pub data Paste { text: Text, needed: Set<Int> = Set() }
+
+// Composes each letter that can only be typed that way. `accent` is one that was waiting, which
+// goes first and is no part of a letter.
+pub fn compose(planner: Planner, accent: Str, text: Str) -> Paste {
+  claim result.text.chars.remaining()
+    == pasted(planner.layout, accent.chars.remaining(), text.chars.remaining())
+
+  chars = text.char_list()
+  var typed = accent.char_list()
+  if not chars.any(is_mark) or planner.can_type(chars) or planner.can_type(typed + chars) {
+    return Paste { text: accent + text }
+  }
+
+  var needed = Set<Int>(), start = 0
+  for at in 0..chars.size {
+    invariant start <= at and (at < chars.size or start == at)
+    invariant start == 0 or start == chars.size or not is_mark(chars[start])
+    invariant every mark in start + 1..min(at + 1, chars.size) { is_mark(chars[mark]) }
+    invariant typed
+      == accent.chars.remaining() + with_letters_composed(planner.layout, chars[..start])
+
+    if chars.get(at + 1) is some(next) and is_mark(next) { continue }
+    written = chars[start..at + 1]
+    start = at + 1
+    if whole_form(planner, written) is some(form) {
+      for offset in 0..form.size { needed.add(typed.size + offset) }
+      typed.extend(form)
+    } else {
+      typed.extend(written)
+    }
+  }
+
+  composed = Text.from_chars(typed)
+  proof strokes.has_these_chars(composed, typed)
+  Paste { text: composed, needed }
+}
+
+// The form in which a letter is typed, if its composed form can be. Otherwise it's none, as it is
+// for a character with no marks.
+fn whole_form(planner: Planner, written: [Char]) -> List<Char>? {
+  claim (result else written) == form_to_type(planner.layout, written)
+
+  if written.size < 2 { return none }
+  composed = composed_form(written)
+  if not planner.can_type(composed) { return none }
+  if planner.can_type(written) { written } else { composed }
+}
 
 pub fn is_mark(char: Char) -> Bool {
   unicode.category(char) is :nonspacing_mark | :spacing_mark | :enclosing_mark

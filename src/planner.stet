@@ -163,8 +163,9 @@ fn Found.add(edit self, outcome: Symbol, take way: List<Symbol>) {
 }
 
 // Spells a text so that as few characters as possible are missing. A key may type several
-// characters, so taking the longest piece each time could strand one that had a way.
-pub fn Planner.spell(self, text: Str) -> Spelling {
+// characters, so taking the longest piece each time could strand one that had a way. To lose a
+// character at a `needed` position counts for more than losing all the rest.
+pub fn Planner.spell(self, text: Str, needed: Set<Int> = Set()) -> Spelling {
   // The symbols type the text, apart from the missing characters, and leave no accent waiting.
   claim spelled_by(@layout, result.symbols) is some(typed)
     and typed.accent is none
@@ -186,7 +187,7 @@ pub fn Planner.spell(self, text: Str) -> Spelling {
       and every done in at..chars.size { @is_best_at(chars, lost, sizes, done) }
     invariant every left in 0..at { sizes[left] == 0 }
 
-    lost[at] = lost[at + 1] + 1
+    lost[at] = lost[at + 1] + if needed.has(at) { chars.size } else { 1 }
     for size in 1..min(@longest_piece, chars.size - at) + 1 {
       invariant lost[chars.size] == 0
         and every done in at + 1..chars.size { @is_best_at(chars, lost, sizes, done) }
@@ -207,7 +208,7 @@ pub fn Planner.spell(self, text: Str) -> Spelling {
     invariant spelled_by(@layout, spelling.symbols) == just(kept)
     invariant at <= chars.size and is_split(chars[..at], kept, spelling.missing)
     invariant every symbol in spelling.symbols { @can_press(symbol) }
-    invariant spelling.missing.size + lost[at] == lost[0]
+    invariant spelling.missing.size + lost[at] <= lost[0]
     invariant every char in spelling.missing { not is_made_of(@pieces, [char]) }
 
     if sizes[at] == 0 {
@@ -224,6 +225,18 @@ pub fn Planner.spell(self, text: Str) -> Spelling {
   }
 
   spelling
+}
+
+// Whether some presses type all of a text.
+pub fn Planner.can_type(self, chars: [Char]) -> Bool {
+  claim result == can_type(@layout, chars)
+
+  text = Text.from_chars(chars)
+  proof strokes.has_these_chars(text, chars)
+  spelling = @spell(text)
+  proof @strokes_exist(spelling.symbols)
+  proof strokes.losing_nothing(chars, (spelled_by(@layout, spelling.symbols) else just([])).text)
+  spelling.missing.is_empty()
 }
 
 // The chord for a symbol that borrows least from this level and these locks. Among equals it's the

@@ -164,3 +164,23 @@ pub proof fn keeping_more(whole: [Char], kept: [Char], lost: [Char], more: [Char
 
   if more.size > 0 { keeping_more(whole, kept, lost, more[..more.size - 1]) }
 }
+
+pub proof fn losing_nothing(whole: [Char], kept: [Char]) {
+  claim if is_split(whole, kept, []) { kept == whole }
+
+  if whole.size > 0 and kept.size > 0 {
+    losing_nothing(whole[..whole.size - 1], kept[..kept.size - 1])
+  }
+}
+
+// The same code points are the same characters.
+pub proof fn has_these_chars(text: Str, chars: [Char]) {
+  require utf8_chars(text) == chars.map(char => Int(u32(char)))
+
+  claim text.chars.remaining() == chars
+
+  found = text.char_list()
+  prove found.size == chars.size
+  prove every at in 0..chars.size { Int(u32(found[at])) == utf8_chars(text)[at] }
+  prove every at in 0..chars.size { found[at] == chars[at] }
+}

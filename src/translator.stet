@@ -8,6 +8,7 @@ import ./arrival {
 }
 import ./keys { KeyCode, Locks }
 import ./layout { Layout, Level, RightAlt, Symbol }
+import ./letters
 import ./planner { Chord, Planner }
 import ./remote { Event, Remote, is_left_down, locks_before, strokes_in }
 import ./strokes {
@@ -212,7 +213,8 @@ pub fn Translator.release(edit self, key: KeyCode) -> Output {
 }
 
 // Types text that didn't come from keys, such as a paste or an input method's result. A line break
-// is typed as Enter, and a tab as Tab. This leaves no key down, so it doesn't need the focus.
+// is typed as Enter, and a tab as Tab. A letter with separate accents is composed if it can only be
+// typed that way. This leaves no key down, so it doesn't need the focus.
 pub fn Translator.type_text(edit self, text: Str) -> Output {
   claim if (old self).is_restored() { @sent() == (old self).sent() + result.events }
   claim identical(@held, old @held) and @locks == old @locks and @accent is none
@@ -231,7 +233,9 @@ pub fn Translator.type_text(edit self, text: Str) -> Output {
 
   claim if (old self).is_restored() { @taps() == (old self).taps() and not @is_tap_begun() }
 
-  missing = @send_text(@take_accent() + text.replace("\r\n", "\n"), none)
+  accent = @take_accent()
+  paste = letters.compose(@planner, accent, text.replace("\r\n", "\n"))
+  missing = @send_text(paste.text, none, paste.needed)
   @finish(missing)
 }
 
@@ -493,13 +497,18 @@ fn Translator.position_for(self, key: KeyCode) -> KeyCode? {
 }
 
 // Types a text, and leaves its last key down for the local key that was pressed, if one was.
-fn Translator.send_text(edit self, text: Str, pressed: KeyCode?) -> List<Char> {
+fn Translator.send_text(
+  edit self,
+  text: Str,
+  pressed: KeyCode?,
+  needed: Set<Int> = Set(),
+) -> List<Char> {
   claim @only_typed(old self, pressed) and @accent == old @accent
   claim if (old @remote).strokes() == [] {
     text_arrives(@remote_layout, text.chars.remaining(), @remote.strokes(), result)
   }
 
-  spelling = @planner.spell(text)
+  spelling = @planner.spell(text, needed)
   for index, symbol in spelling.symbols {
     invariant @only_typed(old self, pressed) and @accent == old @accent
     invariant if (old @remote).strokes() == [] {

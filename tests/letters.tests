@@ -14,7 +14,8 @@ test "a letter arrives in its composed form if only that can be typed" {
   expect paste(german(), "Mu\u{308}ller") == "+shift_left m -shift_left bracket_left l l e r"
   expect paste(german(), "Mu\u{308}ller") == paste(german(), "Müller")
   expect paste(russian(), "мои\u{306}") == "v j q"
-  expect paste(french(), "E\u{301}e\u{302}") == "caps_lock digit_2 caps_lock bracket_left e"
+  expect paste(french(), "E\u{301}e\u{302}")
+    == "caps_lock digit_2 bracket_left +shift_left e -shift_left caps_lock"
   expect paste(french(), "E\u{301}e\u{302}") == paste(french(), "Éê")
 }
 

@@ -131,7 +131,7 @@ spec fn Planner.is_best_before(
   size = sizes[at]
   0 <= size <= chars.size - at
     and (size == 0 or @pieces.has(chars[at..at + size]))
-    and lost[at] == (if size == 0 { lost[at + 1] + 1 } else { lost[at + size] })
+    and (if size == 0 { lost[at] > lost[at + 1] } else { lost[at] == lost[at + size] })
     and every end in at + 1..limit {
       if @pieces.has(chars[at..end]) { lost[at] <= lost[end] and (end > at + 1 or size > 0) }
     }
@@ -149,4 +149,21 @@ proof fn Planner.loses_nothing(self, chars: [Char], lost: [Int], sizes: [Int], e
   } by {
     @loses_nothing(chars, lost, sizes, at)
   }
+}
+
+proof fn Planner.strokes_exist(self, symbols: [Symbol]) {
+  require every symbol in symbols { @can_press(symbol) }
+
+  claim @strokes_for(symbols).size == symbols.size
+  claim typed_by(@layout, @strokes_for(symbols)) == spelled_by(@layout, symbols)
+
+  if symbols.size > 0 { @strokes_exist(symbols[..symbols.size - 1]) }
+}
+
+spec fn Planner.strokes_for(self, symbols: [Symbol]) -> [Stroke] {
+  last = symbols.last() else return []
+  chord = @chords.get(last)?.first() else return []
+  modifiers = strokes.modifiers_for(chord.level)
+  @strokes_for(symbols[..symbols.size - 1])
+    + [Stroke { key: chord.key, modifiers, locks: chord.locks(Locks {}) }]
 }
