@@ -1,13 +1,7 @@
 # Notes
 
 ## Open questions
-- **Is Ctrl+Shift+7 on a German keyboard "Ctrl+/" or "Ctrl+Shift+7"?** Programs disagree. It's taken as the character, Ctrl+/, since otherwise that shortcut couldn't be sent at all. The same rule sends a US Ctrl+1 to a French keyboard with Shift, and a French Ctrl+& to a US one as Ctrl+Shift+7.
-- **What if the remote keyboard has no key for a shortcut's character,** as with Ctrl+ü on a US one? The key in the same place could run some other command, so nothing is sent, and the character is reported.
-- **What does a release lift if its key is already up?** Two local keys can choose the same remote key. The later press has to lift it to press it again, so it takes the key over, and the earlier key's release sends nothing.
-- **Should the same layout at both ends send every key in its own place?** It doesn't. An accent key would be left waiting on the remote machine, where a change of focus couldn't drop it, and it would spoil the next character. A game uses `samples.by_position()`.
-- **Is Ctrl the right key to spoil a tap of Alt or Meta?** It's the only one on every keyboard that does nothing by itself, but a game may notice it on a change of focus. The other choice is to let the menu open.
-- **Should a lock key be sent without the modifiers that are held?** Ctrl+Num Lock is sent as it is, and counted as a toggle. A machine that takes it for Pause has the wrong lock until `gain_focus` reports it. Lifting the modifiers would lose shortcuts on lock keys.
-- **Should a layout be able to say that it's a Mac's?** It can't, so Alt+F is sent as a shortcut to a Mac, where the left Option key would type ƒ. Holding such shortcuts back would lose them in programs that take Option for Alt.
+None.
 
 ## Rules that must always hold
 1. What I type arrives as the same characters, apart from rule 8. If the remote layout can't produce one, I'm told, and nothing arrives in its place.
@@ -25,6 +19,8 @@
 - If a remote key types several characters, text is split so that as few characters as possible are missing. A character that only comes as part of such a key is missing when it's typed alone. Rule 8 comes first, so such a key never takes part of that letter and leaves the rest, even if more is then missing beside it.
 - A combining mark is any character of Unicode's category M. Whether a letter can be typed, in either form, is judged without its neighbors.
 - An accent that was waiting is no part of a pasted letter. A paste counts as one that can be typed whole if that's so with the accent or without it.
+- A shortcut goes by its character even if it gains or loses a Shift on the way. A German Ctrl+Shift+7 arrives on a US keyboard as Ctrl+/, and a US Ctrl+1 on a French one with Shift.
+- If two local keys choose the same remote key, the later press lifts it and takes it over, and the earlier key's release sends nothing.
 - A layout has a Latin letter, and so names its own shortcuts, if some key types one of a to z or A to Z with no modifier or lock. A shortcut on a key that has no name sends nothing, and nothing is reported.
 - Without a `locked` line, Caps Lock exchanges a key's several small letters with what Shift gives only if that's all capitals.
 - A writing key that types nothing in the local layout sends nothing.
