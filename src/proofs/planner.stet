@@ -151,6 +151,7 @@ proof fn Planner.loses_nothing(self, chars: [Char], lost: [Int], sizes: [Int], e
   }
 }
 
+// Symbols that can be pressed spell nothing that presses couldn't type.
 proof fn Planner.strokes_exist(self, symbols: [Symbol]) {
   require every symbol in symbols { @can_press(symbol) }
 
@@ -160,6 +161,7 @@ proof fn Planner.strokes_exist(self, symbols: [Symbol]) {
   if symbols.size > 0 { @strokes_exist(symbols[..symbols.size - 1]) }
 }
 
+// One way to press these symbols.
 spec fn Planner.strokes_for(self, symbols: [Symbol]) -> [Stroke] {
   last = symbols.last() else return []
   chord = @chords.get(last)?.first() else return []
