@@ -1,21 +1,24 @@
 # Notes
 
 ## Open questions
-None.
+- With `:by_remote`, should a switch first lift an arrow or another function key that's held? If the remote machine repeated it in the middle of Alt+Shift or Ctrl+Shift, that would spoil the switch unseen, against rule 10. For now it stays down, as rule 4 and the ticket's steps for a switch have it.
 
 ## Rules that must always hold
-1. What I type arrives as the same characters, apart from rule 8. If the remote layout can't produce one, I'm told, and nothing arrives in its place.
+1. What I type arrives as the same characters, apart from rule 8. If no remote layout can produce one, I'm told, and nothing arrives in its place.
 2. My shortcut arrives as the same shortcut, or not at all. It never turns into text, and my text never turns into a shortcut.
 3. Once a key has been handled, the remote machine holds the modifiers that I hold, and its locks are as mine are, whatever was borrowed on the way.
 4. Letting go of a key lifts the remote key that its press chose, and no other, whatever changed in between.
 5. When I leave the window, no key stays down on the remote machine.
 6. When I come back, the remote locks and modifiers match mine, whatever I pressed or toggled while I was away.
-7. The remote machine never sees a tap of Alt, Meta, Alt+Shift or Ctrl+Shift that I didn't make.
+7. The remote machine never sees a tap of Alt, Meta, Alt+Shift or Ctrl+Shift that I didn't make, except to switch its layout.
 8. A pasted letter that the remote can type in its composed form arrives with its accent, however it was written.
+9. What any remote layout can type arrives as the same characters, whichever was on.
+10. The remote switches only when my text or shortcut needs it, and the translator always knows which layout is on.
+11. No change of layout, at either end, leaves a key stuck or a modifier or lock wrong.
 
 ## Other rules
 - An accent that doesn't combine with the next key is typed alone, and then that key is handled as usual. That includes Enter, an arrow, another accent and `type_text`.
-- Backspace or Escape after an accent only takes the accent back. A shortcut or a change of focus drops it. Modifiers, locks and keys that type nothing leave it waiting.
+- Backspace or Escape after an accent only takes the accent back. A shortcut, my own Meta+Space, or a change of focus or of the local layout drops it. Modifiers, locks and keys that type nothing leave it waiting.
 - If a remote key types several characters, text is split so that as few characters as possible are missing. A character that only comes as part of such a key is missing when it's typed alone. Rule 8 comes first, so such a key never takes part of that letter and leaves the rest, even if more is then missing beside it.
 - A combining mark is any character of Unicode's category M. Whether a letter can be typed, in either form, is judged without its neighbors.
 - An accent that was waiting is no part of a pasted letter. A paste counts as one that can be typed whole if that's so with the accent or without it.
@@ -31,3 +34,10 @@ None.
 - With a Windows layout, the left Ctrl doesn't count while AltGr is down, since Windows reports it with every AltGr. If Shift is down, Alt is tapped before that Ctrl is lifted, and after it's pressed again because AltGr went up first.
 - A tap of Ctrl+Shift is a modifier's press that leaves Ctrl and Shift down, without Alt or Meta, and then the lifting of either, with no press between. AltGr doesn't count as Alt, and lifting it isn't such a tap.
 - A shortcut isn't sent to a Windows layout if it would need AltGr there, or if it's a Ctrl+Alt that would type a character under the locks that are on. That includes Space and the keypad. Its character is reported, if it has one.
+- With several remote layouts, what the remote can type means all of them together. What's passed on for the right Alt, and whether a keypad key moves the cursor there, go by the one that's on.
+- Where keys type several characters, losing few comes first. Among the ways that lose fewest, the layout that's on is kept for as long as it can be, and then the nearest one ahead that can go on takes over.
+- A shortcut on Space or the keypad switches too, if it would type in the Windows layout that's on.
+- A remote Space that's still down is lifted before a switch by Meta+Space, and its local key's release then sends nothing.
+- My own tap of the switch is spoiled as its first key goes up, so a shortcut with the same modifiers gains nothing. Either Shift, Ctrl or Alt counts, but AltGr doesn't. Alt+Shift is spoiled even with Meta down, in case the remote takes that for its switch.
+- A change of the local layout that changes no remote modifier sends nothing, and a tap that I've begun goes on. One that does change them spoils it.
+- If I say which remote layout is on while keys are still down there, they're lifted as if the old one were on.
