@@ -54,9 +54,11 @@ pub type Translator {
 
   // It keeps to the layouts and the kind of repeats that it was given.
   claim every pub method {
+    identical(@remote_end(), (old self).remote_end()) and @repeats == old @repeats
+  }
+
+  claim every pub method except [set_local_layout] {
     identical(@local_end(), (old self).local_end())
-      and identical(@remote_end(), (old self).remote_end())
-      and @repeats == old @repeats
   }
 
   // No call leaves anything borrowed, and the caller is given every event.
@@ -282,6 +284,28 @@ pub fn Translator.gain_focus(
   if remote_locks is some(reported) { @remote.report_locks(reported) }
   @remote.release_all()
   @finish([])
+}
+
+// Replaces the local layout, and drops any accent that was waiting. Keys that are down stay down,
+// but the right Alt may now mean something else, so the remote modifiers may have to change.
+pub fn Translator.set_local_layout(edit self, take layout: Layout) -> Output {
+  claim if (old self).is_restored() { @sent() == (old self).sent() + result.events }
+  claim identical(@local_layout, old layout)
+  claim identical(@local_end().names, (old layout).for_shortcuts())
+  claim identical(@held, old @held) and @locks == old @locks and @accent is none
+  claim @has_focus == old @has_focus
+  claim if (old self).is_restored() { @types_nothing(old self, result) }
+  claim if (old self).is_restored() { identical(@remote.holders, old @remote.holders) }
+
+  // It makes no tap. If it sends anything, it leaves none begun.
+  claim if (old self).is_restored() {
+    @taps() == (old self).taps() and (result.events == [] or not @is_tap_begun())
+  }
+
+  @local_shortcuts = layout.for_shortcuts()
+  @local_layout = layout
+  @accent = none
+  @finish([], may_tap: @mirrored_modifiers() == @remote.modifiers)
 }
 
 // Sends any key but a modifier or a lock. Like the functions below, it returns the characters that

@@ -58,6 +58,12 @@ pub fn Machine.new(layout: Str) -> Machine {
   machine
 }
 
+// The same keys and locks under another layout, with no accent waiting.
+pub fn Machine.with_layout(self, layout: Str) -> Machine {
+  other = Machine(layout)
+  Machine { ..self, lines: other.lines, has_latin_letter: other.has_latin_letter, accent: none }
+}
+
 fn words_by_line(text: Str) -> List<List<Text>> {
   text.lines().map(line => line.words().map(word => copy word))
 }

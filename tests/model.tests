@@ -10,6 +10,7 @@ type Step =
   | press(KeyCode)
   | release(KeyCode)
   | paste(Text)
+  | change_local(Text)
   | leave
   // What's held and locked on coming back, and what someone has done to the remote locks.
   | come_back(List<KeyCode>, Locks, Locks?)
@@ -65,6 +66,15 @@ fn Session.play(edit self, step: Step) {
       @local.end_tap()
       (meant, needed) = @pasted(@local.flush_accent(), text.split_text("\r\n").list().join("\n"))
       @expect_arrival(meant, @translator.type_text(text), needed: needed)
+    }
+    :change_local(layout) => {
+      @local = @local.with_layout(layout)
+      before = copy @remote.down
+      output = @translator.set_local_layout(parse_layout(layout))
+      @expect_arrival([], output)
+      expect before.difference(@remote.down).all(key => key.kind == :modifier)
+      expect output.events.is_empty() == (@remote.down == before)
+      if not output.events.is_empty() { @local.end_tap() }
     }
     :leave => {
       @has_focus = false
@@ -332,7 +342,7 @@ fn random_locks(edit rng: random.Rng) -> Locks {
 }
 
 fn random_step(edit rng: random.Rng, held: [KeyCode]) -> Step {
-  match rng.below(40) {
+  match rng.below(41) {
     0 => :leave
     1 | 2 => :come_back(
       [pick(edit rng, other_keys), pick(edit rng, typing_keys)],
@@ -343,6 +353,7 @@ fn random_step(edit rng: random.Rng, held: [KeyCode]) -> Step {
     5 => :release(pick(edit rng, typing_keys + other_keys))
     6..=11 => :press(pick(edit rng, other_keys))
     12..=24 if not held.is_empty() => :release(pick(edit rng, held))
+    40 => :change_local(random_layout(edit rng))
     else => :press(pick(edit rng, typing_keys))
   }
 }
