@@ -46,14 +46,14 @@ pub spec fn alone(accent: Char?) -> [Char] {
 
 // What a paste means, after an accent that may be waiting. It's left as it was written if the
 // remote can type it whole.
-pub spec fn pasted(remote: Layout, accent: [Char], text: [Char]) -> [Char] {
+pub spec fn pasted(remote: [Layout], accent: [Char], text: [Char]) -> [Char] {
   is_whole = can_type(remote, text) or can_type(remote, accent + text)
   accent + if is_whole { text } else { with_letters_composed(remote, text) }
 }
 
 // A letter is a character and the marks that follow it, if there are any. It means its composed
 // form if the remote can type only that.
-pub spec fn with_letters_composed(remote: Layout, text: [Char]) -> [Char] {
+pub spec fn with_letters_composed(remote: [Layout], text: [Char]) -> [Char] {
   claim if not text.any(char => is_mark(char)) { result == text }
 
   if text.size == 0 { return [] }
@@ -61,7 +61,7 @@ pub spec fn with_letters_composed(remote: Layout, text: [Char]) -> [Char] {
   with_letters_composed(remote, text[..start]) + form_to_type(remote, text[start..])
 }
 
-pub spec fn form_to_type(remote: Layout, written: [Char]) -> [Char] {
+pub spec fn form_to_type(remote: [Layout], written: [Char]) -> [Char] {
   if written.size > 1
       and composed_form(written) returns composed
       and can_type(remote, composed)
@@ -74,7 +74,7 @@ pub spec fn form_to_type(remote: Layout, written: [Char]) -> [Char] {
 
 // Every stroke types, so none is a shortcut. Together they type the text that was meant, less the
 // missing characters, and leave no accent waiting. Nothing is missing that could have been typed.
-pub spec fn text_arrives(remote: Layout, meant: [Char], sent: [Stroke], missing: [Char]) -> Bool {
+pub spec fn text_arrives(remote: [Layout], meant: [Char], sent: [Stroke], missing: [Char]) -> Bool {
   opaque
 
   typed_by(remote, sent) is some(typed)
@@ -95,11 +95,11 @@ pub spec fn position_arrives(
   sent: [Stroke],
   missing: [Char],
 ) -> Bool {
-  is_only_the_accent = text_arrives(remote, accent, sent, missing)
+  is_only_the_accent = text_arrives([remote], accent, sent, missing)
   key = position_there(local, remote, meant) else return is_only_the_accent
   (may_repeat and is_only_the_accent)
     or (sent.last() is some(last)
-      and text_arrives(remote, accent, sent[..sent.size - 1], missing)
+      and text_arrives([remote], accent, sent[..sent.size - 1], missing)
       and last.key == key
       and looks_the_same(local, remote, meant, last)
       and (key.kind == :function or typed_symbol(remote, last) is none))

@@ -3,7 +3,7 @@
 
 import unicode
 import ./arrival { form_to_type, pasted, with_letters_composed }
-import ./planner { Planner }
+import ./speller { Speller }
 import ./strokes
 
 // A text to type, and the positions among its characters of the letters that have to arrive whole.
@@ -11,13 +11,13 @@ pub data Paste { text: Text, needed: Set<Int> = Set() }
 
 // Composes each letter that can only be typed that way. `accent` is one that was waiting, which
 // goes first and is no part of a letter.
-pub fn compose(planner: Planner, accent: Str, text: Str) -> Paste {
+pub fn compose(speller: Speller, accent: Str, text: Str) -> Paste {
   claim result.text.chars.remaining()
-    == pasted(planner.layout, accent.chars.remaining(), text.chars.remaining())
+    == pasted(speller.layouts, accent.chars.remaining(), text.chars.remaining())
 
   chars = text.char_list()
   var typed = accent.char_list()
-  if not chars.any(is_mark) or planner.can_type(chars) or planner.can_type(typed + chars) {
+  if not chars.any(is_mark) or speller.can_type(chars) or speller.can_type(typed + chars) {
     return Paste { text: accent + text }
   }
 
@@ -27,12 +27,12 @@ pub fn compose(planner: Planner, accent: Str, text: Str) -> Paste {
     invariant start == 0 or start == chars.size or not is_mark(chars[start])
     invariant every mark in start + 1..min(at + 1, chars.size) { is_mark(chars[mark]) }
     invariant typed
-      == accent.chars.remaining() + with_letters_composed(planner.layout, chars[..start])
+      == accent.chars.remaining() + with_letters_composed(speller.layouts, chars[..start])
 
     if chars.get(at + 1) is some(next) and is_mark(next) { continue }
     written = chars[start..at + 1]
     start = at + 1
-    if whole_form(planner, written) is some(form) {
+    if whole_form(speller, written) is some(form) {
       for offset in 0..form.size { needed.add(typed.size + offset) }
       typed.extend(form)
     } else {
@@ -47,13 +47,13 @@ pub fn compose(planner: Planner, accent: Str, text: Str) -> Paste {
 
 // The form in which a letter is typed, if its composed form can be. Otherwise it's none, as it is
 // for a character with no marks.
-fn whole_form(planner: Planner, written: [Char]) -> List<Char>? {
-  claim (result else written) == form_to_type(planner.layout, written)
+fn whole_form(speller: Speller, written: [Char]) -> List<Char>? {
+  claim (result else written) == form_to_type(speller.layouts, written)
 
   if written.size < 2 { return none }
   composed = composed_form(written)
-  if not planner.can_type(composed) { return none }
-  if planner.can_type(written) { written } else { composed }
+  if not speller.can_type(composed) { return none }
+  if speller.can_type(written) { written } else { composed }
 }
 
 pub fn is_mark(char: Char) -> Bool {

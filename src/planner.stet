@@ -1,12 +1,10 @@
-// Works out which presses give a text on a layout.
+// Works out which presses give each symbol and piece of text on one layout.
 
 part proofs/planner
 
 import ./keys { KeyCode, Locks }
 import ./layout { Layout, Level, Symbol }
-import ./strokes {
-  Stroke, can_type, ending_in, is_split, just, printed, spelled_by, typed_by, typed_symbol,
-}
+import ./strokes { Stroke, ending_in, just, printed, spelled_by, typed_symbol }
 
 // One press, with the state that it needs. `is_locked` is about the one lock that affects the key.
 pub data Chord { key: KeyCode, level: Level, is_locked: Bool }
@@ -24,23 +22,37 @@ pub spec fn Chord.symbol(self, layout: Layout) -> Symbol? {
   layout.symbol(@key, @level, @locks(Locks {}))
 }
 
-// The symbols to type for a text, in order, and the characters that they leave out.
-pub data Spelling { symbols: List<Symbol> = [], missing: List<Char> = [] }
-
 pub type Planner {
   // Every way to press each symbol.
-  chords: Map<Symbol, List<Chord>>,
+  pub readonly chords: Map<Symbol, List<Chord>>,
   // The fewest symbols that give each piece of text. All but the last of them leave an accent
   // waiting.
-  pieces: Map<List<Char>, List<Symbol>>,
-  longest_piece: Int,
+  pub readonly pieces: Map<List<Char>, List<Symbol>>,
+  pub readonly longest_piece: Int,
+  // The accents that can be left waiting.
+  accents: ProofOnly<List<Char>>,
   pub readonly layout: ProofOnly<Layout>,
 }
   claim are_chords_right(@layout, @chords) and has_every_chord(@layout, @chords)
   claim every piece, way in @pieces { spelled_by(@layout, way) == just(piece) }
   claim every _, way in @pieces { uses_only(@chords.keys(), way) }
   claim every piece, _ in @pieces { piece.size <= @longest_piece }
-  claim has_every_piece(@layout, @pieces)
+
+  // Whatever a press gives has been found, and so has what it makes with an accent that was.
+  claim every stroke: Stroke {
+    if typed_symbol(@layout, stroke) is some(symbol) {
+      @has_found(symbol) and every accent in @accents {
+        if @layout.combine(accent, symbol) is some(combined) { @has_found(combined) }
+      }
+    }
+  }
+
+pub spec fn Planner.has_found(self, outcome: Symbol) -> Bool {
+  match outcome {
+    :text(text) => @pieces.has(text.chars.remaining())
+    :accent(accent) => @accents.has(accent)
+  }
+}
 
 pub spec fn Planner.can_press(self, symbol: Symbol) -> Bool { @chords.has(symbol) }
 
@@ -54,9 +66,15 @@ pub fn Planner.new(layout: Layout) -> Planner {
     has_a_chord(layout, chords, stroke)
   }
 
-  pieces = list_pieces(layout, chords.keys())
+  Found { pieces, accents } = take list_pieces(layout, chords.keys())
   longest_piece = pieces.map((piece, _) => piece.size).max() else 0
-  Planner { chords, pieces, longest_piece, layout: proof_only(layout) }
+  Planner {
+    chords,
+    pieces,
+    longest_piece,
+    accents: proof_only(accents.keys()),
+    layout: proof_only(layout),
+  }
 }
 
 fn list_chords(layout: Layout) -> Map<Symbol, List<Chord>> {
@@ -97,14 +115,9 @@ fn all_chords() -> List<Chord> {
 
 // A breadth-first search over the accents that can be left waiting. It uses only the combinations
 // that the layout has, since systems differ in what they do with an accent that doesn't combine.
-fn list_pieces(layout: Layout, symbols: [Symbol]) -> Map<List<Char>, List<Symbol>> {
-  proved require every stroke: Stroke {
-    if typed_symbol(layout, stroke) is some(symbol) { symbols.has(symbol) }
-  }
-
-  claim every piece, way in result { spelled_by(layout, way) == just(piece) }
-  claim every _, way in result { uses_only(symbols, way) }
-  claim has_every_piece(layout, result)
+fn list_pieces(layout: Layout, symbols: [Symbol]) -> Found {
+  claim result.is_right(layout, symbols)
+    and result.is_searched(layout, symbols, result.accents.size)
 
   var found = Found {}, searched = 0
   for at, symbol in symbols {
@@ -133,13 +146,7 @@ fn list_pieces(layout: Layout, symbols: [Symbol]) -> Map<List<Char>, List<Symbol
     searched += 1
   }
 
-  prove every presses: List<Stroke> {
-    if typed_by(layout, presses) is some(typed) { is_made_of(found.pieces, typed.text) }
-  } by {
-    nothing_else_is_typed(layout, symbols, found, presses)
-  }
-
-  found.pieces
+  found
 }
 
 type Found {
@@ -160,83 +167,6 @@ fn Found.add(edit self, outcome: Symbol, take way: List<Symbol>) {
     :text(text) => _ = @pieces.get_or_insert(text.char_list(), way)
     :accent(accent) => _ = @accents.get_or_insert(accent, way)
   }
-}
-
-// Spells a text so that as few characters as possible are missing. A key may type several
-// characters, so taking the longest piece each time could strand one that had a way. To lose a
-// character at a `needed` position counts for more than losing all the rest.
-pub fn Planner.spell(self, text: Str, needed: Set<Int> = Set()) -> Spelling {
-  // The symbols type the text, apart from the missing characters, and leave no accent waiting.
-  claim spelled_by(@layout, result.symbols) is some(typed)
-    and typed.accent is none
-    and is_split(text.chars.remaining(), typed.text, result.missing)
-
-  // Nothing is missing from a text that can be typed, and nor is a character that can be.
-  claim if can_type(@layout, text.chars.remaining()) { result.missing == [] }
-  claim every char in result.missing { not can_type(@layout, [char]) }
-
-  claim every symbol in result.symbols { @can_press(symbol) }
-
-  chars = text.char_list()
-
-  // For the text from each position on: how many characters are lost, and the size of the piece to
-  // start with. That's 0 if the first character is lost.
-  var lost = List.filled(chars.size + 1, 0), sizes = List.filled(chars.size, 0)
-  for at in reverse 0..chars.size {
-    invariant lost[chars.size] == 0
-      and every done in at..chars.size { @is_best_at(chars, lost, sizes, done) }
-    invariant every left in 0..at { sizes[left] == 0 }
-
-    lost[at] = lost[at + 1] + if needed.has(at) { chars.size } else { 1 }
-    for size in 1..min(@longest_piece, chars.size - at) + 1 {
-      invariant lost[chars.size] == 0
-        and every done in at + 1..chars.size { @is_best_at(chars, lost, sizes, done) }
-      invariant every left in 0..at { sizes[left] == 0 }
-      invariant @is_best_before(chars, lost, sizes, at, at + size)
-
-      if lost[at + size] <= lost[at] and @pieces.has(chars[at..at + size]) {
-        lost[at] = lost[at + size]
-        sizes[at] = size
-      }
-    }
-  }
-
-  proof @loses_nothing(chars, lost, sizes, chars.size)
-  var spelling = Spelling {}, at = 0
-  spec var kept: [Char] = []
-  while at < chars.size {
-    invariant spelled_by(@layout, spelling.symbols) == just(kept)
-    invariant at <= chars.size and is_split(chars[..at], kept, spelling.missing)
-    invariant every symbol in spelling.symbols { @can_press(symbol) }
-    invariant spelling.missing.size + lost[at] <= lost[0]
-    invariant every char in spelling.missing { not is_made_of(@pieces, [char]) }
-
-    if sizes[at] == 0 {
-      spelling.missing.push(chars[at])
-      at += 1
-    } else {
-      piece = chars[at..at + sizes[at]]
-      proof strokes.spelling_more(@layout, spelling.symbols, @pieces[piece], kept)
-      proof strokes.keeping_more(chars[..at], kept, spelling.missing, piece)
-      spec kept = kept + piece
-      spelling.symbols.extend(@pieces[piece])
-      at += piece.size
-    }
-  }
-
-  spelling
-}
-
-// Whether some presses type all of a text.
-pub fn Planner.can_type(self, chars: [Char]) -> Bool {
-  claim result == can_type(@layout, chars)
-
-  text = Text.from_chars(chars)
-  proof strokes.has_these_chars(text, chars)
-  spelling = @spell(text)
-  proof @strokes_exist(spelling.symbols)
-  proof strokes.losing_nothing(chars, (spelled_by(@layout, spelling.symbols) else just([])).text)
-  spelling.missing.is_empty()
 }
 
 // The chord for a symbol that borrows least from this level and these locks. Among equals it's the

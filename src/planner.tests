@@ -1,38 +1,4 @@
-import ./layout_text
 import /samples
-
-test "a character is typed directly if it can be, and otherwise with an accent" {
-  french = Planner(samples.french())
-  expect french.spell("^ê") == Spelling { symbols: [:text("^"), :accent('^'), :text("e")] }
-  expect Planner(samples.german()).spell("^").symbols == [:accent('^'), :text(" ")]
-}
-
-test "what can't be typed is listed, and the rest is kept" {
-  spelling = Planner(samples.us()).spell("äh😀ä")
-  expect spelling == Spelling { symbols: [:text("h")], missing: ['ä', '😀', 'ä'] }
-}
-
-test "accents can be chained, even in a circle" {
-  greek = layout_text.parse("""
-    KeyI ι
-    Semicolon dead:´ dead:¨
-    accent ´ dead:¨ dead:΅
-    accent ΅ ι ΐ  dead:¨ dead:´
-    """)
-
-  expect Planner(greek).spell("ΐ").symbols == [:accent('´'), :accent('¨'), :text("ι")]
-}
-
-test "a combination is no use if one of its keys is absent" {
-  planner = Planner(layout_text.parse("KeyA a dead:´\naccent ´ e é\naccent ^ a â"))
-  expect planner.spell("éâ") == Spelling { missing: ['é', 'â'] }
-}
-
-test "keys for several characters are used in a way that loses none" {
-  planner = Planner(layout_text.parse("KeyA a text:ab\nKeyB text:bc"))
-  expect planner.spell("abc") == Spelling { symbols: [:text("a"), :text("bc")] }
-  expect planner.spell("abab") == Spelling { symbols: [:text("ab"), :text("ab")] }
-}
 
 test "the chord that borrows least is chosen" {
   german = Planner(samples.german())

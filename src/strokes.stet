@@ -6,7 +6,11 @@ import ./keys { KeyCode, Locks }
 import ./layout { Layout, Level, Symbol }
 
 // A press of a key that isn't a modifier or a lock, with the state of those at that moment.
-pub data Stroke { key: KeyCode, modifiers: Modifiers, locks: Locks }
+// `layout` is which of the machine's layouts is on. The local one has just one at a time.
+pub data Stroke { key: KeyCode, modifiers: Modifiers, locks: Locks, layout: Int = 0 }
+
+// A symbol, and which of the machine's layouts it's typed in.
+pub data Placed { layout: Int, symbol: Symbol }
 
 // Which modifiers are down. The left and right ones are told apart only where a layout does that.
 pub data Modifiers {
@@ -95,18 +99,35 @@ pub spec data Typed { text: List<Char>, accent: Char? }
 
 pub spec fn just(text: [Char]) -> Typed { Typed { text, accent: none } }
 
-// What these strokes type. It's none if any of them is a shortcut or types nothing.
-pub spec fn typed_by(layout: Layout, strokes: [Stroke]) -> Typed? {
+// What these strokes type. It's none if any of them is a shortcut or types nothing, or if the
+// layout changes while an accent waits.
+pub spec fn typed_by(layouts: [Layout], strokes: [Stroke]) -> Typed? {
   last = strokes.last() else return just([])
-  before = try typed_by(layout, strokes[..strokes.size - 1])
+  earlier = strokes[..strokes.size - 1]
+  before = try typed_by(layouts, earlier)
+  if before.accent is not none and earlier.last()?.layout != last.layout { return none }
+  layout = try layouts.get(last.layout)
   typed_next(layout, before, try typed_symbol(layout, last))
 }
 
-pub spec fn can_type(layout: Layout, text: [Char]) -> Bool {
-  any strokes: List<Stroke> { typed_by(layout, strokes) == just(text) }
+pub spec fn can_type(layouts: [Layout], text: [Char]) -> Bool {
+  any strokes: List<Stroke> { typed_by(layouts, strokes) == just(text) }
 }
 
 // The same as `typed_by`, given the strokes' symbols.
+pub spec fn spelled_across(layouts: [Layout], symbols: [Placed]) -> Typed? {
+  last = symbols.last() else return just([])
+  earlier = symbols[..symbols.size - 1]
+  before = try spelled_across(layouts, earlier)
+  if before.accent is not none and earlier.last()?.layout != last.layout { return none }
+  typed_next(try layouts.get(last.layout), before, last.symbol)
+}
+
+pub spec fn placed_in(layout: Int, symbols: [Symbol]) -> [Placed] {
+  symbols.map(symbol => Placed { layout, symbol })
+}
+
+// The same, within one layout.
 pub spec fn spelled_by(layout: Layout, symbols: [Symbol]) -> Typed? {
   last = symbols.last() else return just([])
   typed_next(layout, try spelled_by(layout, symbols[..symbols.size - 1]), last)
@@ -145,15 +166,22 @@ pub spec fn is_split(whole: [Char], kept: [Char], lost: [Char]) -> Bool {
     or (lost.last() == last and is_split(rest, kept, lost[..lost.size - 1]))
 }
 
-pub proof fn spelling_more(layout: Layout, first: [Symbol], second: [Symbol], text: [Char]) {
-  require spelled_by(layout, first) == just(text)
+pub proof fn spelling_more(
+  layouts: [Layout],
+  first: [Placed],
+  layout: Int,
+  second: [Symbol],
+  text: [Char],
+) {
+  require spelled_across(layouts, first) == just(text) and 0 <= layout < layouts.size
 
-  claim if spelled_by(layout, second) is some(more) {
-    spelled_by(layout, first + second) == Typed { text: text + more.text, accent: more.accent }
+  claim if spelled_by(layouts[layout], second) is some(more) {
+    spelled_across(layouts, first + placed_in(layout, second))
+      == Typed { text: text + more.text, accent: more.accent }
   }
 
   if second.size > 0 {
-    spelling_more(layout, first, second[..second.size - 1], text)
+    spelling_more(layouts, first, layout, second[..second.size - 1], text)
   }
 }
 

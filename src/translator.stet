@@ -11,8 +11,9 @@ import ./layout { Layout, Level, RightAlt, Symbol }
 import ./letters
 import ./planner { Chord, Planner }
 import ./remote { Event, Remote, is_left_down, locks_before, strokes_in }
+import ./speller { Speller }
 import ./strokes {
-  Modifiers, Stroke, Typed, ending_in, modifiers_among, spelled_by, typed_by, typed_next,
+  Modifiers, Stroke, Typed, ending_in, modifiers_among, spelled_across, typed_by, typed_next,
   typed_symbol,
 }
 
@@ -34,7 +35,7 @@ pub type Repeats =
 pub type Translator {
   local_layout: Layout,
   remote_layout: Layout,
-  planner: Planner,
+  speller: Speller,
   // The same for shortcuts, which may be named in another alphabet.
   local_shortcuts: Layout,
   shortcut_planner: Planner,
@@ -48,7 +49,7 @@ pub type Translator {
   accent: Char? = none,
   has_focus: Bool = true,
 }
-  claim identical(@planner.layout, @remote_layout)
+  claim identical(@speller.layouts, [@remote_layout])
   claim @remote.right_alt == @remote_layout.right_alt
   claim @shortcut_planner.layout.right_alt == @remote_layout.right_alt
 
@@ -110,7 +111,7 @@ pub fn Translator.new(
     and result.has_focus
 
   Translator {
-    planner: Planner(remote),
+    speller: Speller([remote]),
     local_shortcuts: local.for_shortcuts(),
     shortcut_planner: Planner(remote.for_shortcuts()),
     remote: Remote(remote.right_alt),
@@ -229,14 +230,14 @@ pub fn Translator.type_text(edit self, text: Str) -> Output {
   // The text arrives as the same characters or as composed letters, or is reported.
   claim if (old self).is_restored() {
     written = text.replace("\r\n", "\n").chars.remaining()
-    meant = arrival.pasted(@remote_layout, alone(old @accent), written)
-    text_arrives(@remote_layout, meant, @strokes_since(old self, result), result.missing)
+    meant = arrival.pasted(@speller.layouts, alone(old @accent), written)
+    text_arrives(@speller.layouts, meant, @strokes_since(old self, result), result.missing)
   }
 
   claim if (old self).is_restored() { @taps() == (old self).taps() and not @is_tap_begun() }
 
   accent = @take_accent()
-  paste = letters.compose(@planner, accent, text.replace("\r\n", "\n"))
+  paste = letters.compose(@speller, accent, text.replace("\r\n", "\n"))
   missing = @send_text(paste.text, none, paste.needed)
   @finish(missing)
 }
@@ -529,18 +530,18 @@ fn Translator.send_text(
 ) -> List<Char> {
   claim @only_typed(old self, pressed) and @accent == old @accent
   claim if (old @remote).strokes() == [] {
-    text_arrives(@remote_layout, text.chars.remaining(), @remote.strokes(), result)
+    text_arrives(@speller.layouts, text.chars.remaining(), @remote.strokes(), result)
   }
 
-  spelling = @planner.spell(text, needed)
-  for index, symbol in spelling.symbols {
+  spelling = @speller.spell(text, 0, needed)
+  for index, placed in spelling.symbols {
     invariant @only_typed(old self, pressed) and @accent == old @accent
     invariant if (old @remote).strokes() == [] {
-      typed_by(@remote_layout, @remote.strokes())
-        == spelled_by(@remote_layout, spelling.symbols[..index])
+      typed_by(@speller.layouts, @remote.strokes())
+        == spelled_across(@speller.layouts, spelling.symbols[..index])
     }
 
-    @send_symbol(symbol, pressed, is_last: index == spelling.symbols.size - 1)
+    @send_symbol(placed.symbol, pressed, is_last: index == spelling.symbols.size - 1)
   }
 
   spelling.missing
@@ -548,13 +549,13 @@ fn Translator.send_text(
 
 // Presses the key for a symbol, and leaves what it borrows for the caller to restore.
 fn Translator.send_symbol(edit self, symbol: Symbol, pressed: KeyCode?, is_last: Bool) {
-  proved require @planner.can_press(symbol)
+  proved require @speller.planners[0].can_press(symbol)
   claim @only_typed(old self, pressed) and @accent == old @accent
   claim @remote.strokes().last() is some(stroke)
     and @remote.strokes() == (old @remote).strokes() + [stroke]
     and typed_symbol(@remote_layout, stroke) == symbol
 
-  chord = @planner.chord(symbol, @remote_level(), @remote.locks, pressed)
+  chord = @speller.planners[0].chord(symbol, @remote_level(), @remote.locks, pressed)
     else panic("a spelling has only symbols that can be pressed")
 
   @remote.prepare_to_type(chord.level, chord.locks(@remote.locks))
@@ -697,7 +698,7 @@ spec fn Translator.has_sent(
 ) -> Bool {
   match before.meaning(key) {
     :text(meant) =>
-      text_arrives(@remote_layout, meant.text, sent, missing) and @accent == meant.accent
+      text_arrives(@speller.layouts, meant.text, sent, missing) and @accent == meant.accent
     :position(accent) => @accent is none
       and position_arrives(
         @local_layout,
