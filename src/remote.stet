@@ -7,8 +7,18 @@ import ./strokes { Modifiers, Stroke, modifiers_among }
 // A `down` for a key that's already down is an auto-repeat.
 pub type Event = down(KeyCode) | up(KeyCode)
 
+// The keys that move the remote machine on to its next layout, in the order that they're pressed.
+pub table Switch | first: KeyCode | second: KeyCode {
+  alt_shift      | :alt_left      | :shift_left
+  control_shift  | :control_left  | :shift_left
+  meta_space     | :meta_left     | :space
+}
+
 pub type Remote {
-  pub readonly right_alt: RightAlt = :alt,
+  // What the right Alt is in each layout, and which of those is on.
+  pub readonly right_alts: List<RightAlt> = [:alt],
+  pub readonly layout: Int = 0,
+  pub readonly switch: Switch? = none,
   pub readonly locks: Locks = Locks {},
   // The modifier keys that are down.
   pub readonly modifiers: Set<KeyCode> = Set(),
@@ -21,10 +31,11 @@ pub type Remote {
   // Every event that `take_events` has returned.
   pub readonly sent: ProofOnly<List<Event>> = proof_only([]),
 }
+  claim 0 <= @layout < @right_alts.size and (@switch is none) == (@right_alts.size == 1)
   claim every key in @modifiers { key.kind == :modifier }
   claim every key, _ in @holders { key.kind != :modifier }
-  claim @is_tapping == is_tap_begun(@sent + @unsent, @right_alt)
-  claim if @is_tapping { can_be_tapped(@modifiers, @right_alt) }
+  claim @is_tapping == is_tap_begun(@sent + @unsent, @right_alt())
+  claim if @is_tapping { can_be_tapped(@modifiers, @right_alt()) }
 
   // The keys that are down here are the ones that the events leave down.
   claim every key: KeyCode {
@@ -34,8 +45,13 @@ pub type Remote {
   // The locks here change exactly when the events toggle them.
   claim every pub method except [report_locks] { @first_locks() == (old self).first_locks() }
 
-  // No other method makes a tap.
+  // The layout that's on here is the one that the events leave on.
+  claim @layout == @seen().layout
+  claim every pub method { @setup() == (old self).setup() }
+
+  // No other method makes a tap, or switches.
   claim every pub method except [pass_modifiers] { @taps() == (old self).taps() }
+  claim every pub method except [switch_to] { @has_stayed(old self) }
 
 // Whether these events press a key an odd number of times, leaving out repeats. For a lock key,
 // that's whether they change its lock.
@@ -60,7 +76,7 @@ pub spec fn Remote.first_locks(self) -> Locks { locks_before(@sent + @unsent, @l
 // holder than this one.
 pub spec fn Remote.follows(self, before: Remote, holder: KeyCode?) -> Bool {
   @sent == before.sent
-    and @right_alt == before.right_alt
+    and @setup() == before.setup()
     and @taps() == before.taps()
     and @first_locks() == before.first_locks()
     and every key, held_by in @holders { holder == held_by or before.holders.get(key) == held_by }
@@ -100,42 +116,97 @@ pub spec fn is_tap_begun(events: [Event], right_alt: RightAlt) -> Bool {
   }
 }
 
-// How often these events lift a modifier while a tap is begun. For a tap of Ctrl+Shift, it has to
-// be one of those two.
-pub spec fn taps_in(events: [Event], right_alt: RightAlt) -> Int {
-  last = events.last() else return 0
-  before = events[..events.size - 1]
+// Whether this event lifts a modifier while a tap is begun. For a tap of Ctrl+Shift, it has to be
+// one of those two.
+pub spec fn is_tap(before: [Event], event: Event, right_alt: RightAlt) -> Bool {
   is_control_down = is_left_down(before, :control_left) or is_left_down(before, :control_right)
-  is_tap = last is :up(key)
+  event is :up(key)
     and key.kind == :modifier
     and is_tap_begun(before, right_alt)
     and (not is_control_down or key is :control_left | :control_right | :shift_left | :shift_right)
-  taps_in(before, right_alt) + if is_tap { 1 } else { 0 }
 }
 
-pub spec fn Remote.taps(self) -> Int { taps_in(@sent + @unsent, @right_alt) }
+// Whether this event moves the machine on to its next layout.
+pub spec fn is_switch(before: [Event], event: Event, right_alt: RightAlt, switch: Switch?) -> Bool {
+  down = modifiers_after(before)
+  lifts_shift = event is :up(:shift_left | :shift_right)
+  lifts_alt = event == :up(:alt_left) or (event == :up(:alt_right) and right_alt == :alt)
+  has_alt = down.alt_left or (down.alt_right and right_alt == :alt)
+  match switch {
+    none => false
+    some(:alt_shift) =>
+      is_tap(before, event, right_alt) and has_alt and down.shift and (lifts_shift or lifts_alt)
+    some(:control_shift) =>
+      is_tap(before, event, right_alt) and (down.control_left or down.control_right)
+    some(:meta_space) => event == :down(:space) and down.meta
+  }
+}
 
-// The strokes that these events make, on a machine that began with the `first` locks and has had
-// the `earlier` events since. A repeat is a stroke too.
-pub spec fn strokes_in(events: [Event], earlier: [Event], first: Locks) -> [Stroke] {
-  last = events.last() else return []
+// What it takes to tell what some events do to the machine's layout.
+pub spec data Setup { right_alts: List<RightAlt>, switch: Switch? }
+
+pub spec fn Setup.right_alt(self, layout: Int) -> RightAlt { @right_alts.get(layout) else :alt }
+
+// The layout that's on, how often it has been switched, and how many other taps there have been.
+pub spec data Seen { layout: Int, switches: Int, taps: Int }
+
+pub spec fn seen_after(events: [Event], setup: Setup) -> Seen {
+  last = events.last() else return Seen { layout: 0, switches: 0, taps: 0 }
   before = events[..events.size - 1]
-  if last is :down(key) and key.kind is not :modifier | :lock {
-    // Toggling is its own inverse, so `locks_before` also gives the locks after.
-    locks = locks_before(earlier + before, first)
-    stroke = Stroke { key, modifiers: modifiers_after(earlier + before), locks }
-    return strokes_in(before, earlier, first) + [stroke]
+  seen = seen_after(before, setup)
+  right_alt = setup.right_alt(seen.layout)
+  if is_switch(before, last, right_alt, setup.switch) {
+    layout = if seen.layout + 1 == setup.right_alts.size { 0 } else { seen.layout + 1 }
+    return Seen { layout, switches: seen.switches + 1, taps: seen.taps }
   }
 
-  strokes_in(before, earlier, first)
+  // To lift the Alt of a switch, straight after its Shift, is no second tap.
+  ends_switch =
+    setup.switch == :alt_shift and before.last() == :up(:shift_left) and last == :up(:alt_left)
+  is_other_tap = is_tap(before, last, right_alt) and not ends_switch
+  Seen { ..seen, taps: seen.taps + if is_other_tap { 1 } else { 0 } }
+}
+
+pub spec fn Remote.setup(self) -> Setup { Setup { right_alts: @right_alts, switch: @switch } }
+pub spec fn Remote.seen(self) -> Seen { seen_after(@sent + @unsent, @setup()) }
+pub spec fn Remote.taps(self) -> Int { @seen().taps }
+
+// Whether there has been no switch since `before`.
+pub spec fn Remote.has_stayed(self, before: Remote) -> Bool {
+  @layout == before.layout and @seen().switches == before.seen().switches
+}
+
+// How many switches it takes to get from one layout to another.
+pub spec fn distance(from: Int, to: Int, count: Int) -> Int {
+  if from <= to { to - from } else { to + count - from }
+}
+
+// The strokes that these events make, on a machine that began with the `first` locks and has had
+// the `earlier` events since. A repeat is a stroke too, but the Space of a switch isn't.
+pub spec fn strokes_in(events: [Event], earlier: [Event], first: Locks, setup: Setup) -> [Stroke] {
+  last = events.last() else return []
+  before = events[..events.size - 1]
+  modifiers = modifiers_after(earlier + before)
+  if last is :down(key)
+      and key.kind is not :modifier | :lock
+      and not (setup.switch == :meta_space and key == :space and modifiers.meta) {
+    // Toggling is its own inverse, so `locks_before` also gives the locks after.
+    locks = locks_before(earlier + before, first)
+    stroke = Stroke { key, modifiers, locks, layout: seen_after(earlier + before, setup).layout }
+    return strokes_in(before, earlier, first, setup) + [stroke]
+  }
+
+  strokes_in(before, earlier, first, setup)
 }
 
 // The strokes among the events that haven't been taken yet.
-pub spec fn Remote.strokes(self) -> [Stroke] { strokes_in(@unsent, @sent, @first_locks()) }
+pub spec fn Remote.strokes(self) -> [Stroke] {
+  strokes_in(@unsent, @sent, @first_locks(), @setup())
+}
 
 // The stroke that a press of this key would be now.
 pub spec fn Remote.stroke(self, key: KeyCode) -> Stroke {
-  Stroke { key, modifiers: modifiers_among(@modifiers), locks: @locks }
+  Stroke { key, modifiers: modifiers_among(@modifiers), locks: @locks, layout: @layout }
 }
 
 // Whether each key that has been struck since `before`, and is still down, is this holder's.
@@ -162,10 +233,18 @@ pub spec fn Remote.has_only_moved_modifiers(self, before: Remote) -> Bool {
     unsent: @unsent,
   })
     and @first_locks() == before.first_locks()
+    and @has_stayed(before)
     and @strokes() == before.strokes()
 }
 
-pub fn Remote.new(right_alt: RightAlt) -> Remote { Remote { right_alt } }
+// With one layout there's nothing to switch to, so the switch's keys are like any others.
+pub fn Remote.new(take right_alts: List<RightAlt>, switch: Switch) -> Remote {
+  require not right_alts.is_empty()
+
+  Remote { switch: if right_alts.size > 1 { switch } else { none }, right_alts }
+}
+
+pub fn Remote.right_alt(self) -> RightAlt { @right_alts[@layout] }
 
 // Returns the events since the last call.
 pub fn Remote.take_events(edit self) -> List<Event> {
@@ -201,8 +280,9 @@ pub fn Remote.cancel_tap(edit self) {
   @lift_modifier(spoiler)
 }
 
-// Leaves exactly these modifiers down, even if that's a tap. Those that have to go are lifted
-// first, so that two which aren't wanted together, such as Alt and Shift, never meet.
+// Leaves exactly these modifiers down, even if that's a tap, unless it's one of the switch. Those
+// that have to go are lifted first, so that two which aren't wanted together, such as Alt and
+// Shift, never meet.
 pub fn Remote.pass_modifiers(edit self, wanted: Set<KeyCode>) {
   proved require every key in wanted { key.kind == :modifier }
   claim every key: KeyCode { @modifiers.has(key) == wanted.has(key) }
@@ -219,6 +299,7 @@ pub fn Remote.pass_modifiers(edit self, wanted: Set<KeyCode>) {
         == ((old @modifiers).has(other) and (wanted.has(other) or _rest.has(other)))
     }
 
+    if @would_switch(key) { @cancel_tap() }
     @lift_modifier(key)
   }
 
@@ -234,6 +315,51 @@ pub fn Remote.pass_modifiers(edit self, wanted: Set<KeyCode>) {
   }
 }
 
+// Whether to lift this modifier would finish a tap of the switch.
+fn Remote.would_switch(self, key: KeyCode) -> Bool {
+  is_alt = key == :alt_left or (key == :alt_right and @right_alt() == :alt)
+  @is_tapping and match @switch {
+    some(:alt_shift) => has_alt(@modifiers, @right_alt())
+      and has_shift(@modifiers)
+      and (is_alt or key is :shift_left | :shift_right)
+    some(:control_shift) => has_control(@modifiers) and finishes_tap(key, @modifiers)
+    some(:meta_space) | none => false
+  }
+}
+
+// Switches until this layout is on. If it wasn't, that leaves no modifier down.
+pub fn Remote.switch_to(edit self, layout: Int) {
+  require 0 <= layout < @right_alts.size
+  claim @layout == layout and @locks == old @locks
+  claim @follows(old self, none) and @strokes() == (old self).strokes()
+  claim if layout == old @layout { identical(self, old self) }
+  claim @seen().switches
+    == (old self).seen().switches + distance(old @layout, layout, @right_alts.size)
+
+  if layout == @layout { return }
+  switch = @switch else panic("a machine with several layouts has a switch")
+  @set_modifiers(Set())
+
+  // Otherwise the press of Space would be a repeat, which the remote machine may ignore.
+  @lift(switch.second)
+  while @layout != layout { @tap_switch(switch) }
+}
+
+fn Remote.tap_switch(edit self, switch: Switch) {
+  proved require @switch == switch and not @holders.has(switch.second)
+  proved require every key: KeyCode { not @modifiers.has(key) }
+  claim identical(self, Remote { ..old self, layout: @layout, unsent: @unsent })
+  claim @layout == if old @layout + 1 == @right_alts.size { 0 } else { old @layout + 1 }
+  claim @follows(old self, none) and @strokes() == (old self).strokes()
+  claim @seen().switches == (old self).seen().switches + 1
+
+  @unsent.push(:down(switch.first))
+  @unsent.push(:down(switch.second))
+  @unsent.push(:up(switch.second))
+  @unsent.push(:up(switch.first))
+  @layout = (@layout + 1) % @right_alts.size
+}
+
 fn Remote.press_modifier(edit self, key: KeyCode) {
   proved require key.kind == :modifier
   claim every other: KeyCode {
@@ -245,10 +371,11 @@ fn Remote.press_modifier(edit self, key: KeyCode) {
 
   if not @modifiers.add(key) { return }
   @unsent.push(:down(key))
-  @is_tapping = can_be_tapped(@modifiers, @right_alt)
+  @is_tapping = can_be_tapped(@modifiers, @right_alt())
 }
 
 fn Remote.lift_modifier(edit self, key: KeyCode) {
+  proved require not @would_switch(key)
   claim every other: KeyCode {
     @modifiers.has(other) == ((old @modifiers).has(other) and other != key)
   }
@@ -261,15 +388,13 @@ fn Remote.lift_modifier(edit self, key: KeyCode) {
 
   if not @modifiers.swap_remove(key) { return }
   @unsent.push(:up(key))
-  @is_tapping = @is_tapping and can_be_tapped(@modifiers, @right_alt)
+  @is_tapping = @is_tapping and can_be_tapped(@modifiers, @right_alt())
 }
 
 // Whether these modifiers include Alt or Meta but not Ctrl, or Ctrl and Shift but not Alt or Meta.
 fn can_be_tapped(down: Set<KeyCode>, right_alt: RightAlt) -> Bool {
-  has_alt = down.has(:alt_left) or (down.has(:alt_right) and right_alt == :alt)
-  has_meta = down.has(:meta_left) or down.has(:meta_right)
-  has_shift = down.has(:shift_left) or down.has(:shift_right)
-  if has_alt or has_meta { not has_control(down) } else { has_control(down) and has_shift }
+  has_menu_key = has_alt(down, right_alt) or has_meta(down)
+  if has_menu_key { not has_control(down) } else { has_control(down) and has_shift(down) }
 }
 
 // Whether lifting one of these modifiers finishes the tap that they've begun. AltGr is no part of a
@@ -279,6 +404,12 @@ fn finishes_tap(key: KeyCode, down: Set<KeyCode>) -> Bool {
 }
 
 fn has_control(down: Set<KeyCode>) -> Bool { down.has(:control_left) or down.has(:control_right) }
+fn has_shift(down: Set<KeyCode>) -> Bool { down.has(:shift_left) or down.has(:shift_right) }
+fn has_meta(down: Set<KeyCode>) -> Bool { down.has(:meta_left) or down.has(:meta_right) }
+
+fn has_alt(down: Set<KeyCode>, right_alt: RightAlt) -> Bool {
+  down.has(:alt_left) or (down.has(:alt_right) and right_alt == :alt)
+}
 
 // Taps each lock key that differs. That lifts the modifiers, since with one of them a lock key can
 // mean something else, as Ctrl+Num Lock means Pause.

@@ -61,3 +61,39 @@ test "everything is released, with the modifiers last" {
   remote.release_all()
   expect remote.take_events() == [:down(:x), :up(:x), :up(:shift_left)]
 }
+
+test "a switch lifts the modifiers, and then taps its keys once for each layout that it passes" {
+  var remote = Remote([:alt, :alt, :alt], :control_shift)
+  tap: List<Event> = [
+    :down(:control_left),
+    :down(:shift_left),
+    :up(:shift_left),
+    :up(:control_left),
+  ]
+  remote.set_modifiers(Set.of([KeyCode.alt_right]))
+  remote.switch_to(0)
+  expect remote.take_events() == [:down(:alt_right)]
+  remote.switch_to(2)
+  expect remote.take_events()
+    == [Event.down(:control_left), :up(:control_left), :up(:alt_right)] + tap + tap
+  remote.switch_to(0)
+  expect remote.take_events() == tap and remote.layout == 0
+}
+
+test "a Space that's down is lifted before Meta+Space, and other keys stay down" {
+  var remote = Remote([:alt, :alt], :meta_space)
+  remote.hold(:a, :a)
+  remote.hold(:space, :space)
+  _ = remote.take_events()
+  remote.switch_to(1)
+  expect remote.take_events()
+    == [:up(:space), :down(:meta_left), :down(:space), :up(:space), :up(:meta_left)]
+}
+
+test "a tap of the switch is never passed on" {
+  var remote = Remote([:alt, :alt], :alt_shift)
+  remote.pass_modifiers(Set.of([KeyCode.alt_right, :shift_right]))
+  expect remote.take_events() == [:down(:alt_right), :down(:shift_right)]
+  remote.pass_modifiers(Set.of([KeyCode.shift_right]))
+  expect remote.take_events() == [:down(:control_left), :up(:control_left), :up(:alt_right)]
+}

@@ -50,7 +50,7 @@ pub type Translator {
   has_focus: Bool = true,
 }
   claim identical(@speller.layouts, [@remote_layout])
-  claim @remote.right_alt == @remote_layout.right_alt
+  claim @remote.right_alts == [@remote_layout.right_alt]
   claim @shortcut_planner.layout.right_alt == @remote_layout.right_alt
 
   // It keeps to the layouts and the kind of repeats that it was given.
@@ -114,7 +114,7 @@ pub fn Translator.new(
     speller: Speller([remote]),
     local_shortcuts: local.for_shortcuts(),
     shortcut_planner: Planner(remote.for_shortcuts()),
-    remote: Remote(remote.right_alt),
+    remote: Remote([remote.right_alt], :alt_shift),
     local_layout: local,
     remote_layout: remote,
     repeats,
@@ -619,7 +619,8 @@ fn Translator.finish(edit self, take missing: List<Char>, may_tap: Bool = false)
   claim @sent() == (old self).sent() + result.events
   claim if old @remote.locks == @locks { identical(@remote.holders, old @remote.holders) }
   claim every key, holder in @remote.holders { (old @remote.holders).get(key) == holder }
-  claim strokes_in(result.events, (old self).sent(), @first_locks()) == (old @remote).strokes()
+  claim strokes_in(result.events, (old self).sent(), @first_locks(), @remote.setup())
+    == (old @remote).strokes()
   claim @remote.taps() == (old @remote).taps() and (may_tap or not @remote.is_tapping)
 
   @restore()
@@ -684,7 +685,7 @@ pub spec fn Translator.first_locks(self) -> Locks { locks_before(@sent(), @locks
 
 // The strokes that the remote machine gets from a call's output, given the translator before it.
 spec fn Translator.strokes_since(self, before: Translator, output: Output) -> [Stroke] {
-  strokes_in(output.events, before.sent(), @first_locks())
+  strokes_in(output.events, before.sent(), @first_locks(), @remote.setup())
 }
 
 // Whether these strokes and this report are right for a press, and the right accent is left
@@ -738,7 +739,7 @@ spec fn Translator.types_nothing(self, before: Translator, output: Output) -> Bo
 
 // How many taps of Alt, Meta, Alt+Shift or Ctrl+Shift the remote machine has seen, and whether it
 // could be seeing another.
-spec fn Translator.taps(self) -> Int { remote.taps_in(@sent(), @remote_layout.right_alt) }
+spec fn Translator.taps(self) -> Int { remote.seen_after(@sent(), @remote.setup()).taps }
 
 spec fn Translator.is_tap_begun(self) -> Bool {
   remote.is_tap_begun(@sent(), @remote_layout.right_alt)
