@@ -13,6 +13,8 @@ pub type Translator = translator.Translator
 pub type Repeats = translator.Repeats
 pub type Output = translator.Output
 pub type Event = remote.Event
+pub type Switch = remote.Switch
+pub type NoLayouts = translator.NoLayouts
 
 pub type KeyCode = keys.KeyCode
 pub type KeyKind = keys.KeyKind

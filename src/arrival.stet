@@ -85,22 +85,26 @@ pub spec fn text_arrives(remote: [Layout], meant: [Char], sent: [Stroke], missin
 }
 
 // A key that means its position arrives after the accent, with the user's modifiers and locks, and
-// never as a character. If `may_repeat`, it may be left for the remote machine to repeat.
+// never as a character. If `may_repeat`, it may be left for the remote machine to repeat. `on` is
+// the layout that the accent leaves on.
 pub spec fn position_arrives(
   local: Layout,
-  remote: Layout,
+  remotes: [Layout],
+  on: Int,
   accent: [Char],
   meant: Stroke,
   may_repeat: Bool,
   sent: [Stroke],
   missing: [Char],
 ) -> Bool {
-  is_only_the_accent = text_arrives([remote], accent, sent, missing)
+  remote = remotes.get(on) else return false
+  is_only_the_accent = text_arrives(remotes, accent, sent, missing)
   key = position_there(local, remote, meant) else return is_only_the_accent
   (may_repeat and is_only_the_accent)
     or (sent.last() is some(last)
-      and text_arrives([remote], accent, sent[..sent.size - 1], missing)
+      and text_arrives(remotes, accent, sent[..sent.size - 1], missing)
       and last.key == key
+      and last.layout == on
       and looks_the_same(local, remote, meant, last)
       and (key.kind == :function or typed_symbol(remote, last) is none))
 }

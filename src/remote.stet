@@ -425,8 +425,9 @@ pub fn Remote.set_locks(edit self, wanted: Locks) {
   if @locks.scroll != wanted.scroll { @tap(:scroll_lock) }
 }
 
-// Sets these locks, and leaves down the modifiers of this level and no others.
-pub fn Remote.prepare_to_type(edit self, level: Level, locks: Locks) {
+// Sets these locks, and leaves down the modifiers of this level and no others. `lifted` is any that
+// a switch has just lifted, whose Shift is better than a borrowed one.
+pub fn Remote.prepare_to_type(edit self, level: Level, locks: Locks, lifted: Set<KeyCode>) {
   claim @follows(old self, none) and @strokes() == (old self).strokes()
   claim @locks == locks and modifiers_among(@modifiers) == strokes.modifiers_for(level)
 
@@ -434,18 +435,18 @@ pub fn Remote.prepare_to_type(edit self, level: Level, locks: Locks) {
   @lift(:caps_lock)
   @lift(:num_lock)
   @set_locks(locks)
-  @set_modifiers(@keys_for(level))
+  @set_modifiers(keys_for(level, if lifted.is_empty() { @modifiers } else { lifted }))
 }
 
-// The modifier keys that choose a level. A Shift key that's down already is kept.
-pub fn Remote.keys_for(self, level: Level) -> Set<KeyCode> {
+// The modifier keys that choose a level. A Shift key that's among those `down` is kept.
+pub fn keys_for(level: Level, down: Set<KeyCode>) -> Set<KeyCode> {
   claim every key in result { key.kind == :modifier }
   claim modifiers_among(result) == strokes.modifiers_for(level)
 
   var wanted = Set<KeyCode>()
   if level.has_shift {
-    if @modifiers.has(:shift_right) { wanted.add(:shift_right) }
-    if @modifiers.has(:shift_left) or wanted.is_empty() { wanted.add(:shift_left) }
+    if down.has(:shift_right) { wanted.add(:shift_right) }
+    if down.has(:shift_left) or wanted.is_empty() { wanted.add(:shift_left) }
   }
 
   if level.has_alt_graph { wanted.add(:alt_right) }

@@ -61,6 +61,11 @@ pub fn Speller.spell(self, text: Str, first: Int = 0, needed: Set<Int> = Set()) 
   claim if can_type(@layouts, text.chars.remaining()) { result.missing == [] }
   claim every char in result.missing { not can_type(@layouts, [char]) }
 
+  // There's no switch in a text that the first layout can type.
+  claim if can_type([@layouts[first]], text.chars.remaining()) {
+    every placed in result.symbols { placed.layout == first }
+  }
+
   claim every placed in result.symbols { @can_press(placed) }
 
   chars = text.char_list()

@@ -10,11 +10,11 @@ import ./keys { KeyCode, Locks }
 import ./layout { Layout, Level, RightAlt, Symbol }
 import ./letters
 import ./planner { Chord, Planner }
-import ./remote { Event, Remote, is_left_down, locks_before, strokes_in }
+import ./remote { Event, Remote, Switch, is_left_down, locks_before, strokes_in }
 import ./speller { Speller }
 import ./strokes {
-  Modifiers, Stroke, Typed, ending_in, modifiers_among, spelled_across, typed_by, typed_next,
-  typed_symbol,
+  Modifiers, Placed, Stroke, Typed, ending_in, modifiers_among, spelled_across, typed_by,
+  typed_next, typed_symbol,
 }
 
 pub data Output {
@@ -32,13 +32,20 @@ pub type Repeats =
   // borrowed modifiers, so a key that could type is tapped, and never held.
   | by_remote
 
+// The list of remote layouts was empty.
+pub data NoLayouts {}
+
+NoLayouts is Shown {
+  fn text(self) -> Text { "the remote machine needs at least one layout" }
+}
+
 pub type Translator {
   local_layout: Layout,
-  remote_layout: Layout,
+  remote_layouts: List<Layout>,
   speller: Speller,
   // The same for shortcuts, which may be named in another alphabet.
   local_shortcuts: Layout,
-  shortcut_planner: Planner,
+  shortcut_planners: List<Planner>,
   repeats: Repeats,
   remote: Remote,
   // The local keys that are down, and the local locks.
@@ -49,17 +56,28 @@ pub type Translator {
   accent: Char? = none,
   has_focus: Bool = true,
 }
-  claim identical(@speller.layouts, [@remote_layout])
-  claim @remote.right_alts == [@remote_layout.right_alt]
-  claim @shortcut_planner.layout.right_alt == @remote_layout.right_alt
+  claim identical(@speller.layouts, @remote_layouts)
+  claim @remote.right_alts.size == @remote_layouts.size == @shortcut_planners.size
+  claim every at, layout in @remote_layouts {
+    @remote.right_alts[at] == layout.right_alt
+      and @shortcut_planners[at].layout.right_alt == layout.right_alt
+  }
 
-  // It keeps to the layouts and the kind of repeats that it was given.
+  // It keeps to the layouts, the switch and the kind of repeats that it was given.
   claim every pub method {
-    identical(@remote_end(), (old self).remote_end()) and @repeats == old @repeats
+    identical(@remote_layouts, old @remote_layouts)
+      and identical(@shortcut_planners, old @shortcut_planners)
+      and @remote.switch == old @remote.switch
+      and @repeats == old @repeats
   }
 
   claim every pub method except [set_local_layout] {
     identical(@local_end(), (old self).local_end())
+  }
+
+  // Only a press or a paste switches the remote layout.
+  claim every pub method except [press, type_text] {
+    if (old self).is_restored() { @has_stayed(old self) }
   }
 
   // No call leaves anything borrowed, and the caller is given every event.
@@ -69,7 +87,7 @@ pub type Translator {
   claim every pub method {
     here = modifiers_among(@held)
     there = remote.modifiers_after(@sent())
-    strokes.commands(@remote_layout, there) == strokes.commands(@local_layout, here)
+    strokes.commands(@remote_layout(), there) == strokes.commands(@local_layout, here)
       and there.shift == here.shift
   }
 
@@ -100,25 +118,63 @@ pub fn Translator.new(
   take remote: Layout,
   repeats: Repeats = :forwarded,
 ) -> Translator {
-  claim identical(result.local_layout, old local) and identical(result.remote_layout, old remote)
+  claim result.is_new(old local, [old remote], repeats)
   claim identical(result.local_end().names, (old local).for_shortcuts())
   claim identical(result.remote_end().names, (old remote).for_shortcuts())
-  claim result.repeats == repeats and result.leaves_nothing_to_type()
-  claim result.is_restored() and result.has_no_stray_key() and result.sent() == []
-  claim result.held.is_empty()
-    and result.locks == Locks {}
-    and result.accent is none
-    and result.has_focus
 
+  // With one layout, it makes no difference which switch is named.
+  start(local, [remote], :alt_shift, repeats)
+}
+
+// The same, for a remote machine whose switch takes it through these layouts in order, and from the
+// last to the first. The first is on at the start.
+pub fn Translator.with_layouts(
+  take local: Layout,
+  take remote: List<Layout>,
+  switch: Switch,
+  repeats: Repeats = :forwarded,
+) -> Translator fails NoLayouts {
+  claim fails == (old remote).is_empty()
+  claim if succeeds { result.is_new(old local, old remote, repeats) }
+  claim if succeeds {
+    identical(result.local_end().names, (old local).for_shortcuts())
+  }
+
+  claim if succeeds {
+    every at, layout in old remote {
+      identical(result.shortcut_planners[at].layout, layout.for_shortcuts())
+    }
+  }
+
+  claim if succeeds and old remote.size > 1 { result.remote.switch == switch }
+
+  if remote.is_empty() { fail NoLayouts {} }
+  start(local, remote, switch, repeats)
+}
+
+fn start(
+  take local: Layout,
+  take remote: List<Layout>,
+  switch: Switch,
+  repeats: Repeats,
+) -> Translator {
   Translator {
-    speller: Speller([remote]),
+    speller: Speller(remote),
     local_shortcuts: local.for_shortcuts(),
-    shortcut_planner: Planner(remote.for_shortcuts()),
-    remote: Remote([remote.right_alt], :alt_shift),
+    shortcut_planners: remote.map(layout => Planner(layout.for_shortcuts())),
+    remote: Remote(remote.map(layout => layout.right_alt), switch),
     local_layout: local,
-    remote_layout: remote,
+    remote_layouts: remote,
     repeats,
   }
+}
+
+// Which remote layout is on, as its position in the list, from 0.
+pub fn Translator.active_layout(self) -> Int {
+  // It's the one that the events so far have left on.
+  claim if @is_restored() { result == @seen().layout }
+
+  @remote.layout
 }
 
 // Handles a local key going down. For a key that's down already, this is an auto-repeat.
@@ -227,11 +283,13 @@ pub fn Translator.type_text(edit self, text: Str) -> Output {
     (old @remote.holders).get(remote_key) == holder
   }
 
-  // The text arrives as the same characters or as composed letters, or is reported.
+  // The text arrives as the same characters or as composed letters, or is reported. There's no
+  // switch if the layout that's on can type it.
   claim if (old self).is_restored() {
     written = text.replace("\r\n", "\n").chars.remaining()
-    meant = arrival.pasted(@speller.layouts, alone(old @accent), written)
-    text_arrives(@speller.layouts, meant, @strokes_since(old self, result), result.missing)
+    meant = arrival.pasted(@remote_layouts, alone(old @accent), written)
+    text_arrives(@remote_layouts, meant, @strokes_since(old self, result), result.missing)
+      and @stays_for(old self, meant)
   }
 
   claim if (old self).is_restored() { @taps() == (old self).taps() and not @is_tap_begun() }
@@ -352,11 +410,11 @@ fn Translator.send_position_shortcut(edit self, key: KeyCode) -> List<Char> {
   }
 
   prove if @is_ready() {
-    looks_the_same(@local_layout, @remote_layout, @stroke(key), @remote.stroke(key))
+    looks_the_same(@local_layout, @remote_layout(), @stroke(key), @remote.stroke(key))
   }
 
   // On Windows, Ctrl+Alt types the third symbol of Space or a keypad key too.
-  if @remote_layout.typing_level(key, @remote.modifiers, @remote.locks) is not none {
+  if @remote_layout().typing_level(key, @remote.modifiers, @remote.locks) is not none {
     prove if @is_ready_for_shortcut() {
       not arrival.can_send(@local_end(), @remote_end(), @stroke(key))
     }
@@ -378,7 +436,7 @@ fn Translator.send_character_shortcut(edit self, key: KeyCode) -> List<Char> {
   // Caps Lock doesn't turn Ctrl+Z into Ctrl+Shift+Z.
   symbol = @local_shortcuts.symbol(key, @local_layout.level(@held), Locks {}) else return []
   prove arrival.shortcut_name(@local_end(), @stroke(key)) == strokes.printed(symbol)
-  chords = @shortcut_planner.shortcut_chords(symbol, @remote_level(), key)
+  chords = @shortcut_planners[@remote.layout].shortcut_chords(symbol, @remote_level(), key)
   for at, chord in chords {
     invariant identical(self, old self)
     invariant every tried in chords[..at] { not @fits_shortcut(tried) }
@@ -409,8 +467,8 @@ fn Translator.shortcut_modifiers(self, level: Level) -> Set<KeyCode> {
   claim every key in result { key.kind == :modifier }
   claim modifiers_among(result) == @with_level(level)
 
-  commands = @remote_layout.command_keys(@remote.modifiers)
-  choosers = @remote.keys_for(level)
+  commands = @remote_layout().command_keys(@remote.modifiers)
+  choosers = remote.keys_for(level, @remote.modifiers)
   spec kept = commands
   modifiers = commands.union(choosers)
   prove every key: KeyCode { modifiers.has(key) == (kept.has(key) or choosers.has(key)) }
@@ -419,8 +477,8 @@ fn Translator.shortcut_modifiers(self, level: Level) -> Set<KeyCode> {
 
 // On Windows, AltGr would add Ctrl+Alt to a shortcut, and Ctrl+Alt may type a character.
 fn Translator.is_remote_shortcut(self, chord: Chord, modifiers: Set<KeyCode>) -> Bool {
-  not (chord.level.has_alt_graph and @remote_layout.right_alt == :windows_alt_graph)
-    and @remote_layout.typing_level(chord.key, modifiers, @remote.locks) is none
+  not (chord.level.has_alt_graph and @remote_layout().right_alt == :windows_alt_graph)
+    and @remote_layout().typing_level(chord.key, modifiers, @remote.locks) is none
 }
 
 fn Translator.press_typing_key(edit self, key: KeyCode, level: Level) -> List<Char> {
@@ -492,14 +550,14 @@ fn Translator.press_function_key(edit self, key: KeyCode) -> List<Char> {
   spec is_position = (old self).is_ready() and (old self).meaning(key) is :position(_)
   prove @only_typed(old self, key)
   prove if is_position {
-    @position_for(key) == arrival.position_there(@local_layout, @remote_layout, @stroke(key))
+    @position_for(key) == arrival.position_there(@local_layout, @remote_layout(), @stroke(key))
   }
 
   prove if @may_repeat(key) { (old self).may_repeat(key) }
 
   if @position_for(key) is some(remote_key) {
     spec last = @remote.stroke(remote_key)
-    prove looks_the_same(@local_layout, @remote_layout, @stroke(key), last)
+    prove looks_the_same(@local_layout, @remote_layout(), @stroke(key), last)
 
     @send_position(remote_key, key)
   }
@@ -514,10 +572,10 @@ fn Translator.position_for(self, key: KeyCode) -> KeyCode? {
     sent.kind == :function
       or (sent == key
         and (key.kind != :keypad
-          or @remote_layout.symbol(key, @remote_level(), @remote.locks) is none))
+          or @remote_layout().symbol(key, @remote_level(), @remote.locks) is none))
   }
 
-  moves_cursor = @remote_layout.moves_cursor(key, @remote_level(), @remote.locks)
+  moves_cursor = @remote_layout().moves_cursor(key, @remote_level(), @remote.locks)
   if key.kind == :keypad and not moves_cursor { keys.navigation_key(key) } else { key }
 }
 
@@ -529,38 +587,49 @@ fn Translator.send_text(
   needed: Set<Int> = Set(),
 ) -> List<Char> {
   claim @only_typed(old self, pressed) and @accent == old @accent
+  claim @stays_for(old self, text.chars.remaining())
   claim if (old @remote).strokes() == [] {
-    text_arrives(@speller.layouts, text.chars.remaining(), @remote.strokes(), result)
+    text_arrives(@remote_layouts, text.chars.remaining(), @remote.strokes(), result)
   }
 
-  spelling = @speller.spell(text, 0, needed)
+  spelling = @speller.spell(text, @remote.layout, needed)
   for index, placed in spelling.symbols {
     invariant @only_typed(old self, pressed) and @accent == old @accent
     invariant if (old @remote).strokes() == [] {
-      typed_by(@speller.layouts, @remote.strokes())
-        == spelled_across(@speller.layouts, spelling.symbols[..index])
+      typed_by(@remote_layouts, @remote.strokes())
+        == spelled_across(@remote_layouts, spelling.symbols[..index])
     }
 
-    @send_symbol(placed.symbol, pressed, is_last: index == spelling.symbols.size - 1)
+    @send_symbol(placed, pressed, is_last: index == spelling.symbols.size - 1)
   }
 
   spelling.missing
 }
 
-// Presses the key for a symbol, and leaves what it borrows for the caller to restore.
-fn Translator.send_symbol(edit self, symbol: Symbol, pressed: KeyCode?, is_last: Bool) {
-  proved require @speller.planners[0].can_press(symbol)
+// Presses the key for a symbol in its layout, and leaves what it borrows for the caller to restore.
+fn Translator.send_symbol(edit self, placed: Placed, pressed: KeyCode?, is_last: Bool) {
+  proved require @speller.can_press(placed)
   claim @only_typed(old self, pressed) and @accent == old @accent
+  claim if placed.layout == old @remote.layout { @has_stayed(old self) }
   claim @remote.strokes().last() is some(stroke)
     and @remote.strokes() == (old @remote).strokes() + [stroke]
-    and typed_symbol(@remote_layout, stroke) == symbol
+    and stroke.layout == placed.layout
+    and typed_symbol(@remote_layouts[placed.layout], stroke) == placed.symbol
 
-  chord = @speller.planners[0].chord(symbol, @remote_level(), @remote.locks, pressed)
+  // A switch lifts the user's modifiers, but it's still best to borrow little beyond them.
+  var lifted = Set<KeyCode>()
+  if placed.layout != @remote.layout {
+    @remote.switch_to(placed.layout)
+    lifted = @mirrored_modifiers()
+  }
+
+  level = @remote_layout().level(if lifted.is_empty() { @remote.modifiers } else { lifted })
+  chord = @speller.planners[placed.layout].chord(placed.symbol, level, @remote.locks, pressed)
     else panic("a spelling has only symbols that can be pressed")
 
-  @remote.prepare_to_type(chord.level, chord.locks(@remote.locks))
+  @remote.prepare_to_type(chord.level, chord.locks(@remote.locks), lifted)
   prove chord.key.kind != :lock
-    and typed_symbol(@remote_layout, @remote.stroke(chord.key)) == symbol
+    and typed_symbol(@remote_layout(), @remote.stroke(chord.key)) == placed.symbol
   if is_last and pressed is some(holder) {
     @send_key(chord.key, holder)
   } else {
@@ -607,7 +676,8 @@ fn Translator.is_left_to_repeat(self, key: KeyCode) -> Bool {
   @repeats == :by_remote and key.kind == :function and @remote.holders.get(key) == key
 }
 
-fn Translator.remote_level(self) -> Level { @remote_layout.level(@remote.modifiers) }
+fn Translator.remote_layout(self) -> read Layout { @remote_layouts[@remote.layout] }
+fn Translator.remote_level(self) -> Level { @remote_layout().level(@remote.modifiers) }
 
 // Every call ends here, so that the remote modifiers and locks are the user's again. With
 // `may_tap`, the user may be tapping modifiers. Otherwise, letting go of one later mustn't look
@@ -664,7 +734,7 @@ fn Translator.mirrored_modifiers(self) -> Set<KeyCode> {
 fn Translator.mirror(self, key: KeyCode) -> KeyCode? {
   if key.kind != :modifier or @local_layout.is_phantom(key, @held) { return none }
   if key != :alt_right { return key }
-  mirror_right_alt(@local_layout.right_alt, @remote_layout.right_alt)
+  mirror_right_alt(@local_layout.right_alt, @remote_layout().right_alt)
 }
 
 // Alt must never arrive as AltGr, nor AltGr as Alt, which opens menus. On Windows, AltGr would
@@ -683,6 +753,22 @@ pub spec fn Translator.sent(self) -> [Event] { @remote.sent }
 
 pub spec fn Translator.first_locks(self) -> Locks { locks_before(@sent(), @locks) }
 
+// Whether it has these layouts, with the first one on, and has the focus, and nothing has happened.
+spec fn Translator.is_new(self, local: Layout, remotes: [Layout], repeats: Repeats) -> Bool {
+  identical(@local_layout, local)
+    and identical(@remote_layouts, remotes)
+    and @repeats == repeats
+    and @leaves_nothing_to_type()
+    and @is_restored()
+    and @has_no_stray_key()
+    and @sent() == []
+    and @remote.layout == 0
+    and @held.is_empty()
+    and @locks == Locks {}
+    and @accent is none
+    and @has_focus
+}
+
 // The strokes that the remote machine gets from a call's output, given the translator before it.
 spec fn Translator.strokes_since(self, before: Translator, output: Output) -> [Stroke] {
   strokes_in(output.events, before.sent(), @first_locks(), @remote.setup())
@@ -698,12 +784,15 @@ spec fn Translator.has_sent(
   missing: [Char],
 ) -> Bool {
   match before.meaning(key) {
-    :text(meant) =>
-      text_arrives(@speller.layouts, meant.text, sent, missing) and @accent == meant.accent
+    :text(meant) => text_arrives(@remote_layouts, meant.text, sent, missing)
+      and @accent == meant.accent
+      and @stays_for(before, meant.text)
     :position(accent) => @accent is none
+      and @stays_for(before, accent)
       and position_arrives(
         @local_layout,
-        @remote_layout,
+        @remote_layouts,
+        @remote.layout,
         accent,
         before.stroke(key),
         before.may_repeat(key),
@@ -725,7 +814,7 @@ spec fn Translator.has_sent(
 spec fn Translator.local_end(self) -> End { End { layout: @local_layout, names: @local_shortcuts } }
 
 spec fn Translator.remote_end(self) -> End {
-  End { layout: @remote_layout, names: @shortcut_planner.layout }
+  End { layout: @remote_layout(), names: @shortcut_planners[@remote.layout].layout }
 }
 
 // Whether a function key is down already, on a machine that repeats it by itself.
@@ -737,12 +826,24 @@ spec fn Translator.types_nothing(self, before: Translator, output: Output) -> Bo
   @strokes_since(before, output) == [] and output.missing == []
 }
 
-// How many taps of Alt, Meta, Alt+Shift or Ctrl+Shift the remote machine has seen, and whether it
-// could be seeing another.
-spec fn Translator.taps(self) -> Int { remote.seen_after(@sent(), @remote.setup()).taps }
+spec fn Translator.seen(self) -> remote.Seen { @remote.seen() }
+
+// Whether the remote machine has seen no switch since `before`.
+spec fn Translator.has_stayed(self, before: Translator) -> Bool {
+  @remote.has_stayed(before.remote)
+}
+
+// The same, if the layout that was on can type all of this text.
+spec fn Translator.stays_for(self, before: Translator, text: [Char]) -> Bool {
+  @has_stayed(before) or not strokes.can_type([before.remote_layout()], text)
+}
+
+// How many taps of Alt, Meta, Alt+Shift or Ctrl+Shift the remote machine has seen, switches apart,
+// and whether it could be seeing another.
+spec fn Translator.taps(self) -> Int { @seen().taps }
 
 spec fn Translator.is_tap_begun(self) -> Bool {
-  remote.is_tap_begun(@sent(), @remote_layout.right_alt)
+  remote.is_tap_begun(@sent(), @remote_layout().right_alt)
 }
 
 // The stroke that a press of this local key would be now.
@@ -766,8 +867,8 @@ spec fn Translator.is_meant_to_be_down(self, key: KeyCode) -> Bool {
   holds_right_alt = @held.has(:alt_right) and @local_layout.right_alt == :alt
   holds_alt_graph = @held.has(:alt_right) and @local_layout.right_alt != :alt
   match key {
-    :alt_left => @held.has(key) or (holds_right_alt and @remote_layout.right_alt != :alt)
-    :alt_right => match @remote_layout.right_alt {
+    :alt_left => @held.has(key) or (holds_right_alt and @remote_layout().right_alt != :alt)
+    :alt_right => match @remote_layout().right_alt {
       :alt => holds_right_alt
       :alt_graph => holds_alt_graph
       :windows_alt_graph => false

@@ -28,12 +28,12 @@ spec fn Translator.is_shortcut_sent(self, key: KeyCode, sent: [Stroke], missing:
 // The remote modifiers, with Shift and AltGr changed to choose this level.
 spec fn Translator.with_level(self, level: Level) -> Modifiers {
   down = modifiers_among(@remote.modifiers)
-  is_phantom = down.alt_right and @remote_layout.right_alt == :windows_alt_graph
+  is_phantom = down.alt_right and @remote_layout().right_alt == :windows_alt_graph
   Modifiers {
     ..down,
     shift: level.has_shift,
     control_left: down.control_left and not is_phantom,
-    alt_right: level.has_alt_graph or (down.alt_right and @remote_layout.right_alt == :alt),
+    alt_right: level.has_alt_graph or (down.alt_right and @remote_layout().right_alt == :alt),
   }
 }
 
@@ -42,8 +42,8 @@ spec fn Translator.shortcut_stroke(self, chord: Chord) -> Stroke {
 }
 
 spec fn Translator.fits_shortcut(self, chord: Chord) -> Bool {
-  not (chord.level.has_alt_graph and @remote_layout.right_alt == :windows_alt_graph)
-    and strokes.is_shortcut(@remote_layout, @shortcut_stroke(chord))
+  not (chord.level.has_alt_graph and @remote_layout().right_alt == :windows_alt_graph)
+    and strokes.is_shortcut(@remote_layout(), @shortcut_stroke(chord))
 }
 
 // Whether a chord has the name of a local key's shortcut.
@@ -52,7 +52,7 @@ spec fn Translator.has_name_of(self, key: KeyCode, chord: Chord) -> Bool {
   arrival.is_named_by_character(chord.key)
     and not chord.is_locked
     and name.size > 0
-    and strokes.printed(chord.symbol(@shortcut_planner.layout)) == name
+    and strokes.printed(chord.symbol(@shortcut_planners[@remote.layout].layout)) == name
 }
 
 proof fn Translator.is_the_shortcut(self, key: KeyCode, chord: Chord) {
@@ -77,7 +77,7 @@ proof fn Translator.has_no_other_shortcut(self, key: KeyCode, chords: [Chord], s
 
   chord = Chord {
     key: sent.key,
-    level: strokes.chosen_level(@remote_layout, sent.modifiers),
+    level: strokes.chosen_level(@remote_layout(), sent.modifiers),
     is_locked: false,
   }
 

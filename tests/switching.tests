@@ -1,0 +1,143 @@
+// A remote machine with several layouts, and a switch that moves it on to the next.
+
+import keybridge { Layout, NoLayouts, Switch, Translator, parse_layout }
+import /samples { french, german, russian, us }
+import ./script { play, written }
+
+const alt_shift = "+alt_left shift_left -alt_left"
+const control_shift = "+control_left shift_left -control_left"
+const meta_space = "+meta_left space -meta_left"
+
+fn to_us_and_russian(take local: Layout, switch: Switch = :alt_shift) -> Translator {
+  Translator.with_layouts(local, [us(), russian()], switch)
+}
+
+test "an empty list of layouts is refused" {
+  expect Translator.with_layouts(us(), [], each(Switch.all)) fails NoLayouts {}
+}
+
+test "a key switches only if the layout that's on can't type it" {
+  var translator = to_us_and_russian(us())
+  expect play(edit translator, "a") == "a" and translator.active_layout() == 0
+  expect written(translator.set_local_layout(russian())) == ""
+  expect play(edit translator, "+f") == "{alt_shift} +f"
+  expect play(edit translator, "-f") == "-f"
+  expect play(edit translator, "d digit_1 enter") == "d digit_1 enter"
+  expect translator.active_layout() == 1
+}
+
+test "a paste switches on reaching a character that needs it" {
+  var translator = to_us_and_russian(us())
+  expect written(translator.type_text("ls Отчёт.txt"))
+    == "l s space {alt_shift} +shift_left j -shift_left n x backquote n slash {alt_shift} t x t"
+  expect written(translator.type_text("€")) == "?€"
+  expect written(translator.type_text("и\u{306}")) == "{alt_shift} q"
+}
+
+test "each switch moves to the next layout, and from the last to the first" {
+  var translator = Translator.with_layouts(us(), [us(), russian(), german()], :control_shift)
+  twice = "{control_shift} {control_shift}"
+  expect written(translator.type_text("aéя")) == "a {twice} equal e {twice} z"
+  expect translator.active_layout() == 1
+}
+
+test "the user's own Shift is lifted for a switch, and then pressed again" {
+  var translator = to_us_and_russian(russian())
+  shift = each("shift_left", "shift_right")
+  expect play(edit translator, "+{shift}") == "+{shift}"
+  expect play(edit translator, "+f") == "-{shift} {alt_shift} +{shift} +f"
+  expect play(edit translator, "-f -{shift}") == "-f -{shift}"
+}
+
+test "AltGr is passed on once a layout that has it is on" {
+  var translator = Translator.with_layouts(german(), [us(), german()], :meta_space)
+  expect play(edit translator, "+alt_right") == ""
+  expect play(edit translator, "+e") == "{meta_space} +alt_right +e"
+  expect play(edit translator, "-e") == "-e"
+  expect play(edit translator, "-alt_right") == "-alt_right"
+}
+
+test "a right Alt comes back as the left one in a layout with AltGr, and is never tapped" {
+  var translator = Translator.with_layouts(us(), [us(), german()], :alt_shift)
+  expect play(edit translator, "+alt_right") == "+alt_right"
+  expect written(translator.type_text("ü"))
+    == "control_left -alt_right {alt_shift} bracket_left +alt_left control_left"
+  expect play(edit translator, "-alt_right") == "-alt_left"
+}
+
+test "a borrowed lock is put back after a switch" {
+  var translator = Translator.with_layouts(us(), [french(), russian()], :alt_shift)
+  expect written(translator.type_text("ÉЯ")) == "caps_lock digit_2 {alt_shift} z caps_lock"
+}
+
+test "an accent that was waiting before Enter is text" {
+  var translator = Translator.with_layouts(german(), [us(), german()], :alt_shift)
+  expect play(edit translator, "equal") == ""
+  expect play(edit translator, "enter") == "{alt_shift} equal equal enter"
+}
+
+test "a key stays down through a switch, but Space is lifted for Meta+Space" {
+  var translator = to_us_and_russian(russian(), :meta_space)
+  expect play(edit translator, "+arrow_up +space") == "+arrow_up +space"
+  expect play(edit translator, "f") == "-space {meta_space} f"
+  expect play(edit translator, "-space -arrow_up") == "-arrow_up"
+}
+
+test "a keypad key that moves the cursor causes no switch" {
+  remote = parse_layout("Numpad4 4\nNumpad5 5")
+  var translator = Translator.with_layouts(us(), [remote, us()], :alt_shift)
+  expect play(edit translator, "numpad_4 numpad_5") == "arrow_left"
+}
+
+test "a letter is left as it's written if the layouts can type that between them" {
+  var translator =
+    Translator.with_layouts(us(), [german(), parse_layout("KeyA U+0308")], :alt_shift)
+  expect written(translator.type_text("u\u{308}")) == "u {alt_shift} a"
+}
+
+test "the user's tap of Alt+Shift doesn't switch the remote machine" {
+  var translator = to_us_and_russian(us())
+  expect play(edit translator, "+alt_left shift_left -alt_left")
+    == "+alt_left +shift_left control_left -shift_left -alt_left"
+  expect play(edit translator, "+shift_right +alt_right -alt_right -shift_right")
+    == "+shift_right +alt_right control_left -alt_right -shift_right"
+  expect translator.active_layout() == 0
+}
+
+test "nor does a tap of Ctrl+Shift, if that's the switch" {
+  var translator = to_us_and_russian(us(), :control_shift)
+  expect play(edit translator, control_shift)
+    == "+control_left +shift_left alt_left -shift_left -control_left"
+  expect translator.active_layout() == 0
+}
+
+test "nor does a tap during which the local layout changes" {
+  var translator = to_us_and_russian(us())
+  expect play(edit translator, "+alt_left +shift_left") == "+alt_left +shift_left"
+  expect written(translator.set_local_layout(russian())) == ""
+  expect play(edit translator, "-alt_left -shift_left") == "control_left -alt_left -shift_left"
+}
+
+test "the user's other taps and shortcuts arrive as they are" {
+  (switch, tap) = each(
+    (Switch.alt_shift, control_shift),
+    (Switch.control_shift, alt_shift),
+    (Switch.meta_space, alt_shift),
+    (Switch.meta_space, control_shift),
+  )
+  var translator = to_us_and_russian(us(), switch)
+  script = each(
+    tap,
+    "alt_left meta_left",
+    "+meta_left shift_left -meta_left",
+    "+alt_left +shift_left tab -shift_left -alt_left",
+    "+control_left +shift_left t -shift_left -control_left",
+  )
+  expect play(edit translator, script) == script
+}
+
+test "with one layout, the switch's keys are like any others" {
+  var translator = Translator.with_layouts(us(), [us()], each(Switch.all))
+  script = each(alt_shift, control_shift, meta_space)
+  expect play(edit translator, script) == script
+}
