@@ -10,7 +10,7 @@ import ./keys { KeyCode, Locks }
 import ./layout { Layout, Level, RightAlt, Symbol }
 import ./letters
 import ./planner { Chord, Planner }
-import ./remote { Event, Remote, Switch, is_left_down, locks_before, strokes_in }
+import ./remote { Event, Remote, Switch, distance, is_left_down, locks_before, strokes_in }
 import ./speller { Speller }
 import ./strokes {
   Modifiers, Placed, Stroke, Typed, ending_in, modifiers_among, spelled_across, typed_by,
@@ -120,7 +120,7 @@ pub fn Translator.new(
 ) -> Translator {
   claim result.is_new(old local, [old remote], repeats)
   claim identical(result.local_end().names, (old local).for_shortcuts())
-  claim identical(result.remote_end().names, (old remote).for_shortcuts())
+  claim identical(result.remote_end(0).names, (old remote).for_shortcuts())
 
   // With one layout, it makes no difference which switch is named.
   start(local, [remote], :alt_shift, repeats)
@@ -142,7 +142,7 @@ pub fn Translator.with_layouts(
 
   claim if succeeds {
     every at, layout in old remote {
-      identical(result.shortcut_planners[at].layout, layout.for_shortcuts())
+      identical(result.remote_end(at).names, layout.for_shortcuts())
     }
   }
 
@@ -384,7 +384,7 @@ fn Translator.press_key(edit self, key: KeyCode) -> List<Char> {
   }
 }
 
-// Sends a key that's pressed with Ctrl, Alt or Meta.
+// Sends a key that's pressed with Ctrl, Alt or Meta, in the nearest layout that has its shortcut.
 fn Translator.press_shortcut(edit self, key: KeyCode) -> List<Char> {
   proved require key.kind is not :modifier | :lock
   claim @only_typed(old self, key)
@@ -395,80 +395,87 @@ fn Translator.press_shortcut(edit self, key: KeyCode) -> List<Char> {
   // The user has given up on the accent, and typing it would take lifting the shortcut's modifiers.
   @accent = none
 
-  if key.has_character_shortcuts() {
-    @send_character_shortcut(key)
-  } else {
-    @send_position_shortcut(key)
-  }
-}
+  count = @remote_layouts.size
+  for ahead in 0..count {
+    invariant identical(self, Translator { ..old self, accent: none })
+    invariant if @holds_command() { @cannot_send_within(@remote.layout, ahead, key) }
 
-fn Translator.send_position_shortcut(edit self, key: KeyCode) -> List<Char> {
-  proved require key.kind is not :modifier | :lock and not arrival.is_named_by_character(key)
-  claim @only_typed(old self, key) and @accent == old @accent
-  claim if (old self).is_ready_for_shortcut() {
-    (old self).is_shortcut_sent(key, @remote.strokes(), result)
-  }
-
-  prove if @is_ready() {
-    looks_the_same(@local_layout, @remote_layout(), @stroke(key), @remote.stroke(key))
-  }
-
-  // On Windows, Ctrl+Alt types the third symbol of Space or a keypad key too.
-  if @remote_layout().typing_level(key, @remote.modifiers, @remote.locks) is not none {
-    prove if @is_ready_for_shortcut() {
-      not arrival.can_send(@local_end(), @remote_end(), @stroke(key))
-    }
-
-    return @local_layout.symbol(key, @local_layout.level(@held), @locks)?.chars() else []
-  }
-
-  @send_position(key, key)
-  []
-}
-
-fn Translator.send_character_shortcut(edit self, key: KeyCode) -> List<Char> {
-  proved require arrival.is_named_by_character(key)
-  claim @only_typed(old self, key) and @accent == old @accent
-  claim if (old self).is_ready_for_shortcut() {
-    (old self).is_shortcut_sent(key, @remote.strokes(), result)
-  }
-
-  // Caps Lock doesn't turn Ctrl+Z into Ctrl+Shift+Z.
-  symbol = @local_shortcuts.symbol(key, @local_layout.level(@held), Locks {}) else return []
-  prove arrival.shortcut_name(@local_end(), @stroke(key)) == strokes.printed(symbol)
-  chords = @shortcut_planners[@remote.layout].shortcut_chords(symbol, @remote_level(), key)
-  for at, chord in chords {
-    invariant identical(self, old self)
-    invariant every tried in chords[..at] { not @fits_shortcut(tried) }
-
-    modifiers = @shortcut_modifiers(chord.level)
-    if @is_remote_shortcut(chord, modifiers) {
-      proof @is_the_shortcut(key, chord)
-      @remote.set_modifiers(modifiers)
-      prove @remote.stroke(chord.key) == (old self).shortcut_stroke(chord)
-      @send_key(chord.key, key)
+    layout = (@remote.layout + ahead) % count
+    if @shortcut_in(layout, key) is some(shortcut) {
+      @send_shortcut(layout, shortcut, key)
       return []
     }
   }
 
-  prove every sent: Stroke {
-    if @is_ready_for_shortcut() {
-      not is_same_shortcut(@local_end(), @remote_end(), @stroke(key), sent)
-    }
-  } by {
-    @has_no_other_shortcut(key, chords, sent)
-  }
-
-  symbol.chars()
+  @shortcut_symbol(key)?.chars() else []
 }
 
-// The Ctrl, Alt and Meta keys that are down there, and the keys that choose this level.
-fn Translator.shortcut_modifiers(self, level: Level) -> Set<KeyCode> {
-  claim every key in result { key.kind == :modifier }
-  claim modifiers_among(result) == @with_level(level)
+// The remote key for a shortcut, and the modifiers that have to be down.
+data Shortcut { key: KeyCode, modifiers: Set<KeyCode> }
 
-  commands = @remote_layout().command_keys(@remote.modifiers)
-  choosers = remote.keys_for(level, @remote.modifiers)
+fn Translator.send_shortcut(edit self, layout: Int, shortcut: Shortcut, key: KeyCode) {
+  proved require 0 <= layout < @remote_layouts.size and shortcut.is_for(key)
+
+  @remote.switch_to(layout)
+  @remote.set_modifiers(shortcut.modifiers)
+  if key.has_character_shortcuts() {
+    @send_key(shortcut.key, key)
+  } else {
+    @send_position(key, key)
+  }
+}
+
+// What a key's shortcut is known by. Caps Lock doesn't turn Ctrl+Z into Ctrl+Shift+Z.
+fn Translator.shortcut_symbol(self, key: KeyCode) -> Symbol? {
+  claim strokes.printed(result) == arrival.shortcut_name(@local_end(), @stroke(key))
+
+  level = @local_layout.level(@held)
+  if key.has_character_shortcuts() { return @local_shortcuts.symbol(key, level, Locks {}) }
+  @local_layout.symbol(key, level, @locks)
+}
+
+// How a key's shortcut would be sent if this remote layout were on, if it could be.
+fn Translator.shortcut_in(self, layout: Int, key: KeyCode) -> Shortcut? {
+  proved require 0 <= layout < @remote_layouts.size and key.kind is not :modifier | :lock
+  claim if result is some(shortcut) { shortcut.is_for(key) }
+  claim if @holds_command() { @is_shortcut_in(layout, key, result) }
+
+  there = @remote_layouts[layout]
+  down = @mirrored_in(there)
+  if not key.has_character_shortcuts() {
+    // On Windows, Ctrl+Alt types the third symbol of Space or a keypad key too.
+    if there.typing_level(key, down, @locks) is not none { return none }
+    return Shortcut { key, modifiers: down }
+  }
+
+  symbol = try @shortcut_symbol(key)
+  chords = @shortcut_planners[layout].shortcut_chords(symbol, there.level(down), key)
+  for at, chord in chords {
+    invariant every tried in chords[..at] { not @fits_shortcut(layout, tried) }
+
+    modifiers = shortcut_modifiers(there, down, chord.level)
+    if is_remote_shortcut(there, chord, modifiers, @locks) {
+      proof @is_the_shortcut(layout, key, chord)
+      return Shortcut { key: chord.key, modifiers }
+    }
+  }
+
+  prove every sent: Stroke {
+    not is_same_shortcut(@local_end(), @remote_end(layout), @stroke(key), sent)
+  } by {
+    @has_no_other_shortcut(layout, key, chords, sent)
+  }
+
+  none
+}
+
+// The Ctrl, Alt and Meta keys among those that are down, and the keys that choose this level.
+fn shortcut_modifiers(layout: Layout, down: Set<KeyCode>, level: Level) -> Set<KeyCode> {
+  claim every key in result { key.kind == :modifier }
+  claim modifiers_among(result) == with_level(layout, modifiers_among(down), level)
+
+  commands = layout.command_keys(down)
+  choosers = remote.keys_for(level, down)
   spec kept = commands
   modifiers = commands.union(choosers)
   prove every key: KeyCode { modifiers.has(key) == (kept.has(key) or choosers.has(key)) }
@@ -476,9 +483,9 @@ fn Translator.shortcut_modifiers(self, level: Level) -> Set<KeyCode> {
 }
 
 // On Windows, AltGr would add Ctrl+Alt to a shortcut, and Ctrl+Alt may type a character.
-fn Translator.is_remote_shortcut(self, chord: Chord, modifiers: Set<KeyCode>) -> Bool {
-  not (chord.level.has_alt_graph and @remote_layout().right_alt == :windows_alt_graph)
-    and @remote_layout().typing_level(chord.key, modifiers, @remote.locks) is none
+fn is_remote_shortcut(layout: Layout, chord: Chord, modifiers: Set<KeyCode>, locks: Locks) -> Bool {
+  not (chord.level.has_alt_graph and layout.right_alt == :windows_alt_graph)
+    and layout.typing_level(chord.key, modifiers, locks) is none
 }
 
 fn Translator.press_typing_key(edit self, key: KeyCode, level: Level) -> List<Char> {
@@ -713,28 +720,31 @@ fn Translator.restore(edit self) {
 }
 
 // The remote modifier keys that stand for the ones that the user holds.
-fn Translator.mirrored_modifiers(self) -> Set<KeyCode> {
+fn Translator.mirrored_modifiers(self) -> Set<KeyCode> { @mirrored_in(@remote_layout()) }
+
+// The same, if this remote layout were on.
+fn Translator.mirrored_in(self, layout: Layout) -> Set<KeyCode> {
   claim every key: KeyCode {
-    result.has(key) == (key.kind == :modifier and @is_meant_to_be_down(key))
+    result.has(key) == (key.kind == :modifier and @is_meant_in(layout, key))
   }
 
   var mirrored = Set<KeyCode>()
   for key in @held {
-    invariant every added in mirrored { added.kind == :modifier and @is_meant_to_be_down(added) }
+    invariant every added in mirrored { added.kind == :modifier and @is_meant_in(layout, added) }
     invariant every done in @held {
-      if not _rest.has(done) and @mirror(done) is some(wanted) { mirrored.has(wanted) }
+      if not _rest.has(done) and @mirror(layout, done) is some(wanted) { mirrored.has(wanted) }
     }
 
-    if @mirror(key) is some(remote_key) { mirrored.add(remote_key) }
+    if @mirror(layout, key) is some(remote_key) { mirrored.add(remote_key) }
   }
 
   mirrored
 }
 
-fn Translator.mirror(self, key: KeyCode) -> KeyCode? {
+fn Translator.mirror(self, layout: Layout, key: KeyCode) -> KeyCode? {
   if key.kind != :modifier or @local_layout.is_phantom(key, @held) { return none }
   if key != :alt_right { return key }
-  mirror_right_alt(@local_layout.right_alt, @remote_layout().right_alt)
+  mirror_right_alt(@local_layout.right_alt, layout.right_alt)
 }
 
 // Alt must never arrive as AltGr, nor AltGr as Alt, which opens menus. On Windows, AltGr would
@@ -800,9 +810,11 @@ spec fn Translator.has_sent(
         missing,
       )
     :shortcut => @accent is none
+      and before.has_led_to_nearest(key, @remote)
+      and (every stroke in sent { stroke.layout == @remote.layout })
       and shortcut_arrives(
         @local_end(),
-        @remote_end(),
+        @remote_end(@remote.layout),
         before.stroke(key),
         before.may_repeat(key),
         sent,
@@ -813,8 +825,35 @@ spec fn Translator.has_sent(
 
 spec fn Translator.local_end(self) -> End { End { layout: @local_layout, names: @local_shortcuts } }
 
-spec fn Translator.remote_end(self) -> End {
-  End { layout: @remote_layout(), names: @shortcut_planners[@remote.layout].layout }
+spec fn Translator.remote_end(self, layout: Int) -> End {
+  require 0 <= layout < @remote_layouts.size
+
+  End { layout: @remote_layouts[layout], names: @shortcut_planners[layout].layout }
+}
+
+// Whether the remote machine has gone straight to the nearest layout that can send this key's
+// shortcut, or has stayed where it was because none can.
+spec fn Translator.has_led_to_nearest(self, key: KeyCode, after: Remote) -> Bool {
+  count = @remote_layouts.size
+  ahead = distance(@remote.layout, after.layout, count)
+  after.seen().switches == @seen().switches + ahead
+    and if @can_send_in(after.layout, key) {
+      @cannot_send_within(@remote.layout, ahead, key)
+    } else {
+      ahead == 0 and @cannot_send_within(@remote.layout, count, key)
+    }
+}
+
+spec fn Translator.can_send_in(self, layout: Int, key: KeyCode) -> Bool {
+  0 <= layout < @remote_layouts.size
+    and arrival.can_send(@local_end(), @remote_end(layout), @stroke(key))
+}
+
+// Whether it takes at least this many switches to reach a layout that can send a key's shortcut.
+spec fn Translator.cannot_send_within(self, from: Int, switches: Int, key: KeyCode) -> Bool {
+  every layout in 0..@remote_layouts.size {
+    if distance(from, layout, @remote_layouts.size) < switches { not @can_send_in(layout, key) }
+  }
 }
 
 // Whether a function key is down already, on a machine that repeats it by itself.
@@ -864,11 +903,15 @@ pub spec fn Translator.is_restored(self) -> Bool {
 
 // Whether the user holds the modifier that this remote key stands for.
 spec fn Translator.is_meant_to_be_down(self, key: KeyCode) -> Bool {
+  @is_meant_in(@remote_layout(), key)
+}
+
+spec fn Translator.is_meant_in(self, layout: Layout, key: KeyCode) -> Bool {
   holds_right_alt = @held.has(:alt_right) and @local_layout.right_alt == :alt
   holds_alt_graph = @held.has(:alt_right) and @local_layout.right_alt != :alt
   match key {
-    :alt_left => @held.has(key) or (holds_right_alt and @remote_layout().right_alt != :alt)
-    :alt_right => match @remote_layout().right_alt {
+    :alt_left => @held.has(key) or (holds_right_alt and layout.right_alt != :alt)
+    :alt_right => match layout.right_alt {
       :alt => holds_right_alt
       :alt_graph => holds_alt_graph
       :windows_alt_graph => false

@@ -95,6 +95,53 @@ test "a letter is left as it's written if the layouts can type that between them
   expect written(translator.type_text("u\u{308}")) == "u {alt_shift} a"
 }
 
+test "a shortcut is sent in the layout that's on, if it can be" {
+  var translator = to_us_and_russian(russian())
+  expect play(edit translator, "f +control_left") == "{alt_shift} f +control_left"
+  expect play(edit translator, "+c") == "+c" and translator.active_layout() == 1
+}
+
+test "otherwise it switches to the nearest layout that can send it" {
+  var translator = Translator.with_layouts(german(), [us(), german()], :meta_space)
+  expect play(edit translator, "+control_left") == "+control_left"
+  expect play(edit translator, "+bracket_left")
+    == "-control_left {meta_space} +control_left +bracket_left"
+
+  var further = Translator.with_layouts(german(), [us(), russian(), german(), german()], :alt_shift)
+  expect play(edit further, "+alt_right +meta_left -alt_right") == "+meta_left"
+  expect play(edit further, "quote")
+    == "control_left -meta_left {alt_shift} {alt_shift} +meta_left quote"
+}
+
+test "a shortcut with the switch's own modifiers switches just once" {
+  var translator = Translator.with_layouts(german(), [us(), german()], :control_shift)
+  expect play(edit translator, "+control_left +shift_right") == "+control_left +shift_right"
+  expect play(edit translator, "quote")
+    == "alt_left -control_left -shift_right {control_shift} +control_left +shift_right quote"
+}
+
+test "a shortcut's Alt is the one that its layout needs" {
+  var translator =
+    Translator.with_layouts(parse_layout("KeyA a\nKeyB ü"), [us(), german()], :alt_shift)
+  expect play(edit translator, "+alt_right b -alt_right")
+    == "+alt_right control_left -alt_right {alt_shift} +alt_left bracket_left -alt_left"
+}
+
+test "a shortcut that no layout can send is reported, and causes no switch" {
+  var translator = to_us_and_russian(german())
+  expect play(edit translator, "+alt_left bracket_left") == "+alt_left control_left ?ü"
+  expect translator.active_layout() == 0
+}
+
+test "a shortcut that would type on Windows switches to a layout where it doesn't" {
+  windows = parse_layout("altgr windows\nKeyQ q Q @\nSpace space space U+00A0")
+  var translator = Translator.with_layouts(us(), [windows, us()], :alt_shift)
+  key = each("q", "space")
+  expect play(edit translator, "+control_left +alt_left") == "+control_left +alt_left"
+  expect play(edit translator, key)
+    == "-control_left -alt_left {alt_shift} +control_left +alt_left {key}"
+}
+
 test "the user's tap of Alt+Shift doesn't switch the remote machine" {
   var translator = to_us_and_russian(us())
   expect play(edit translator, "+alt_left shift_left -alt_left")
