@@ -327,6 +327,11 @@ fn Remote.would_switch(self, key: KeyCode) -> Bool {
   }
 }
 
+// Whether a press of this key would be the switch, while these keys are down.
+pub fn Remote.is_switch_key(self, key: KeyCode, down: Set<KeyCode>) -> Bool {
+  @switch == :meta_space and key == :space and has_meta(down)
+}
+
 // Switches until this layout is on. If it wasn't, that leaves no modifier down.
 pub fn Remote.switch_to(edit self, layout: Int) {
   require 0 <= layout < @right_alts.size
@@ -458,7 +463,7 @@ pub fn Remote.report_locks(edit self, locks: Locks) { @locks = locks }
 
 // Presses a key and lets it go.
 pub fn Remote.tap(edit self, key: KeyCode) {
-  proved require key.kind != :modifier
+  proved require key.kind != :modifier and not @is_switch_key(key, @modifiers)
   claim @follows(old self, none) and @has_pressed(old self, key) and not @holders.has(key)
 
   @lift(key)
@@ -471,7 +476,7 @@ pub fn Remote.tap(edit self, key: KeyCode) {
 // Presses a key, and keeps it down for a local key. If that one holds it already, this is a repeat.
 // If another does, the key is lifted first, so that the press counts.
 pub fn Remote.hold(edit self, key: KeyCode, holder: KeyCode) {
-  proved require key.kind != :modifier
+  proved require key.kind != :modifier and not @is_switch_key(key, @modifiers)
   claim @follows(old self, holder) and @has_pressed(old self, key) and @holders.get(key) == holder
   claim every other, _ in @holders { other == key or (old @holders).has(other) }
 

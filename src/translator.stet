@@ -377,6 +377,12 @@ fn Translator.press_key(edit self, key: KeyCode) -> List<Char> {
     every stroke in @remote.strokes() { (@remote.holders.get(stroke.key) else key) == key }
   }
 
+  // The user means that for the local machine, which drops the accent as for any shortcut.
+  if @remote.is_switch_key(key, @held) {
+    @accent = none
+    return []
+  }
+
   match @local_layout.typing_level(key, @held, @locks) {
     none => @press_shortcut(key)
     some(_) if key.kind == :function => @press_function_key(key)
@@ -892,6 +898,12 @@ spec fn Translator.stroke(self, key: KeyCode) -> Stroke {
 
 spec fn Translator.meaning(self, key: KeyCode) -> Meaning {
   if not @has_focus { return :text(Typed { text: [], accent: @accent }) }
+
+  // The user's own Meta+Space sends nothing.
+  if @remote.switch == :meta_space and key == :space and modifiers_among(@held).meta {
+    return :text(strokes.just([]))
+  }
+
   arrival.meaning(@local_layout, @accent, @stroke(key))
 }
 

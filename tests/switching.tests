@@ -165,10 +165,34 @@ test "nor does a tap during which the local layout changes" {
   expect play(edit translator, "-alt_left -shift_left") == "control_left -alt_left -shift_left"
 }
 
+test "the user's Meta+Space sends no Space, and no tap of Meta" {
+  var translator = to_us_and_russian(us(), :meta_space)
+  expect play(edit translator, meta_space) == "+meta_left control_left -meta_left"
+  expect play(edit translator, "+meta_right +space +space -space -meta_right")
+    == "+meta_right control_left -meta_right"
+  expect translator.active_layout() == 0
+}
+
+test "that's so whatever else is held, and if Space went down first" {
+  var translator = to_us_and_russian(us(), :meta_space)
+  expect play(edit translator, "+control_left +meta_left space -control_left -meta_left")
+    == "+control_left +meta_left -control_left -meta_left"
+  expect play(edit translator, "+shift_left +meta_left space -shift_left -meta_left")
+    == "+shift_left +meta_left control_left -shift_left -meta_left"
+  expect play(edit translator, "+space +meta_left +space -space -meta_left")
+    == "+space +meta_left control_left -space -meta_left"
+}
+
+test "the user's Meta+Space drops a waiting accent" {
+  var translator = to_us_and_russian(german(), :meta_space)
+  expect play(edit translator, "equal {meta_space} e") == "+meta_left control_left -meta_left e"
+}
+
 test "the user's other taps and shortcuts arrive as they are" {
   (switch, tap) = each(
     (Switch.alt_shift, control_shift),
     (Switch.control_shift, alt_shift),
+    (Switch.alt_shift, meta_space),
     (Switch.meta_space, alt_shift),
     (Switch.meta_space, control_shift),
   )
@@ -176,6 +200,7 @@ test "the user's other taps and shortcuts arrive as they are" {
   script = each(
     tap,
     "alt_left meta_left",
+    "+control_left space -control_left",
     "+meta_left shift_left -meta_left",
     "+alt_left +shift_left tab -shift_left -alt_left",
     "+control_left +shift_left t -shift_left -control_left",
