@@ -15,6 +15,7 @@ pub type Output = translator.Output
 pub type Event = remote.Event
 pub type Switch = remote.Switch
 pub type NoLayouts = translator.NoLayouts
+pub type UnknownLayout = translator.UnknownLayout
 
 pub type KeyCode = keys.KeyCode
 pub type KeyKind = keys.KeyKind

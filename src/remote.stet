@@ -30,6 +30,7 @@ pub type Remote {
   pub readonly unsent: List<Event> = [],
   // Every event that `take_events` has returned.
   pub readonly sent: ProofOnly<List<Event>> = proof_only([]),
+  pub readonly report: ProofOnly<Report> = proof_only(no_report()),
 }
   claim 0 <= @layout < @right_alts.size and (@switch is none) == (@right_alts.size == 1)
   claim every key in @modifiers { key.kind == :modifier }
@@ -46,12 +47,12 @@ pub type Remote {
   claim every pub method except [report_locks] { @first_locks() == (old self).first_locks() }
 
   // The layout that's on here is the one that the events leave on.
-  claim @layout == @seen().layout
-  claim every pub method { @setup() == (old self).setup() }
+  claim @layout == @seen().layout and 0 <= @report.at <= @sent.size + @unsent.size
+  claim every pub method except [report_layout] { @setup() == (old self).setup() }
 
   // No other method makes a tap, or switches.
   claim every pub method except [pass_modifiers] { @taps() == (old self).taps() }
-  claim every pub method except [switch_to] { @has_stayed(old self) }
+  claim every pub method except [switch_to, report_layout] { @has_stayed(old self) }
 
 // Whether these events press a key an odd number of times, leaving out repeats. For a lock key,
 // that's whether they change its lock.
@@ -143,7 +144,15 @@ pub spec fn is_switch(before: [Event], event: Event, right_alt: RightAlt, switch
 }
 
 // What it takes to tell what some events do to the machine's layout.
-pub spec data Setup { right_alts: List<RightAlt>, switch: Switch? }
+pub spec data Setup { right_alts: List<RightAlt>, switch: Switch?, report: Report }
+
+// The last time that the machine said which layout is on: how many events it had had, and how
+// things stood then.
+pub spec data Report { at: Int, seen: Seen }
+
+pub spec fn no_report() -> Report {
+  Report { at: 0, seen: Seen { layout: 0, switches: 0, taps: 0 } }
+}
 
 pub spec fn Setup.right_alt(self, layout: Int) -> RightAlt { @right_alts.get(layout) else :alt }
 
@@ -151,7 +160,8 @@ pub spec fn Setup.right_alt(self, layout: Int) -> RightAlt { @right_alts.get(lay
 pub spec data Seen { layout: Int, switches: Int, taps: Int }
 
 pub spec fn seen_after(events: [Event], setup: Setup) -> Seen {
-  last = events.last() else return Seen { layout: 0, switches: 0, taps: 0 }
+  if events.size <= max(setup.report.at, 0) { return setup.report.seen }
+  last = events[events.size - 1]
   before = events[..events.size - 1]
   seen = seen_after(before, setup)
   right_alt = setup.right_alt(seen.layout)
@@ -167,7 +177,10 @@ pub spec fn seen_after(events: [Event], setup: Setup) -> Seen {
   Seen { ..seen, taps: seen.taps + if is_other_tap { 1 } else { 0 } }
 }
 
-pub spec fn Remote.setup(self) -> Setup { Setup { right_alts: @right_alts, switch: @switch } }
+pub spec fn Remote.setup(self) -> Setup {
+  Setup { right_alts: @right_alts, switch: @switch, report: @report }
+}
+
 pub spec fn Remote.seen(self) -> Seen { seen_after(@sent + @unsent, @setup()) }
 pub spec fn Remote.taps(self) -> Int { @seen().taps }
 
@@ -460,6 +473,20 @@ pub fn keys_for(level: Level, down: Set<KeyCode>) -> Set<KeyCode> {
 
 // Records what the remote machine says that its locks are.
 pub fn Remote.report_locks(edit self, locks: Locks) { @locks = locks }
+
+// Records which layout the remote machine says is on. No modifier may be down, since the right Alt
+// may now mean something else.
+pub fn Remote.report_layout(edit self, layout: Int) {
+  require 0 <= layout < @right_alts.size
+  proved require every key: KeyCode { not @modifiers.has(key) }
+  claim identical(self, Remote { ..old self, layout, report: @report })
+  claim @seen() == Seen { ..(old self).seen(), layout }
+  claim @strokes().size == (old self).strokes().size
+
+  spec seen = Seen { ..@seen(), layout }
+  @report = proof_only(Report { at: @sent.size + @unsent.size, seen })
+  @layout = layout
+}
 
 // Presses a key and lets it go.
 pub fn Remote.tap(edit self, key: KeyCode) {

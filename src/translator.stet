@@ -39,6 +39,13 @@ NoLayouts is Shown {
   fn text(self) -> Text { "the remote machine needs at least one layout" }
 }
 
+// The remote machine was said to be in a layout that isn't in its list.
+pub data UnknownLayout { layout: Int }
+
+UnknownLayout is Shown {
+  fn text(self) -> Text { "the remote machine has no layout number {@layout}" }
+}
+
 pub type Translator {
   local_layout: Layout,
   remote_layouts: List<Layout>,
@@ -76,9 +83,7 @@ pub type Translator {
   }
 
   // Only a press or a paste switches the remote layout.
-  claim every pub method except [press, type_text] {
-    if (old self).is_restored() { @has_stayed(old self) }
-  }
+  claim every pub method except [press, type_text, gain_focus_in] { @has_stayed(old self) }
 
   // No call leaves anything borrowed, and the caller is given every event.
   claim every pub method { @is_restored() }
@@ -107,7 +112,7 @@ pub type Translator {
   }
 
   // The events toggle a remote lock exactly when the local one changes.
-  claim every pub method except [gain_focus] {
+  claim every pub method except [gain_focus, gain_focus_in] {
     if (old self).is_restored() { @first_locks() == (old self).first_locks() }
   }
 
@@ -324,25 +329,45 @@ pub fn Translator.gain_focus(
   locks: Locks,
   remote_locks: Locks? = none,
 ) -> Output {
-  claim if (old self).is_restored() { @sent() == (old self).sent() + result.events }
-  claim @locks == locks and every key: KeyCode { @held.has(key) == held.has(key) }
-  claim @has_focus and @accent is none
-  claim every key: KeyCode { key.kind == :modifier or not is_left_down(@sent(), key) }
-  claim if (old self).is_restored() { @types_nothing(old self, result) }
-  claim if (old self).is_restored() { @taps() == (old self).taps() and not @is_tap_begun() }
+  claim @has_gained_focus(old self, held, locks, remote_locks, result)
 
-  // The events take the remote locks from what they were to the local ones.
-  claim if (old self).is_restored() {
-    @first_locks() == locks_before((old self).sent(), remote_locks else old @locks)
+  @start_over(held, locks, remote_locks)
+  @finish([])
+}
+
+// The same, given which remote layout is on, as its position in the list, from 0. It's a call of
+// its own so that `gain_focus` can't fail.
+pub fn Translator.gain_focus_in(
+  edit self,
+  layout: Int,
+  held: [KeyCode],
+  locks: Locks,
+  remote_locks: Locks? = none,
+) -> Output fails UnknownLayout {
+  claim fails == not (0 <= layout < @remote_layouts.size)
+  claim if fails { identical(self, old self) }
+  claim if succeeds {
+    @has_gained_focus(old self, held, locks, remote_locks, result)
   }
 
+  claim if succeeds {
+    @remote.layout == layout and @seen().switches == (old self).seen().switches
+  }
+
+  if not (0 <= layout < @remote_layouts.size) { fail UnknownLayout { layout } }
+  @start_over(held, locks, remote_locks)
+  @remote.report_layout(layout)
+  @finish([])
+}
+
+// Takes the focus, with these local keys and locks, and lifts every remote key.
+fn Translator.start_over(edit self, held: [KeyCode], locks: Locks, remote_locks: Locks?) {
   @has_focus = true
   @held = Set.of(held)
   @locks = locks
   @accent = none
   if remote_locks is some(reported) { @remote.report_locks(reported) }
   @remote.release_all()
-  @finish([])
 }
 
 // Replaces the local layout, and drops any accent that was waiting. Keys that are down stay down,
@@ -783,6 +808,29 @@ spec fn Translator.is_new(self, local: Layout, remotes: [Layout], repeats: Repea
     and @locks == Locks {}
     and @accent is none
     and @has_focus
+}
+
+spec fn Translator.has_gained_focus(
+  self,
+  before: Translator,
+  held: [KeyCode],
+  locks: Locks,
+  remote_locks: Locks?,
+  output: Output,
+) -> Bool {
+  @has_focus
+    and @accent is none
+    and @locks == locks
+    and (every key: KeyCode { @held.has(key) == held.has(key) })
+    and (every key: KeyCode { key.kind == :modifier or not is_left_down(@sent(), key) })
+    and if before.is_restored() {
+      @sent() == before.sent() + output.events
+        and @types_nothing(before, output)
+        and @taps() == before.taps()
+        and not @is_tap_begun()
+        // The events take the remote locks from what they were to the local ones.
+        and @first_locks() == locks_before(before.sent(), remote_locks else before.locks)
+    }
 }
 
 // The strokes that the remote machine gets from a call's output, given the translator before it.

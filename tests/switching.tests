@@ -1,6 +1,6 @@
 // A remote machine with several layouts, and a switch that moves it on to the next.
 
-import keybridge { Layout, NoLayouts, Switch, Translator, parse_layout }
+import keybridge { Layout, Locks, NoLayouts, Switch, Translator, UnknownLayout, parse_layout }
 import /samples { french, german, russian, us }
 import ./script { play, written }
 
@@ -212,4 +212,37 @@ test "with one layout, the switch's keys are like any others" {
   var translator = Translator.with_layouts(us(), [us()], each(Switch.all))
   script = each(alt_shift, control_shift, meta_space)
   expect play(edit translator, script) == script
+}
+
+test "on gaining the focus, the layout is the one that's said to be on, or else as it was left" {
+  var translator = to_us_and_russian(us())
+  expect written(translator.lose_focus()) == ""
+  expect written(translator.gain_focus_in(1, [], Locks {})) == ""
+  expect written(translator.lose_focus()) == ""
+  expect written(translator.gain_focus([], Locks {})) == ""
+  expect translator.active_layout() == 1
+  expect play(edit translator, "+a") == "{alt_shift} +a"
+  expect translator.gain_focus_in(2, [], Locks {}) fails UnknownLayout { layout: 2 }
+  expect play(edit translator, "-a") == "-a"
+}
+
+test "a layout that isn't in the list changes nothing, and doesn't give the focus" {
+  var translator = to_us_and_russian(us())
+  layout = each(-1, 2, Int.max_value())
+  expect written(translator.lose_focus()) == ""
+  expect translator.gain_focus_in(
+    layout,
+    [:shift_left],
+    Locks { caps: true },
+    Locks { num: true },
+  ) fails UnknownLayout { .. }
+  expect play(edit translator, "a") == "" and translator.active_layout() == 0
+  expect written(translator.gain_focus([], Locks {})) == ""
+}
+
+test "the modifiers and locks are restored as the layout that's said to be on needs them" {
+  var translator = Translator.with_layouts(us(), [us(), german()], :alt_shift)
+  expect play(edit translator, "+alt_right") == "+alt_right"
+  expect written(translator.gain_focus_in(1, [:alt_right], Locks {}, Locks { caps: true }))
+    == "control_left -alt_right caps_lock +alt_left control_left"
 }
