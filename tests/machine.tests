@@ -1,7 +1,7 @@
 // A slow, plain model of a computer with a keyboard, which stands for both ends in model.tests. It
 // reads a layout's text for itself, and shares only the names of keys and events with the package.
 
-import keybridge { KeyCode, Locks }
+import keybridge { KeyCode, Locks, Switch }
 import unicode
 
 pub data Commands { control: Bool, alt: Bool, meta: Bool }
@@ -58,10 +58,9 @@ pub fn Machine.new(layout: Str) -> Machine {
   machine
 }
 
-// The same keys and locks under another layout, with no accent waiting.
-pub fn Machine.with_layout(self, layout: Str) -> Machine {
-  other = Machine(layout)
-  Machine { ..self, lines: other.lines, has_latin_letter: other.has_latin_letter, accent: none }
+// The same keys and locks under another machine's layout.
+pub fn Machine.with_layout(self, other: Machine) -> Machine {
+  Machine { ..self, lines: other.lines, has_latin_letter: other.has_latin_letter }
 }
 
 fn words_by_line(text: Str) -> List<List<Text>> {
@@ -207,6 +206,28 @@ pub fn Machine.release(edit self, key: KeyCode) -> Bool {
     and @is_tapping_control_shift
     and @holds_control_shift()
   @down.swap_remove(key) and (taps_menu_key or taps_control_shift)
+}
+
+// Whether the modifiers of this switch are down.
+pub fn Machine.holds(self, switch: Switch) -> Bool {
+  commands = @commands()
+  match switch {
+    :alt_shift => commands.alt and @shift() and not commands.control
+    :control_shift => @holds_control_shift()
+    :meta_space => commands.meta
+  }
+}
+
+// Whether a machine with this switch would take a press or a release of this key for it.
+pub fn Machine.is_switched_by(self, key: KeyCode, is_press: Bool, switch: Switch) -> Bool {
+  is_shift = key is :shift_left | :shift_right
+  is_alt = key == :alt_left or (key == :alt_right and not @has_alt_graph())
+  is_control = key is :control_left | :control_right
+  @holds(switch) and match switch {
+    :alt_shift => not is_press and @is_tapping and (is_alt or is_shift)
+    :control_shift => not is_press and @is_tapping_control_shift and (is_control or is_shift)
+    :meta_space => is_press and key == :space
+  }
 }
 
 pub fn Machine.holds_control_shift(self) -> Bool {

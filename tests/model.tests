@@ -1,7 +1,7 @@
 // Plays the same session on a model of the local machine and, through a Translator, on a model of
 // the remote one. Each of the rules in NOTES.md is checked after every step.
 
-import keybridge { KeyCode, Locks, Output, Repeats, Translator, parse_layout }
+import keybridge { Event, KeyCode, Locks, Output, Repeats, Switch, Translator, parse_layout }
 import random
 import unicode
 import ./machine { Commands, Effect, Machine, no_commands, text_of, typing }
@@ -14,12 +14,18 @@ type Step =
   | leave
   // What's held and locked on coming back, and what someone has done to the remote locks.
   | come_back(List<KeyCode>, Locks, Locks?)
+  // The same, after someone has put this remote layout on. It may not be in the list.
+  | come_back_in(Int, List<KeyCode>, Locks, Locks?)
 
 type Session {
   translator: Translator,
   local: Machine,
   remote: Machine,
-  repertoire: Set<Text>,
+  // A machine for each remote layout, what each can type, and which is on.
+  layouts: List<Machine>,
+  repertoires: List<Set<Text>>,
+  on: Int = 0,
+  switch: Switch?,
   repeats: Repeats,
   has_focus: Bool = true,
   // The remote key that each local key's latest press left down.
@@ -30,11 +36,35 @@ type Session {
 }
 
 fn Session.new(local: Str, remote: Str, repeats: Repeats) -> Session {
+  translator = Translator(parse_layout(local), parse_layout(remote), repeats)
+  session_with(translator, local, [Machine(remote)], none, repeats)
+}
+
+fn Session.with_layouts(local: Str, remote: [Text], switch: Switch, repeats: Repeats) -> Session {
+  layouts = remote.map(text => parse_layout(text))
+  translator = Translator.with_layouts(parse_layout(local), layouts, switch, repeats)
+  machines = remote.map(text => Machine(text))
+  session_with(translator, local, machines, if remote.size > 1 { switch } else { none }, repeats)
+}
+
+fn session_with(
+  take translator: Translator,
+  local: Str,
+  take layouts: List<Machine>,
+  switch: Switch?,
+  repeats: Repeats,
+) -> Session {
   Session {
-    translator: Translator(parse_layout(local), parse_layout(remote), repeats),
+    translator,
     local: Machine(local),
-    remote: Machine { ..Machine(remote), has_slow_locks: not Machine(remote).is_windows() },
-    repertoire: Machine(remote).repertoire(),
+    // A machine with any Windows layout runs Windows, where a lock changes at once.
+    remote: Machine {
+      ..layouts[0],
+      has_slow_locks: not layouts.any(layout => layout.is_windows()),
+    },
+    repertoires: layouts.map(layout => layout.repertoire()),
+    layouts,
+    switch,
     repeats,
   }
 }
@@ -47,9 +77,10 @@ fn Session.play(edit self, step: Step) {
         @remote.end_tap()
       }
 
-      meant = if @has_focus { @local.press(key) } else { [] }
+      is_own_switch = @switch is some(switch) and @local.is_switched_by(key, true, switch)
+      effects = if @has_focus { @local.press(key) } else { [] }
       output = @translator.press(key)
-      @expect_arrival(meant, output)
+      @expect_arrival(if is_own_switch { [] } else { effects }, output)
       for event in output.events {
         if event is :down(sent) and sent.kind != :modifier and @remote.down.has(sent) {
           @chosen[key] = sent
@@ -57,9 +88,14 @@ fn Session.play(edit self, step: Step) {
       }
     }
     :release(key) => {
+      may_be_switch = @switch is some(switch) and switch != :meta_space and @local.holds(switch)
       is_tap = @local.release(key)
       before = @remote.down.filter(held => held.kind != :modifier and @chosen.get(key) != held)
-      @expect_arrival([], @translator.release(key), may_tap: is_tap)
+      output = @translator.release(key)
+      @expect_arrival([], output, may_tap: is_tap)
+
+      // No other tap is spoiled. Windows's AltGr may leave a Ctrl to be pressed.
+      expect may_be_switch or key == :alt_right or output.events.all(event => event is :up(_))
       expect @remote.down.filter(held => held.kind != :modifier) == before
     }
     :paste(text) => {
@@ -68,7 +104,8 @@ fn Session.play(edit self, step: Step) {
       @expect_arrival(meant, @translator.type_text(text), needed: needed)
     }
     :change_local(layout) => {
-      @local = @local.with_layout(layout)
+      @local = @local.with_layout(Machine(layout))
+      @local.accent = none
       before = copy @remote.down
       output = @translator.set_local_layout(parse_layout(layout))
       @expect_arrival([], output)
@@ -84,15 +121,21 @@ fn Session.play(edit self, step: Step) {
       expect @remote.down.is_empty()
     }
     :come_back(held, locks, remote_locks) => {
-      @has_focus = true
-      @local = Machine { ..@local, down: Set.of(held), locks, accent: none }
-      @local.end_tap()
-      @remote.locks = remote_locks else @remote.locks
+      @come_back(held, locks, remote_locks)
       @expect_arrival([], @translator.gain_focus(held, locks, remote_locks))
       expect @remote.down.all(key => key.kind == :modifier)
     }
+    :come_back_in(layout, held, locks, remote_locks) if 0 <= layout < @layouts.size => {
+      @put_on(layout)
+      @come_back(held, locks, remote_locks)
+      @expect_arrival([], @translator.gain_focus_in(layout, held, locks, remote_locks))
+      expect @remote.down.all(key => key.kind == :modifier)
+    }
+    :come_back_in(layout, held, locks, remote_locks) =>
+      expect @translator.gain_focus_in(layout, held, locks, remote_locks) fails _
   }
 
+  expect @translator.active_layout() == @on
   expect @remote.commands() == @local.commands() and @remote.shift() == @local.shift()
   expect @remote.alt_graph()
     == (@local.alt_graph() and @remote.has_alt_graph() and not @remote.is_windows())
@@ -105,6 +148,21 @@ fn Session.play(edit self, step: Step) {
         and not effects.any(effect => effect is :typed(_))
     }
   }
+}
+
+fn Session.come_back(edit self, held: [KeyCode], locks: Locks, remote_locks: Locks?) {
+  @has_focus = true
+  @local = Machine { ..@local, down: Set.of(held), locks, accent: none }
+  @local.end_tap()
+  @remote.locks = remote_locks else @remote.locks
+}
+
+fn Session.put_on(edit self, layout: Int) {
+  expect @remote.accent is none
+  @on = layout
+
+  // A right Alt that's down stays what it was until it's up.
+  if not @remote.down.has(:alt_right) { @remote = @remote.with_layout(@layouts[layout]) }
 }
 
 // What a paste means after a waiting accent, and the positions in that of the letters that have to
@@ -133,7 +191,9 @@ fn Session.pasted(self, accent: [Effect], text: Str) -> (List<Effect>, List<Int>
   (meant, needed)
 }
 
-fn Session.can_type(self, chars: [Char]) -> Bool { @best_outcomes(chars, [])[0].missing.is_empty() }
+fn Session.can_type(self, chars: [Char]) -> Bool {
+  best_outcomes(@repertoires, chars, [])[0].missing.is_empty()
+}
 
 fn chars_of(effects: [Effect]) -> List<Char> {
   effects.filter_map(effect => if effect is :typed(char) { some(char) } else { none })
@@ -147,26 +207,18 @@ fn Session.expect_arrival(
   may_tap: Bool = false,
   needed: [Int] = [],
 ) {
-  var arrived = List<Effect>()
-  for event in output.events {
-    match event {
-      :down(key) => {
-        expect not @remote.down.has(key)
-          or (@repeats == :forwarded and key.kind is not :modifier | :lock)
-
-        // An Alt that the user doesn't hold is only ever pressed to spoil a tap.
-        expect key != :alt_left
-          or @local.commands().alt
-          or (@has_sent_control_shift and @remote.holds_control_shift())
-        arrived.append(@remote.press(key))
-        @has_sent_control_shift = @remote.is_tapping_control_shift
-      }
-      :up(key) => {
-        expect @remote.down.has(key)
-        is_tap = @remote.release(key)
-        expect may_tap or not is_tap
-        @chosen.retain((_, sent) => sent != key)
-      }
+  first = @on
+  var arrived = List<Effect>(), switches = 0, at = 0
+  while at < output.events.size {
+    if @switch is some(switch)
+        and output.events[at..].first_items(4) == events_of(switch)
+        and not @remote.down.any(key => key.kind == :modifier) {
+      @take_switch(switch)
+      switches += 1
+      at += 4
+    } else {
+      arrived.append(@take_event(output.events[at], may_tap))
+      at += 1
     }
   }
 
@@ -174,8 +226,104 @@ fn Session.expect_arrival(
   chars = chars_of(meant)
   var last = Outcome {}
   if meant.size > chars.size { last = @outcome_of(meant[chars.size], output) }
-  allowed = @best_outcomes(chars, needed).map(text => text.then(last))
+  allowed = best_outcomes(@repertoires, chars, needed).map(text => text.then(last))
   expect allowed.has(Outcome { arrived, missing: output.missing })
+
+  if meant is [only] and is_shortcut(only) {
+    expect switches == (@switches_to_reach(first, layout => @can_send(layout, only)) else 0)
+  } else {
+    @expect_switches_for(chars, needed, first, switches)
+  }
+}
+
+fn events_of(switch: Switch) -> List<Event> {
+  (first, second) = match switch {
+    :alt_shift => (KeyCode.alt_left, KeyCode.shift_left)
+    :control_shift => (KeyCode.control_left, KeyCode.shift_left)
+    :meta_space => (KeyCode.meta_left, KeyCode.space)
+  }
+
+  [:down(first), :down(second), :up(second), :up(first)]
+}
+
+// Plays the events of a switch, which the remote machine has to take for exactly one.
+fn Session.take_switch(edit self, switch: Switch) {
+  expect @remote.accent is none
+  next = (@on + 1) % @layouts.size
+  var switches = 0
+  for event in events_of(switch) {
+    match event {
+      :down(key) => {
+        expect not @remote.down.has(key)
+        if @remote.is_switched_by(key, true, switch) { switches += 1 }
+        _ = @remote.press(key)
+      }
+      :up(key) => {
+        if @remote.is_switched_by(key, false, switch) { switches += 1 }
+        _ = @remote.release(key)
+      }
+    }
+  }
+
+  expect switches == 1
+  @put_on(next)
+}
+
+// Plays any other event, which mustn't switch.
+fn Session.take_event(edit self, event: Event, may_tap: Bool) -> List<Effect> {
+  match event {
+    :down(key) => {
+      expect not (@switch is some(switch) and @remote.is_switched_by(key, true, switch))
+      expect not @remote.down.has(key)
+        or (@repeats == :forwarded and key.kind is not :modifier | :lock)
+
+      // An Alt that the user doesn't hold is only ever pressed to spoil a tap.
+      expect key != :alt_left
+        or @local.commands().alt
+        or (@has_sent_control_shift and @remote.holds_control_shift())
+      effects = @remote.press(key)
+      @has_sent_control_shift = @remote.is_tapping_control_shift
+      effects
+    }
+    :up(key) => {
+      expect not (@switch is some(switch) and @remote.is_switched_by(key, false, switch))
+      expect @remote.down.has(key)
+      is_tap = @remote.release(key)
+      expect may_tap or not is_tap
+      @chosen.retain((_, sent) => sent != key)
+      if key == :alt_right { @remote = @remote.with_layout(@layouts[@on]) }
+      []
+    }
+  }
+}
+
+// A text switches only if that loses less of it. If no key types several of its characters, each
+// one goes to the nearest layout that has it.
+fn Session.expect_switches_for(self, chars: [Char], needed: [Int], first: Int, switches: Int) {
+  fewest = best_outcomes(@repertoires, chars, needed)[0].missing.size
+  staying = best_outcomes(@repertoires[first..first + 1], chars, needed)
+  expect (switches == 0) == staying.any(outcome => outcome.missing.size == fewest)
+
+  text = Text.from_chars(chars)
+  if @repertoires.any(keys => keys.any(key => key.char_count() > 1 and text.contains(key))) {
+    return
+  }
+
+  var expected = 0
+  for char in chars {
+    from = first + expected
+    expected += @switches_to_reach(from, layout => @repertoires[layout].has("{char}")) else 0
+  }
+
+  expect switches == expected
+}
+
+fn Session.switches_to_reach(self, from: Int, will_do: fn(Int) -> Bool) -> Int? {
+  for switches in 0..@layouts.size {
+    if will_do((from + switches) % @layouts.size) { return switches }
+  }
+
+  none
 }
 
 // What the remote machine's programs see, and what's reported in place of the rest.
@@ -188,19 +336,26 @@ fn Outcome.then(self, next: Outcome) -> Outcome {
 // Tries every way to type some of these characters, including those at the `needed` positions, and
 // keeps the ways that leave out the fewest. There can be several only if a key types several
 // characters.
-fn Session.best_outcomes(self, chars: [Char], needed: [Int], start: Int = 0) -> List<Outcome> {
+fn best_outcomes(
+  repertoires: [Set<Text>],
+  chars: [Char],
+  needed: [Int],
+  start: Int = 0,
+) -> List<Outcome> {
   if start == chars.size { return [Outcome {}] }
 
   var outcomes = List<Outcome>(), piece = ""
   for at in start..chars.size {
     piece.push_char(chars[at])
-    first = Outcome { arrived: @arrival_of(piece) else continue }
-    outcomes.append(@best_outcomes(chars, needed, at + 1).map(rest => first.then(rest)))
+    first = Outcome { arrived: arrival_of(repertoires, piece) else continue }
+    outcomes.append(best_outcomes(repertoires, chars, needed, at + 1).map(rest => first.then(rest)))
   }
 
   if not needed.has(start) {
     skipped = Outcome { missing: [chars[start]] }
-    outcomes.append(@best_outcomes(chars, needed, start + 1).map(rest => skipped.then(rest)))
+    outcomes.append(
+      best_outcomes(repertoires, chars, needed, start + 1).map(rest => skipped.then(rest))
+    )
   }
 
   fewest = outcomes.map(outcome => outcome.missing.size).min()
@@ -208,17 +363,17 @@ fn Session.best_outcomes(self, chars: [Char], needed: [Int], start: Int = 0) -> 
 }
 
 // What arrives for a text that one key can finish.
-fn Session.arrival_of(self, piece: Str) -> List<Effect>? {
+fn arrival_of(repertoires: [Set<Text>], piece: Str) -> List<Effect>? {
   if piece == "\n" { return [Effect.function(no_commands, false, :enter)] }
   if piece == "\t" { return [Effect.function(no_commands, false, :tab)] }
-  if @repertoire.has(piece) { typing(piece) } else { none }
+  if repertoires.any(repertoire => repertoire.has(piece)) { typing(piece) } else { none }
 }
 
 // What should become of a shortcut, or of a key that goes by position.
 fn Session.outcome_of(self, meant: Effect, output: Output) -> Outcome {
   match meant {
     :typed(_) => panic("text came after another key")
-    :shortcut(commands, name) => if @has_shortcut(commands, name) {
+    :shortcut(_, name) => if @can_send(@on, meant) {
       Outcome { arrived: [meant] }
     } else {
       Outcome { missing: name.char_list() }
@@ -255,17 +410,37 @@ table printed_on(key: KeyCode) -> KeyCode? {
   else            => none
 }
 
-fn Session.has_shortcut(self, commands: Commands, name: Str) -> Bool {
-  is_windows = @remote.is_windows()
+fn is_shortcut(effect: Effect) -> Bool {
+  effect is :shortcut(_, _) or (effect is :function(commands, _, _) and commands != no_commands)
+}
+
+// Whether a remote layout has a shortcut, under the locks that are on.
+fn Session.can_send(self, layout: Int, shortcut: Effect) -> Bool {
+  var machine = Machine { ..@layouts[layout], locks: @remote.locks }
+  match shortcut {
+    :typed(_) => panic("text is no shortcut")
+    :shortcut(commands, name) => has_shortcut(machine, commands, name)
+    :function(commands, shift, key) => {
+      if commands.control { machine.down.add(:control_left) }
+      if commands.alt { machine.down.add(:alt_left) }
+      if commands.meta { machine.down.add(:meta_left) }
+      if shift { machine.down.add(:shift_left) }
+      machine.would_do(key) == [shortcut]
+    }
+  }
+}
+
+fn has_shortcut(remote: Machine, commands: Commands, name: Str) -> Bool {
+  is_windows = remote.is_windows()
   is_control_alt = is_windows and commands.control and commands.alt and not commands.meta
   KeyCode.all.any(
     key => key.kind == :writing and key != :space and [false, true].any(shift => {
-      second = @remote.shortcut_word(key, shift, true)
-      if is_control_alt and @remote.word(key, shift, true, @remote.locks.caps) is not none {
+      second = remote.shortcut_word(key, shift, true)
+      if is_control_alt and remote.word(key, shift, true, remote.locks.caps) is not none {
         return false
       }
 
-      [@remote.shortcut_word(key, shift, false), if is_windows { none } else { second }].any(
+      [remote.shortcut_word(key, shift, false), if is_windows { none } else { second }].any(
         word => word is some(found) and text_of(found) == name
       )
     })
@@ -342,7 +517,7 @@ fn random_locks(edit rng: random.Rng) -> Locks {
 }
 
 fn random_step(edit rng: random.Rng, held: [KeyCode]) -> Step {
-  match rng.below(41) {
+  match rng.below(42) {
     0 => :leave
     1 | 2 => :come_back(
       [pick(edit rng, other_keys), pick(edit rng, typing_keys)],
@@ -354,6 +529,12 @@ fn random_step(edit rng: random.Rng, held: [KeyCode]) -> Step {
     6..=11 => :press(pick(edit rng, other_keys))
     12..=24 if not held.is_empty() => :release(pick(edit rng, held))
     40 => :change_local(random_layout(edit rng))
+    41 => :come_back_in(
+      rng.below(5) - 1,
+      [pick(edit rng, other_keys), pick(edit rng, other_keys)],
+      random_locks(edit rng),
+      if rng.below(2) == 0 { random_locks(edit rng) } else { none },
+    )
     else => :press(pick(edit rng, typing_keys))
   }
 }
@@ -364,6 +545,19 @@ test "a random session between random layouts arrives as it was meant" (
 ) {
   var rng = random.new(seed)
   var session = Session(random_layout(edit rng), random_layout(edit rng), repeats)
+  for _ in 0..300 {
+    session.play(random_step(edit rng, session.local.down.keys()))
+  }
+}
+
+test "so does a random session with a list of remote layouts" (
+  seed: u64,
+  switch: Switch,
+  repeats: Repeats,
+) {
+  var rng = random.new(seed)
+  remote = List.filled_by(pick(edit rng, [1, 2, 2, 3, 4]), _ => random_layout(edit rng))
+  var session = Session.with_layouts(random_layout(edit rng), remote, switch, repeats)
   for _ in 0..300 {
     session.play(random_step(edit rng, session.local.down.keys()))
   }
@@ -381,19 +575,32 @@ fn random_letters(edit rng: random.Rng, most: Int) -> Text {
 }
 
 test "a random paste of letters and marks arrives as it was meant" (seed: u64) {
-  var rng = random.new(seed), remote = "KeyZ ΅\n"
+  var rng = random.new(seed)
   pasted = random_letters(edit rng, 6)
+  keys = random_keys_for(edit rng, pasted)
+  var session = Session("KeyA dead:¨", keys.join("\n"), :forwarded)
+  for step in [Step.paste(pasted), :press(:a), :paste(pasted)] { session.play(step) }
+}
 
-  // Keys for parts of the paste, as it's written or composed, overlap its letters in every way.
+test "so does one whose keys are spread over several layouts" (seed: u64, switch: Switch) {
+  var rng = random.new(seed), remote: List<Text> = ["", "", ""]
+  pasted = random_letters(edit rng, 6)
+  for key in random_keys_for(edit rng, pasted) { remote[rng.below(3)].add("{key}\n") }
+  var session = Session.with_layouts("KeyA dead:¨", remote, switch, :forwarded)
+  for step in [Step.paste(pasted), :press(:a), :paste(pasted)] { session.play(step) }
+}
+
+// Keys for parts of a paste, as it's written or composed, which overlap its letters in every way.
+fn random_keys_for(edit rng: random.Rng, pasted: Str) -> List<Text> {
+  var lines: List<Text> = ["KeyZ ΅"]
   for key in ["KeyA", "KeyB", "KeyC", "KeyD", "KeyE"] {
     source = "¨" + if rng.below(4) == 0 { random_letters(edit rng, 3) } else { pasted }
     chars = (if rng.below(2) == 0 { unicode.nfc(source) } else { source }).char_list()
     part = chars[rng.below(chars.size)..].first_items(1 + rng.below(4))
-    remote.add("{key} text:{Text.from_chars(part)}\n")
+    lines.push("{key} text:{Text.from_chars(part)}")
   }
 
-  var session = Session("KeyA dead:¨", remote, :forwarded)
-  for step in [Step.paste(pasted), :press(:a), :paste(pasted)] { session.play(step) }
+  lines
 }
 
 const sample_files = embed "../layouts/"
@@ -401,7 +608,17 @@ const sample_files = embed "../layouts/"
 test "every press on each sample layout arrives on each other one" {
   local = sample_files[each(0..sample_files.size)].1.utf8_lossy()
   remote = sample_files[each(0..sample_files.size)].1.utf8_lossy()
-  var session = Session(local, remote, :forwarded)
+  press_every_key(Session(local, remote, :forwarded))
+}
+
+test "and on a machine that has them all" {
+  samples = sample_files.map(file => file.1.utf8_lossy())
+  local = samples[each(0..samples.size)]
+  press_every_key(Session.with_layouts(local, samples, each(Switch.all), :forwarded))
+}
+
+fn press_every_key(take start: Session) {
+  var session = start
   modifier_sets: List<List<KeyCode>> = [
     [],
     [:shift_right],

@@ -246,3 +246,17 @@ test "the modifiers and locks are restored as the layout that's said to be on ne
   expect written(translator.gain_focus_in(1, [:alt_right], Locks {}, Locks { caps: true }))
     == "control_left -alt_right caps_lock +alt_left control_left"
 }
+
+test "a tap that began in one layout is spoiled even if another is said to be on" {
+  var translator = Translator.with_layouts(german(), [german(), us()], :control_shift)
+  held = "+alt_right +control_left +shift_left"
+  expect play(edit translator, held) == held
+  expect written(translator.gain_focus_in(1, [], Locks {}))
+    == "alt_left -alt_right -control_left -shift_left"
+}
+
+test "a right Alt that's down is lifted as what it was, even if it would now be Windows's AltGr" {
+  var translator = Translator.with_layouts(us(), [us(), parse_layout("altgr windows")], :alt_shift)
+  expect play(edit translator, "+meta_left +alt_right") == "+meta_left +alt_right"
+  expect written(translator.gain_focus_in(1, [], Locks {})) == "control_left -meta_left -alt_right"
+}
