@@ -35,8 +35,8 @@ pub type Remote {
   claim 0 <= @layout < @right_alts.size and (@switch is none) == (@right_alts.size == 1)
   claim every key in @modifiers { key.kind == :modifier }
   claim every key, _ in @holders { key.kind != :modifier }
-  claim @is_tapping == is_tap_begun(@sent + @unsent, @right_alt())
-  claim if @is_tapping { can_be_tapped(@modifiers, @right_alt()) }
+  claim @is_tapping == is_tap_begun(@sent + @unsent, @right_alts[@layout])
+  claim if @is_tapping { can_be_tapped(@modifiers, @right_alts[@layout]) }
 
   // The keys that are down here are the ones that the events leave down.
   claim every key: KeyCode {
@@ -212,6 +212,22 @@ pub spec fn strokes_in(events: [Event], earlier: [Event], first: Locks, setup: S
   strokes_in(before, earlier, first, setup)
 }
 
+// A report changes only which layout a stroke is taken to be in.
+proof fn as_many_strokes(
+  events: [Event],
+  earlier: [Event],
+  first: Locks,
+  setup: Setup,
+  report: Report,
+) {
+  claim strokes_in(events, earlier, first, Setup { ..setup, report }).size
+    == strokes_in(events, earlier, first, setup).size
+
+  if events.size > 0 {
+    as_many_strokes(events[..events.size - 1], earlier, first, setup, report)
+  }
+}
+
 // The strokes among the events that haven't been taken yet.
 pub spec fn Remote.strokes(self) -> [Stroke] {
   strokes_in(@unsent, @sent, @first_locks(), @setup())
@@ -257,8 +273,6 @@ pub fn Remote.new(take right_alts: List<RightAlt>, switch: Switch) -> Remote {
   Remote { switch: if right_alts.size > 1 { switch } else { none }, right_alts }
 }
 
-pub fn Remote.right_alt(self) -> RightAlt { @right_alts[@layout] }
-
 // Returns the events since the last call.
 pub fn Remote.take_events(edit self) -> List<Event> {
   @sent = proof_only(@sent + @unsent)
@@ -270,6 +284,7 @@ pub fn Remote.set_modifiers(edit self, wanted: Set<KeyCode>) {
   proved require every key in wanted { key.kind == :modifier }
   claim every key: KeyCode { @modifiers.has(key) == wanted.has(key) }
   claim @has_only_moved_modifiers(old self)
+  claim if wanted == old @modifiers { identical(self, old self) }
 
   if @would_tap(wanted) { @cancel_tap() }
   @pass_modifiers(wanted)
@@ -301,11 +316,13 @@ pub fn Remote.pass_modifiers(edit self, wanted: Set<KeyCode>) {
   claim every key: KeyCode { @modifiers.has(key) == wanted.has(key) }
   claim @has_only_moved_modifiers(old self)
   claim if not (old self).would_tap(wanted) { @taps() == (old self).taps() }
+  claim if wanted == old @modifiers { identical(self, old self) }
 
   unwanted = @modifiers.difference(wanted)
   for key in unwanted {
     invariant if @is_tapping { old @is_tapping }
     invariant @has_only_moved_modifiers(old self)
+    invariant if wanted == old @modifiers { identical(self, old self) }
     invariant if not (old self).would_tap(wanted) { @taps() == (old self).taps() }
     invariant every other: KeyCode {
       @modifiers.has(other)
@@ -318,6 +335,7 @@ pub fn Remote.pass_modifiers(edit self, wanted: Set<KeyCode>) {
 
   for key in wanted {
     invariant @has_only_moved_modifiers(old self)
+    invariant if wanted == old @modifiers { identical(self, old self) }
     invariant if not (old self).would_tap(wanted) { @taps() == (old self).taps() }
     invariant every other: KeyCode {
       @modifiers.has(other)
@@ -330,9 +348,9 @@ pub fn Remote.pass_modifiers(edit self, wanted: Set<KeyCode>) {
 
 // Whether to lift this modifier would finish a tap of the switch.
 fn Remote.would_switch(self, key: KeyCode) -> Bool {
-  is_alt = key == :alt_left or (key == :alt_right and @right_alt() == :alt)
+  is_alt = key == :alt_left or (key == :alt_right and @right_alts[@layout] == :alt)
   @is_tapping and match @switch {
-    some(:alt_shift) => has_alt(@modifiers, @right_alt())
+    some(:alt_shift) => has_alt(@modifiers, @right_alts[@layout])
       and has_shift(@modifiers)
       and (is_alt or key is :shift_left | :shift_right)
     some(:control_shift) => has_control(@modifiers) and finishes_tap(key, @modifiers)
@@ -386,10 +404,11 @@ fn Remote.press_modifier(edit self, key: KeyCode) {
 
   claim @has_only_moved_modifiers(old self)
   claim @taps() == (old self).taps()
+  claim if (old @modifiers).has(key) { identical(self, old self) }
 
   if not @modifiers.add(key) { return }
   @unsent.push(:down(key))
-  @is_tapping = can_be_tapped(@modifiers, @right_alt())
+  @is_tapping = can_be_tapped(@modifiers, @right_alts[@layout])
 }
 
 fn Remote.lift_modifier(edit self, key: KeyCode) {
@@ -406,7 +425,7 @@ fn Remote.lift_modifier(edit self, key: KeyCode) {
 
   if not @modifiers.swap_remove(key) { return }
   @unsent.push(:up(key))
-  @is_tapping = @is_tapping and can_be_tapped(@modifiers, @right_alt())
+  @is_tapping = @is_tapping and can_be_tapped(@modifiers, @right_alts[@layout])
 }
 
 // Whether these modifiers include Alt or Meta but not Ctrl, or Ctrl and Shift but not Alt or Meta.
@@ -483,8 +502,9 @@ pub fn Remote.report_layout(edit self, layout: Int) {
   claim @seen() == Seen { ..(old self).seen(), layout }
   claim @strokes().size == (old self).strokes().size
 
-  spec seen = Seen { ..@seen(), layout }
-  @report = proof_only(Report { at: @sent.size + @unsent.size, seen })
+  spec report = Report { at: @sent.size + @unsent.size, seen: Seen { ..@seen(), layout } }
+  proof as_many_strokes(@unsent, @sent, @first_locks(), @setup(), report)
+  @report = proof_only(report)
   @layout = layout
 }
 

@@ -73,10 +73,19 @@ pub fn Speller.spell(self, text: Str, first: Int = 0, needed: Set<Int> = Set()) 
   prove every presses: List<Stroke> {
     if typed_by(@layouts, presses) is some(typed) { is_made_of(@planners, typed.text) }
   } by {
-    @nothing_else_is_typed(presses)
+    nothing_else_is_typed(@planners, @layouts, presses)
+  }
+
+  prove every presses: List<Stroke> {
+    if typed_by([@layouts[first]], presses) is some(typed) {
+      is_made_of([@planners[first]], typed.text)
+    }
+  } by {
+    nothing_else_is_typed([@planners[first]], [@layouts[first]], presses)
   }
 
   proof @loses_nothing(chars, plan, chars.size)
+  proof @stays(chars, plan, first, chars.size)
   var spelling = Spelling {}, at = 0, layout = first
   spec var kept: [Char] = []
   while at < chars.size {
@@ -85,6 +94,11 @@ pub fn Speller.spell(self, text: Str, first: Int = 0, needed: Set<Int> = Set()) 
     invariant every placed in spelling.symbols { @can_press(placed) }
     invariant spelling.missing.size + plan.lost[at] <= plan.lost[0]
     invariant every char in spelling.missing { not is_made_of(@planners, [char]) }
+    invariant if is_made_of([@planners[first]], chars) {
+      layout == first
+        and until(plan.lost, plan.steps[first], at) >= chars.size
+        and every placed in spelling.symbols { placed.layout == first }
+    }
 
     step = plan.steps[layout][at]
     if step.lost > plan.lost[at] {

@@ -7,7 +7,7 @@ import ./layout { Layout, Level, Symbol }
 
 // A press of a key that isn't a modifier or a lock, with the state of those at that moment.
 // `layout` is which of the machine's layouts is on. The local one has just one at a time.
-pub data Stroke { key: KeyCode, modifiers: Modifiers, locks: Locks, layout: Int = 0 }
+pub spec data Stroke { key: KeyCode, modifiers: Modifiers, locks: Locks, layout: Int = 0 }
 
 // A symbol, and which of the machine's layouts it's typed in.
 pub data Placed { layout: Int, symbol: Symbol }

@@ -82,18 +82,25 @@ pub type Translator {
     identical(@local_end(), (old self).local_end())
   }
 
+  // The remote layout changes only by the events, unless the caller says that it has.
+  claim every pub method except [gain_focus_in] { @remote.setup() == (old @remote).setup() }
+
   // Only a press or a paste switches the remote layout.
   claim every pub method except [press, type_text, gain_focus_in] { @has_stayed(old self) }
 
   // No call leaves anything borrowed, and the caller is given every event.
-  claim every pub method { @is_restored() }
+  claim every pub method {
+    if succeeds { @is_restored() }
+  }
 
   // So programs at both ends see the same Ctrl, Alt, Meta and Shift. AltGr never passes for one.
   claim every pub method {
     here = modifiers_among(@held)
     there = remote.modifiers_after(@sent())
-    strokes.commands(@remote_layout(), there) == strokes.commands(@local_layout, here)
-      and there.shift == here.shift
+    if succeeds {
+      strokes.commands(@remote_layout(), there) == strokes.commands(@local_layout, here)
+        and there.shift == here.shift
+    }
   }
 
   // A remote key is down only for a local key that's down too.
@@ -362,6 +369,28 @@ pub fn Translator.gain_focus_in(
 
 // Takes the focus, with these local keys and locks, and lifts every remote key.
 fn Translator.start_over(edit self, held: [KeyCode], locks: Locks, remote_locks: Locks?) {
+  claim identical(self, Translator {
+    ..old self,
+    remote: @remote,
+    held: @held,
+    locks,
+    accent: none,
+    has_focus: true,
+  })
+
+  claim every key: KeyCode {
+    @held.has(key) == held.has(key)
+      and not @remote.holders.has(key)
+      and not @remote.modifiers.has(key)
+  }
+
+  claim @sent() == (old self).sent() and @remote.setup() == (old @remote).setup()
+  claim @seen() == (old self).seen()
+  claim if (old self).is_restored() {
+    @remote.strokes() == []
+      and @remote.first_locks() == locks_before(@sent(), remote_locks else old @locks)
+  }
+
   @has_focus = true
   @held = Set.of(held)
   @locks = locks
@@ -417,7 +446,7 @@ fn Translator.press_key(edit self, key: KeyCode) -> List<Char> {
 
 // Sends a key that's pressed with Ctrl, Alt or Meta, in the nearest layout that has its shortcut.
 fn Translator.press_shortcut(edit self, key: KeyCode) -> List<Char> {
-  proved require key.kind is not :modifier | :lock
+  proved require key.kind is not :modifier | :lock and not @remote.is_switch_key(key, @held)
   claim @only_typed(old self, key)
   claim if (old self).is_ready() and (old self).meaning(key) is :shortcut {
     @has_sent(old self, key, @remote.strokes(), result)
@@ -446,6 +475,7 @@ data Shortcut { key: KeyCode, modifiers: Set<KeyCode> }
 
 fn Translator.send_shortcut(edit self, layout: Int, shortcut: Shortcut, key: KeyCode) {
   proved require 0 <= layout < @remote_layouts.size and shortcut.is_for(key)
+  proved require not @remote.is_switch_key(shortcut.key, shortcut.modifiers)
 
   @remote.switch_to(layout)
   @remote.set_modifiers(shortcut.modifiers)
@@ -468,7 +498,10 @@ fn Translator.shortcut_symbol(self, key: KeyCode) -> Symbol? {
 // How a key's shortcut would be sent if this remote layout were on, if it could be.
 fn Translator.shortcut_in(self, layout: Int, key: KeyCode) -> Shortcut? {
   proved require 0 <= layout < @remote_layouts.size and key.kind is not :modifier | :lock
-  claim if result is some(shortcut) { shortcut.is_for(key) }
+  claim if result is some(shortcut) {
+    shortcut.is_for(key) and modifiers_among(shortcut.modifiers).meta == modifiers_among(@held).meta
+  }
+
   claim if @holds_command() { @is_shortcut_in(layout, key, result) }
 
   there = @remote_layouts[layout]
@@ -633,9 +666,13 @@ fn Translator.send_text(
   spelling = @speller.spell(text, @remote.layout, needed)
   for index, placed in spelling.symbols {
     invariant @only_typed(old self, pressed) and @accent == old @accent
+    invariant @stays_for(old self, text.chars.remaining())
     invariant if (old @remote).strokes() == [] {
       typed_by(@remote_layouts, @remote.strokes())
-        == spelled_across(@remote_layouts, spelling.symbols[..index])
+          == spelled_across(@remote_layouts, spelling.symbols[..index])
+        and @remote.strokes().size == index
+        and (index == 0
+          or @remote.strokes()[index - 1].layout == spelling.symbols[index - 1].layout)
     }
 
     @send_symbol(placed, pressed, is_last: index == spelling.symbols.size - 1)
@@ -679,9 +716,9 @@ fn Translator.send_symbol(edit self, placed: Placed, pressed: KeyCode?, is_last:
 
 // Presses a key that could type, once its modifiers are in place.
 fn Translator.send_key(edit self, key: KeyCode, holder: KeyCode) {
-  proved require key.kind != :modifier
+  proved require key.kind != :modifier and not @remote.is_switch_key(key, @remote.modifiers)
   claim @only_typed(old self, holder) and @accent == old @accent
-  claim @remote.has_pressed(old @remote, key)
+  claim @remote.has_pressed(old @remote, key) and @has_stayed(old self)
 
   match @repeats {
     :forwarded => @remote.hold(key, holder)
@@ -696,7 +733,8 @@ fn Translator.send_key(edit self, key: KeyCode, holder: KeyCode) {
 // function key is left for the remote machine to repeat.
 fn Translator.send_position(edit self, key: KeyCode, holder: KeyCode) {
   proved require key.kind != :modifier and (key == holder or holder.kind != :function)
-  claim @only_typed(old self, holder) and @accent == old @accent
+  proved require not @remote.is_switch_key(key, @remote.modifiers)
+  claim @only_typed(old self, holder) and @accent == old @accent and @has_stayed(old self)
   claim @remote.has_pressed(old @remote, key)
     or ((old self).may_repeat(holder) and key == holder and identical(self, old self))
 
@@ -724,12 +762,14 @@ fn Translator.finish(edit self, take missing: List<Char>, may_tap: Bool = false)
   claim result.missing == old missing
     and identical(self, Translator { ..old self, remote: @remote })
   claim @is_restored() and @first_locks() == (old @remote).first_locks()
+  claim @remote.setup() == (old @remote).setup() and @has_stayed(old self)
   claim @sent() == (old self).sent() + result.events
   claim if old @remote.locks == @locks { identical(@remote.holders, old @remote.holders) }
   claim every key, holder in @remote.holders { (old @remote.holders).get(key) == holder }
   claim strokes_in(result.events, (old self).sent(), @first_locks(), @remote.setup())
     == (old @remote).strokes()
   claim @remote.taps() == (old @remote).taps() and (may_tap or not @remote.is_tapping)
+  claim if may_tap and (old self).has_nothing_to_restore() { result.events == old @remote.unsent }
 
   @restore()
   if not may_tap { @remote.cancel_tap() }
@@ -739,12 +779,14 @@ fn Translator.finish(edit self, take missing: List<Char>, may_tap: Bool = false)
 fn Translator.restore(edit self) {
   claim identical(self, Translator { ..old self, remote: @remote })
     and @remote.follows(old @remote, none)
+    and @has_stayed(old self)
   claim @remote.locks == @locks and @remote.strokes() == (old @remote).strokes()
   claim every key: KeyCode {
     @remote.modifiers.has(key) == (key.kind == :modifier and @is_meant_to_be_down(key))
   }
 
   claim if old @remote.locks == @locks { identical(@remote.holders, old @remote.holders) }
+  claim if (old self).has_nothing_to_restore() { identical(self, old self) }
 
   @remote.set_locks(@locks)
   @remote.set_modifiers(@mirrored_modifiers())

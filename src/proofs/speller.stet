@@ -13,30 +13,33 @@ spec fn is_made_of(planners: [Planner], text: [Char]) -> Bool {
 }
 
 // All that can be typed is made of the planners' pieces.
-proof fn Speller.nothing_else_is_typed(self, presses: [Stroke]) {
-  claim if typed_by(@layouts, presses) is some(typed) {
-    is_made_of(@planners, typed.text)
+proof fn nothing_else_is_typed(planners: [Planner], layouts: [Layout], presses: [Stroke]) {
+  require planners.size == layouts.size
+  require every at, planner in planners { identical(planner.layout, layouts[at]) }
+
+  claim if typed_by(layouts, presses) is some(typed) {
+    is_made_of(planners, typed.text)
       and if typed.accent is some(accent) {
         presses.last() is some(last)
-          and @planners.get(last.layout) is some(planner)
+          and planners.get(last.layout) is some(planner)
           and planner.has_found(:accent(accent))
       }
   }
 
   if presses.last() is some(last) {
     earlier = presses[..presses.size - 1]
-    @nothing_else_is_typed(earlier)
-    if typed_by(@layouts, presses) is not none
-        and typed_by(@layouts, earlier) is some(before)
-        and @planners.get(last.layout) is some(planner)
+    nothing_else_is_typed(planners, layouts, earlier)
+    if typed_by(layouts, presses) is not none
+        and typed_by(layouts, earlier) is some(before)
+        and planners.get(last.layout) is some(planner)
         and typed_symbol(planner.layout, last) is some(symbol) {
       if before.accent is some(accent) {
         if planner.layout.combine(accent, symbol) is some(combined) {
-          one_more_piece(@planners, last.layout, before.text, combined)
+          one_more_piece(planners, last.layout, before.text, combined)
         }
       } else {
         // With no accent waiting, the key's own symbol is the next piece.
-        one_more_piece(@planners, last.layout, before.text, symbol)
+        one_more_piece(planners, last.layout, before.text, symbol)
       }
     }
   }
@@ -57,12 +60,15 @@ spec fn Speller.is_planned_from(self, chars: [Char], plan: Plan, start: Int) -> 
   0 <= start <= chars.size
     and plan.lost.size == chars.size + 1
     and plan.lost[chars.size] == 0
+    and (every lost in plan.lost { lost >= 0 })
     and plan.steps.size == @planners.size
     and every layout, steps in plan.steps {
-      steps.size == chars.size + 1 and every at in start..chars.size {
-        is_best_before(@planners[layout], chars, plan.lost, steps, at, steps[at], chars.size + 1)
-          and plan.lost[at] <= steps[at].lost
-      }
+      steps.size == chars.size + 1
+        and steps[chars.size].until == chars.size
+        and every at in start..chars.size {
+          is_best_before(@planners[layout], chars, plan.lost, steps, at, steps[at], chars.size + 1)
+            and plan.lost[at] <= steps[at].lost
+        }
     }
 }
 
@@ -86,9 +92,42 @@ spec fn is_best_before(
   0 <= size <= chars.size - at
     and (size == 0 or planner.pieces.has(chars[at..at + size]))
     and (if size == 0 { step.lost > lost[at + 1] } else { step.lost == lost[at + size] })
+    and step.until == until(lost, steps, at + max(size, 1))
     and every end in at + 1..limit {
-      if planner.pieces.has(chars[at..end]) { step.lost <= lost[end] }
+      if planner.pieces.has(chars[at..end]) {
+        step.lost < lost[end] or (step.lost == lost[end] and step.until >= until(lost, steps, end))
+      }
     }
+}
+
+spec fn until(lost: [Int], steps: [Step], at: Int) -> Int {
+  if 0 <= at < min(lost.size, steps.size) and steps[at].lost <= lost[at] {
+    steps[at].until
+  } else {
+    at
+  }
+}
+
+// A layout that can type the text up to `end` gets as far from the start as it would from there.
+proof fn Speller.stays(self, chars: [Char], plan: Plan, layout: Int, end: Int) {
+  require 0 <= end <= chars.size and 0 <= layout < @planners.size
+  require @is_planned_from(chars, plan, 0)
+  decreases end
+
+  spec own = [@planners[layout]]
+  spec steps = plan.steps[layout]
+
+  claim if is_made_of(own, chars[..end]) and plan.lost[end] == 0 {
+    plan.lost[0] == 0 and until(plan.lost, steps, 0) >= until(plan.lost, steps, end)
+  }
+
+  prove every at in 0..end {
+    if has_piece(own, chars[at..end]) and is_made_of(own, chars[..at]) and plan.lost[end] == 0 {
+      plan.lost[0] == 0 and until(plan.lost, steps, 0) >= until(plan.lost, steps, end)
+    }
+  } by {
+    @stays(chars, plan, layout, at)
+  }
 }
 
 proof fn Speller.loses_nothing(self, chars: [Char], plan: Plan, end: Int) {

@@ -4,7 +4,11 @@ part of translator
 
 // The state in which a press starts to be sent.
 spec fn Translator.is_ready(self) -> Bool {
-  @has_focus and @remote.strokes() == [] and @remote.locks == @locks and every key: KeyCode {
+  @has_focus and @remote.strokes() == [] and @has_nothing_to_restore()
+}
+
+spec fn Translator.has_nothing_to_restore(self) -> Bool {
+  @remote.locks == @locks and every key: KeyCode {
     @remote.modifiers.has(key) == (key.kind == :modifier and @is_meant_to_be_down(key))
   }
 }
