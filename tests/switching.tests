@@ -41,6 +41,12 @@ test "each switch moves to the next layout, and from the last to the first" {
   expect translator.active_layout() == 1
 }
 
+test "a long paste can switch at every character" {
+  var translator = to_us_and_russian(us())
+  expect written(translator.type_text("яa".repeat(50_000)))
+    == List.filled(50_000, "{alt_shift} z {alt_shift} a").join(" ")
+}
+
 test "the user's own Shift is lifted for a switch, and then pressed again" {
   var translator = to_us_and_russian(russian())
   shift = each("shift_left", "shift_right")
