@@ -20,7 +20,7 @@ import ./strokes {
 pub data Output {
   // What to send to the remote machine, in order.
   events: List<Event> = [],
-  // The characters that the remote layout can't produce. Nothing is sent in their place.
+  // The characters that no remote layout can produce. Nothing is sent in their place.
   missing: List<Char> = [],
 }
 
