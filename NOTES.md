@@ -1,13 +1,13 @@
 # Notes
 
 ## Open questions
-- With `:by_remote`, should a switch first lift an arrow or another function key that's held? If the remote machine repeated it in the middle of Alt+Shift or Ctrl+Shift, that would spoil the switch unseen, against rule 10. For now it stays down, as rule 4 and the ticket's steps for a switch have it.
+None.
 
 ## Rules that must always hold
 1. What I type arrives as the same characters, apart from rule 8. If no remote layout can produce one, I'm told, and nothing arrives in its place.
-2. My shortcut arrives as the same shortcut, or not at all. It never turns into text, and my text never turns into a shortcut.
-3. Once a key has been handled, the remote machine holds the modifiers that I hold, and its locks are as mine are, whatever was borrowed on the way.
-4. Letting go of a key lifts the remote key that its press chose, and no other, whatever changed in between.
+2. My shortcut arrives as the same shortcut, apart from rule 12, or not at all. It never turns into text, and my text never turns into a shortcut.
+3. Once a key has been handled, the remote machine holds the modifiers that I hold, or what stands for them, and its locks are as mine are, whatever was borrowed on the way.
+4. Letting go of a key lifts the remote key that its press chose, if that's still down, and no other, whatever changed in between.
 5. When I leave the window, no key stays down on the remote machine.
 6. When I come back, the remote locks and modifiers match mine, whatever I pressed or toggled while I was away.
 7. The remote machine never sees a tap of Alt, Meta, Alt+Shift or Ctrl+Shift that I didn't make, except to switch its layout.
@@ -15,6 +15,8 @@
 9. What any remote layout can type arrives as the same characters, whichever was on.
 10. The remote switches only when my text or shortcut needs it, and the translator always knows which layout is on.
 11. No change of layout, at either end, leaves a key stuck or a modifier or lock wrong.
+12. If I ask for my left Cmd to stand for Ctrl, a shortcut with it arrives as the Ctrl shortcut, or not at all.
+13. Where the remote repeats keys by itself, no other key is down there during a switch.
 
 ## Other rules
 - An accent that doesn't combine with the next key is typed alone, and then that key is handled as usual. That includes Enter, an arrow, another accent and `type_text`.
@@ -38,6 +40,10 @@
 - Where keys type several characters, losing few comes first. Among the ways that lose fewest, the layout that's on is kept for as long as it can be, and then the nearest one ahead that can go on takes over.
 - A shortcut on Space or the keypad switches too, if it would type in the Windows layout that's on.
 - A remote Space that's still down is lifted before a switch by Meta+Space, and its local key's release then sends nothing.
+- With `:by_remote`, a switch lifts held lock keys too. If an arrow that it lifted goes on repeating locally, that's a new press, and its release lifts it.
 - My own tap of the switch is spoiled as its first key goes up, so a shortcut with the same modifiers gains nothing. Either Shift, Ctrl or Alt counts, but AltGr doesn't. Alt+Shift is spoiled even with Meta down, in case the remote takes that for its switch.
 - A change of the local layout that changes no remote modifier sends nothing, and a tap that I've begun goes on. One that does change them spoils it.
 - If I say which remote layout is on while keys are still down there, they're lifted as if the old one were on.
+- A left Cmd that stands for Ctrl does so in taps too. My tap of Cmd+Shift is a tap of Ctrl+Shift that I made, so it's passed on unless that's the switch.
+- While I hold both that Cmd and the left Ctrl, the remote left Ctrl stays down until I've let go of both.
+- With a local Windows layout, that Cmd is never part of AltGr. It counts while AltGr is down, and Cmd+Alt is a shortcut even on a key where Ctrl+Alt would type.
