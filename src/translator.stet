@@ -477,7 +477,7 @@ fn Translator.send_shortcut(edit self, layout: Int, shortcut: Shortcut, key: Key
   proved require 0 <= layout < @remote_layouts.size and shortcut.is_for(key)
   proved require not @remote.is_switch_key(shortcut.key, shortcut.modifiers)
 
-  @remote.switch_to(layout)
+  @switch_to(layout)
   @remote.set_modifiers(shortcut.modifiers)
   if key.has_character_shortcuts() {
     @send_key(shortcut.key, key)
@@ -694,7 +694,7 @@ fn Translator.send_symbol(edit self, placed: Placed, pressed: KeyCode?, is_last:
   // A switch lifts the user's modifiers, but it's still best to borrow little beyond them.
   var lifted = Set<KeyCode>()
   if placed.layout != @remote.layout {
-    @remote.switch_to(placed.layout)
+    @switch_to(placed.layout)
     lifted = @mirrored_modifiers()
   }
 
@@ -712,6 +712,13 @@ fn Translator.send_symbol(edit self, placed: Placed, pressed: KeyCode?, is_last:
     if pressed is some(holder) { @remote.release(holder) }
     @remote.tap(chord.key)
   }
+}
+
+// A key that the remote machine repeated in the middle of a switch would spoil it unseen, so there
+// every key is lifted first.
+fn Translator.switch_to(edit self, layout: Int) {
+  if @repeats == :by_remote and layout != @remote.layout { @remote.release_all() }
+  @remote.switch_to(layout)
 }
 
 // Presses a key that could type, once its modifiers are in place.

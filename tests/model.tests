@@ -249,6 +249,9 @@ fn events_of(switch: Switch) -> List<Event> {
 // Plays the events of a switch, which the remote machine has to take for exactly one.
 fn Session.take_switch(edit self, switch: Switch) {
   expect @remote.accent is none
+
+  // A key that repeated in the middle would spoil it.
+  expect @repeats == :forwarded or @remote.down.is_empty()
   next = (@on + 1) % @layouts.size
   var switches = 0
   for event in events_of(switch) {

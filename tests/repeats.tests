@@ -1,8 +1,8 @@
 // A remote machine that repeats keys by itself.
 
-import keybridge { Translator }
-import /samples { german, us }
-import ./script { play }
+import keybridge { Repeats, Switch, Translator }
+import /samples { german, russian, us }
+import ./script { play, written }
 
 test "a character's key is up before its modifiers are restored, and each repeat taps it" {
   var translator = Translator(us(), german(), :by_remote)
@@ -23,4 +23,59 @@ test "Space and the keypad aren't left down, where letting go of a modifier woul
     == "num_lock +shift_left numpad_decimal -shift_left comma"
   expect play(edit translator, "+control_left +space +space -control_left")
     == "+control_left space space -control_left"
+}
+
+const alt_shift = "+alt_left shift_left -alt_left"
+
+fn to_us_and_russian(repeats: Repeats, switch: Switch = :alt_shift) -> Translator {
+  Translator.with_layouts(russian(), [us(), russian()], switch, repeats)
+}
+
+test "a held arrow is lifted before a switch, where it could repeat and spoil it" {
+  var translator = to_us_and_russian(:by_remote)
+  expect play(edit translator, "+arrow_left") == "+arrow_left"
+  expect play(edit translator, "digit_1") == "digit_1"
+  expect play(edit translator, "+f") == "-arrow_left {alt_shift} f"
+  expect play(edit translator, "-arrow_left") == ""
+}
+
+test "it stays down where repeats are forwarded" {
+  var translator = to_us_and_russian(:forwarded)
+  expect play(edit translator, "+arrow_left digit_1") == "+arrow_left digit_1"
+  expect play(edit translator, "f") == "{alt_shift} f"
+  expect play(edit translator, "-arrow_left") == "-arrow_left"
+}
+
+test "any switch lifts every key, and the modifiers last" {
+  (switch, tap) = each(
+    (Switch.alt_shift, alt_shift),
+    (Switch.control_shift, "+control_left shift_left -control_left"),
+    (Switch.meta_space, "+meta_left space -meta_left"),
+  )
+  var translator = to_us_and_russian(:by_remote, switch)
+  held = "+shift_right +delete +scroll_lock"
+  expect play(edit translator, held) == held
+  expect written(translator.type_text("я"))
+    == "-delete -scroll_lock -shift_right {tap} z +shift_right"
+  expect play(edit translator, "-delete +scroll_lock -scroll_lock -shift_right") == "-shift_right"
+}
+
+test "a shortcut lifts a held arrow only if it switches" {
+  var translator = Translator.with_layouts(german(), [us(), german()], :alt_shift, :by_remote)
+  expect play(edit translator, "+arrow_up +control_left c") == "+arrow_up +control_left c"
+  expect play(edit translator, "quote") == "-arrow_up -control_left {alt_shift} +control_left quote"
+}
+
+test "an arrow that a switch has lifted is pressed again if it goes on repeating here" {
+  var translator = to_us_and_russian(:by_remote)
+  expect play(edit translator, "+arrow_left") == "+arrow_left"
+  expect written(translator.type_text("я")) == "-arrow_left {alt_shift} z"
+  expect play(edit translator, "+arrow_left +arrow_left") == "+arrow_left"
+  expect play(edit translator, "-arrow_left") == "-arrow_left"
+}
+
+test "so is one whose own repeat sends an accent that needs the switch" {
+  var translator = Translator.with_layouts(german(), [us(), german()], :alt_shift, :by_remote)
+  expect play(edit translator, "+arrow_left equal") == "+arrow_left"
+  expect play(edit translator, "+arrow_left") == "-arrow_left {alt_shift} equal equal +arrow_left"
 }
