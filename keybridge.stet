@@ -11,6 +11,7 @@ import ./src/translator
 
 pub type Translator = translator.Translator
 pub type Repeats = translator.Repeats
+pub type LeftMeta = translator.LeftMeta
 pub type Output = translator.Output
 pub type Event = remote.Event
 pub type Switch = remote.Switch

@@ -32,6 +32,9 @@ pub type Repeats =
   // borrowed modifiers, so a key that could type is tapped, and never held.
   | by_remote
 
+// What the local left Meta, which is a Mac's left Cmd, stands for on the remote machine.
+pub type LeftMeta = meta | control
+
 // The list of remote layouts was empty.
 pub data NoLayouts {}
 
@@ -54,6 +57,7 @@ pub type Translator {
   local_shortcuts: Layout,
   shortcut_planners: List<Planner>,
   repeats: Repeats,
+  left_meta: LeftMeta,
   remote: Remote,
   // The local keys that are down, and the local locks.
   held: Set<KeyCode> = Set(),
@@ -129,13 +133,14 @@ pub fn Translator.new(
   take local: Layout,
   take remote: Layout,
   repeats: Repeats = :forwarded,
+  left_meta: LeftMeta = :meta,
 ) -> Translator {
   claim result.is_new(old local, [old remote], repeats)
   claim identical(result.local_end().names, (old local).for_shortcuts())
   claim identical(result.remote_end(0).names, (old remote).for_shortcuts())
 
   // With one layout, it makes no difference which switch is named.
-  start(local, [remote], :alt_shift, repeats)
+  start(local, [remote], :alt_shift, repeats, left_meta)
 }
 
 // The same, for a remote machine whose switch takes it through these layouts in order, and from the
@@ -145,6 +150,7 @@ pub fn Translator.with_layouts(
   take remote: List<Layout>,
   switch: Switch,
   repeats: Repeats = :forwarded,
+  left_meta: LeftMeta = :meta,
 ) -> Translator fails NoLayouts {
   claim fails == (old remote).is_empty()
   claim if succeeds { result.is_new(old local, old remote, repeats) }
@@ -161,7 +167,7 @@ pub fn Translator.with_layouts(
   claim if succeeds and old remote.size > 1 { result.remote.switch == switch }
 
   if remote.is_empty() { fail NoLayouts {} }
-  start(local, remote, switch, repeats)
+  start(local, remote, switch, repeats, left_meta)
 }
 
 fn start(
@@ -169,6 +175,7 @@ fn start(
   take remote: List<Layout>,
   switch: Switch,
   repeats: Repeats,
+  left_meta: LeftMeta,
 ) -> Translator {
   Translator {
     speller: Speller(remote),
@@ -178,6 +185,7 @@ fn start(
     local_layout: local,
     remote_layouts: remote,
     repeats,
+    left_meta,
   }
 }
 
@@ -823,6 +831,7 @@ fn Translator.mirrored_in(self, layout: Layout) -> Set<KeyCode> {
 
 fn Translator.mirror(self, layout: Layout, key: KeyCode) -> KeyCode? {
   if key.kind != :modifier or @local_layout.is_phantom(key, @held) { return none }
+  if key == :meta_left and @left_meta == :control { return :control_left }
   if key != :alt_right { return key }
   mirror_right_alt(@local_layout.right_alt, layout.right_alt)
 }
