@@ -21,6 +21,8 @@ pub data Machine {
   locks: Locks = Locks {},
   // Whether a lock that's turned off still counts until its key is up, as on Linux.
   has_slow_locks: Bool = false,
+  // Whether the user means Ctrl by the left Cmd. The machine itself still takes that key for Meta.
+  has_cmd_for_control: Bool = false,
   // The accent that's waiting, as a word such as "dead:^".
   accent: Text? = none,
   // Whether the last key to go down was a modifier, and Alt or Meta was down then, without Ctrl.
@@ -78,10 +80,17 @@ pub fn Machine.alt_graph(self) -> Bool { @has_alt_graph() and @down.has(:alt_rig
 pub fn Machine.commands(self) -> Commands {
   Commands {
     control: @down.has(:control_right)
+      or (@down.has(:meta_left) and @has_cmd_for_control)
       or (@down.has(:control_left) and not (@is_windows() and @alt_graph())),
     alt: @down.has(:alt_left) or (@down.has(:alt_right) and not @has_alt_graph()),
-    meta: @down.has(:meta_left) or @down.has(:meta_right),
+    meta: (@down.has(:meta_left) and not @has_cmd_for_control) or @down.has(:meta_right),
   }
+}
+
+fn Machine.holds_meta_key(self) -> Bool { @down.has(:meta_left) or @down.has(:meta_right) }
+
+fn Machine.is_control(self, key: KeyCode) -> Bool {
+  key is :control_left | :control_right or (key == :meta_left and @has_cmd_for_control)
 }
 
 // The word that the layout has for a key.
@@ -177,7 +186,7 @@ pub fn Machine.press(edit self, key: KeyCode) -> List<Effect> {
   if key.kind is :modifier | :lock { return [] }
 
   is_control_alt = @is_windows()
-    and not commands.meta
+    and not @holds_meta_key()
     and (@alt_graph() or (commands.control and commands.alt))
     and @word(key, @shift(), true, @is_locked(key)) is not none
   if commands != no_commands and not is_control_alt {
@@ -202,7 +211,7 @@ pub fn Machine.press(edit self, key: KeyCode) -> List<Effect> {
 pub fn Machine.release(edit self, key: KeyCode) -> Bool {
   commands = @commands()
   taps_menu_key = key.kind == :modifier and @is_tapping and (commands.alt or commands.meta)
-  taps_control_shift = key is :control_left | :control_right | :shift_left | :shift_right
+  taps_control_shift = (@is_control(key) or key is :shift_left | :shift_right)
     and @is_tapping_control_shift
     and @holds_control_shift()
   @down.swap_remove(key) and (taps_menu_key or taps_control_shift)
@@ -214,7 +223,7 @@ pub fn Machine.holds(self, switch: Switch) -> Bool {
   match switch {
     :alt_shift => commands.alt and @shift() and not commands.control
     :control_shift => @holds_control_shift()
-    :meta_space => commands.meta
+    :meta_space => @holds_meta_key()
   }
 }
 
@@ -222,7 +231,7 @@ pub fn Machine.holds(self, switch: Switch) -> Bool {
 pub fn Machine.is_switched_by(self, key: KeyCode, is_press: Bool, switch: Switch) -> Bool {
   is_shift = key is :shift_left | :shift_right
   is_alt = key == :alt_left or (key == :alt_right and not @has_alt_graph())
-  is_control = key is :control_left | :control_right
+  is_control = @is_control(key)
   @holds(switch) and match switch {
     :alt_shift => not is_press and @is_tapping and (is_alt or is_shift)
     :control_shift => not is_press and @is_tapping_control_shift and (is_control or is_shift)

@@ -1,7 +1,9 @@
 // Plays the same session on a model of the local machine and, through a Translator, on a model of
 // the remote one. Each of the rules in NOTES.md is checked after every step.
 
-import keybridge { Event, KeyCode, Locks, Output, Repeats, Switch, Translator, parse_layout }
+import keybridge {
+  Event, KeyCode, LeftMeta, Locks, Output, Repeats, Switch, Translator, parse_layout,
+}
 import random
 import unicode
 import ./machine { Commands, Effect, Machine, no_commands, text_of, typing }
@@ -35,16 +37,23 @@ type Session {
   has_sent_control_shift: Bool = false,
 }
 
-fn Session.new(local: Str, remote: Str, repeats: Repeats) -> Session {
-  translator = Translator(parse_layout(local), parse_layout(remote), repeats)
-  session_with(translator, local, [Machine(remote)], none, repeats)
+fn Session.new(local: Str, remote: Str, repeats: Repeats, left_meta: LeftMeta = :meta) -> Session {
+  translator = Translator(parse_layout(local), parse_layout(remote), repeats, left_meta)
+  session_with(translator, local, [Machine(remote)], none, repeats, left_meta)
 }
 
-fn Session.with_layouts(local: Str, remote: [Text], switch: Switch, repeats: Repeats) -> Session {
+fn Session.with_layouts(
+  local: Str,
+  remote: [Text],
+  switch: Switch,
+  repeats: Repeats,
+  left_meta: LeftMeta = :meta,
+) -> Session {
   layouts = remote.map(text => parse_layout(text))
-  translator = Translator.with_layouts(parse_layout(local), layouts, switch, repeats)
+  translator = Translator.with_layouts(parse_layout(local), layouts, switch, repeats, left_meta)
   machines = remote.map(text => Machine(text))
-  session_with(translator, local, machines, if remote.size > 1 { switch } else { none }, repeats)
+  used: Switch? = if remote.size > 1 { switch } else { none }
+  session_with(translator, local, machines, used, repeats, left_meta)
 }
 
 fn session_with(
@@ -53,10 +62,11 @@ fn session_with(
   take layouts: List<Machine>,
   switch: Switch?,
   repeats: Repeats,
+  left_meta: LeftMeta,
 ) -> Session {
   Session {
     translator,
-    local: Machine(local),
+    local: Machine { ..Machine(local), has_cmd_for_control: left_meta == :control },
     // A machine with any Windows layout runs Windows, where a lock changes at once.
     remote: Machine {
       ..layouts[0],
@@ -481,6 +491,7 @@ const other_keys: List<KeyCode> = [
   :control_right,
   :alt_left,
   :meta_left,
+  :meta_right,
 ]
 
 fn pick<T: Copy>(edit rng: random.Rng, choices: [T]) -> T { choices[rng.below(choices.size)] }
@@ -545,9 +556,10 @@ fn random_step(edit rng: random.Rng, held: [KeyCode]) -> Step {
 test "a random session between random layouts arrives as it was meant" (
   seed: u64,
   repeats: Repeats,
+  left_meta: LeftMeta,
 ) {
   var rng = random.new(seed)
-  var session = Session(random_layout(edit rng), random_layout(edit rng), repeats)
+  var session = Session(random_layout(edit rng), random_layout(edit rng), repeats, left_meta)
   for _ in 0..300 {
     session.play(random_step(edit rng, session.local.down.keys()))
   }
@@ -557,10 +569,11 @@ test "so does a random session with a list of remote layouts" (
   seed: u64,
   switch: Switch,
   repeats: Repeats,
+  left_meta: LeftMeta,
 ) {
   var rng = random.new(seed)
   remote = List.filled_by(pick(edit rng, [1, 2, 2, 3, 4]), _ => random_layout(edit rng))
-  var session = Session.with_layouts(random_layout(edit rng), remote, switch, repeats)
+  var session = Session.with_layouts(random_layout(edit rng), remote, switch, repeats, left_meta)
   for _ in 0..300 {
     session.play(random_step(edit rng, session.local.down.keys()))
   }
@@ -618,6 +631,19 @@ test "and on a machine that has them all" {
   samples = sample_files.map(file => file.1.utf8_lossy())
   local = samples[each(0..samples.size)]
   press_every_key(Session.with_layouts(local, samples, each(Switch.all), :forwarded))
+}
+
+test "so does every shortcut with a left Cmd that stands for Ctrl" {
+  local = sample_files[each(0..sample_files.size)].1.utf8_lossy()
+  remote = sample_files[each(0..sample_files.size)].1.utf8_lossy()
+  var session = Session(local, remote, :forwarded, :control)
+  for modifier in [KeyCode.meta_left, :shift_right] {
+    session.play(:press(modifier))
+    for key in KeyCode.all.filter(key => key.kind is :writing | :keypad) {
+      session.play(:press(key))
+      session.play(:release(key))
+    }
+  }
 }
 
 fn press_every_key(take start: Session) {
