@@ -74,12 +74,13 @@ pub type Translator {
       and @shortcut_planners[at].layout.right_alt == layout.right_alt
   }
 
-  // It keeps to the layouts, the switch and the kind of repeats that it was given.
+  // It keeps to the layouts, the switch and the options that it was given.
   claim every pub method {
     identical(@remote_layouts, old @remote_layouts)
       and identical(@shortcut_planners, old @shortcut_planners)
       and @remote.switch == old @remote.switch
       and @repeats == old @repeats
+      and @left_meta == old @left_meta
   }
 
   claim every pub method except [set_local_layout] {
@@ -99,7 +100,7 @@ pub type Translator {
 
   // So programs at both ends see the same Ctrl, Alt, Meta and Shift. AltGr never passes for one.
   claim every pub method {
-    here = modifiers_among(@held)
+    here = @meant_modifiers()
     there = remote.modifiers_after(@sent())
     if succeeds {
       strokes.commands(@remote_layout(), there) == strokes.commands(@local_layout, here)
@@ -135,7 +136,7 @@ pub fn Translator.new(
   repeats: Repeats = :forwarded,
   left_meta: LeftMeta = :meta,
 ) -> Translator {
-  claim result.is_new(old local, [old remote], repeats)
+  claim result.is_new(old local, [old remote], repeats, left_meta)
   claim identical(result.local_end().names, (old local).for_shortcuts())
   claim identical(result.remote_end(0).names, (old remote).for_shortcuts())
 
@@ -153,7 +154,7 @@ pub fn Translator.with_layouts(
   left_meta: LeftMeta = :meta,
 ) -> Translator fails NoLayouts {
   claim fails == (old remote).is_empty()
-  claim if succeeds { result.is_new(old local, old remote, repeats) }
+  claim if succeeds { result.is_new(old local, old remote, repeats, left_meta) }
   claim if succeeds {
     identical(result.local_end().names, (old local).for_shortcuts())
   }
@@ -222,6 +223,11 @@ pub fn Translator.press(edit self, key: KeyCode) -> Output {
   // What the press means arrives, or is reported.
   claim if (old self).is_restored() {
     @has_sent(old self, key, @strokes_since(old self, result), result.missing)
+  }
+
+  // Under a left Meta that stands for Ctrl, Cmd+L can neither lock the screen nor type an l.
+  claim if (old self).is_restored() and (old self).holds_meta_for_control() {
+    @are_control_shortcuts(@strokes_since(old self, result))
   }
 
   // No press makes a tap, and any other key than a modifier spoils one that was begun.
@@ -507,7 +513,7 @@ fn Translator.shortcut_symbol(self, key: KeyCode) -> Symbol? {
 fn Translator.shortcut_in(self, layout: Int, key: KeyCode) -> Shortcut? {
   proved require 0 <= layout < @remote_layouts.size and key.kind is not :modifier | :lock
   claim if result is some(shortcut) {
-    shortcut.is_for(key) and modifiers_among(shortcut.modifiers).meta == modifiers_among(@held).meta
+    shortcut.is_for(key) and modifiers_among(shortcut.modifiers).meta == @meant_modifiers().meta
   }
 
   claim if @holds_command() { @is_shortcut_in(layout, key, result) }
@@ -725,6 +731,14 @@ fn Translator.send_symbol(edit self, placed: Placed, pressed: KeyCode?, is_last:
 // A key that the remote machine repeated in the middle of a switch would spoil it unseen, so there
 // every key is lifted first.
 fn Translator.switch_to(edit self, layout: Int) {
+  proved require 0 <= layout < @remote_layouts.size
+  claim @only_typed(old self, none) and @accent == old @accent
+  claim @remote.layout == layout and @remote.locks == old @remote.locks
+  claim @remote.strokes() == (old @remote).strokes()
+  claim if layout == old @remote.layout { identical(self, old self) }
+  claim @seen().switches
+    == (old self).seen().switches + distance(old @remote.layout, layout, @remote_layouts.size)
+
   if @repeats == :by_remote and layout != @remote.layout { @remote.release_all() }
   @remote.switch_to(layout)
 }
@@ -853,10 +867,17 @@ pub spec fn Translator.sent(self) -> [Event] { @remote.sent }
 pub spec fn Translator.first_locks(self) -> Locks { locks_before(@sent(), @locks) }
 
 // Whether it has these layouts, with the first one on, and has the focus, and nothing has happened.
-spec fn Translator.is_new(self, local: Layout, remotes: [Layout], repeats: Repeats) -> Bool {
+spec fn Translator.is_new(
+  self,
+  local: Layout,
+  remotes: [Layout],
+  repeats: Repeats,
+  left_meta: LeftMeta,
+) -> Bool {
   identical(@local_layout, local)
     and identical(@remote_layouts, remotes)
     and @repeats == repeats
+    and @left_meta == left_meta
     and @leaves_nothing_to_type()
     and @is_restored()
     and @has_no_stray_key()
@@ -935,6 +956,16 @@ spec fn Translator.has_sent(
   }
 }
 
+// Whether each stroke has Ctrl, types nothing, and has Meta only if the user holds the right one.
+spec fn Translator.are_control_shortcuts(self, sent: [Stroke]) -> Bool {
+  every stroke in sent {
+    @remote_layouts.get(stroke.layout) is some(layout)
+      and strokes.commands(layout, stroke.modifiers).control
+      and typed_symbol(layout, stroke) is none
+      and stroke.modifiers.meta == @held.has(:meta_right)
+  }
+}
+
 spec fn Translator.local_end(self) -> End { End { layout: @local_layout, names: @local_shortcuts } }
 
 spec fn Translator.remote_end(self, layout: Int) -> End {
@@ -997,20 +1028,34 @@ spec fn Translator.is_tap_begun(self) -> Bool {
   remote.is_tap_begun(@sent(), @remote_layout().right_alt)
 }
 
-// The stroke that a press of this local key would be now.
+// The stroke that the user would mean by a press of this local key now.
 spec fn Translator.stroke(self, key: KeyCode) -> Stroke {
-  Stroke { key, modifiers: modifiers_among(@held), locks: @locks }
+  Stroke { key, modifiers: @meant_modifiers(), locks: @locks }
+}
+
+// A left Meta that stands for Ctrl counts as the right Ctrl, which is never part of AltGr.
+spec fn Translator.meant_modifiers(self) -> Modifiers {
+  down = modifiers_among(@held)
+  if not @holds_meta_for_control() { return down }
+  Modifiers { ..down, control_right: true, meta: @held.has(:meta_right) }
+}
+
+spec fn Translator.holds_meta_for_control(self) -> Bool {
+  @left_meta == :control and @held.has(:meta_left)
 }
 
 spec fn Translator.meaning(self, key: KeyCode) -> Meaning {
   if not @has_focus { return :text(Typed { text: [], accent: @accent }) }
 
+  // This goes by the keys themselves, whatever the left Meta stands for.
+  modifiers = modifiers_among(@held)
+
   // The user's own Meta+Space sends nothing.
-  if @remote.switch == :meta_space and key == :space and modifiers_among(@held).meta {
+  if @remote.switch == :meta_space and key == :space and modifiers.meta {
     return :text(strokes.just([]))
   }
 
-  arrival.meaning(@local_layout, @accent, @stroke(key))
+  arrival.meaning(@local_layout, @accent, Stroke { key, modifiers, locks: @locks })
 }
 
 pub spec fn Translator.is_restored(self) -> Bool {
@@ -1034,8 +1079,10 @@ spec fn Translator.is_meant_in(self, layout: Layout, key: KeyCode) -> Bool {
       :alt_graph => holds_alt_graph
       :windows_alt_graph => false
     }
-    :control_left =>
-      @held.has(key) and not (holds_alt_graph and @local_layout.right_alt == :windows_alt_graph)
+    :control_left => @holds_meta_for_control()
+      or (@held.has(key)
+        and not (holds_alt_graph and @local_layout.right_alt == :windows_alt_graph))
+    :meta_left => @held.has(key) and @left_meta == :meta
     else => @held.has(key)
   }
 }

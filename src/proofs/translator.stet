@@ -66,6 +66,7 @@ spec fn Translator.shortcut_stroke(self, layout: Int, chord: Chord) -> Stroke {
     control_left: @is_meant_in(there, :control_left),
     alt_left: @is_meant_in(there, :alt_left),
     alt_right: @is_meant_in(there, :alt_right),
+    meta: @meant_modifiers().meta,
   }
 
   Stroke { key: chord.key, modifiers: with_level(there, down, chord.level), locks: @locks, layout }
