@@ -151,13 +151,14 @@ pub spec data Setup { right_alts: List<RightAlt>, switch: Switch?, report: Repor
 pub spec data Report { at: Int, seen: Seen }
 
 pub spec fn no_report() -> Report {
-  Report { at: 0, seen: Seen { layout: 0, switches: 0, taps: 0 } }
+  Report { at: 0, seen: Seen { layout: 0, switches: 0, crowded_switches: 0, taps: 0 } }
 }
 
 pub spec fn Setup.right_alt(self, layout: Int) -> RightAlt { @right_alts.get(layout) else :alt }
 
-// The layout that's on, how often it has been switched, and how many other taps there have been.
-pub spec data Seen { layout: Int, switches: Int, taps: Int }
+// The layout that's on, how often it has been switched, and how many other taps there have been. A
+// switch is crowded if it comes while any key but a modifier is down.
+pub spec data Seen { layout: Int, switches: Int, crowded_switches: Int, taps: Int }
 
 pub spec fn seen_after(events: [Event], setup: Setup) -> Seen {
   if events.size <= max(setup.report.at, 0) { return setup.report.seen }
@@ -167,7 +168,9 @@ pub spec fn seen_after(events: [Event], setup: Setup) -> Seen {
   right_alt = setup.right_alt(seen.layout)
   if is_switch(before, last, right_alt, setup.switch) {
     layout = if seen.layout + 1 == setup.right_alts.size { 0 } else { seen.layout + 1 }
-    return Seen { layout, switches: seen.switches + 1, taps: seen.taps }
+    is_crowded = any key: KeyCode { key.kind != :modifier and is_left_down(before, key) }
+    crowded_switches = seen.crowded_switches + if is_crowded { 1 } else { 0 }
+    return Seen { layout, switches: seen.switches + 1, crowded_switches, taps: seen.taps }
   }
 
   // To lift the Alt of a switch, straight after its Shift, is no second tap.
@@ -183,10 +186,13 @@ pub spec fn Remote.setup(self) -> Setup {
 
 pub spec fn Remote.seen(self) -> Seen { seen_after(@sent + @unsent, @setup()) }
 pub spec fn Remote.taps(self) -> Int { @seen().taps }
+pub spec fn Remote.crowded_switches(self) -> Int { @seen().crowded_switches }
 
 // Whether there has been no switch since `before`.
 pub spec fn Remote.has_stayed(self, before: Remote) -> Bool {
-  @layout == before.layout and @seen().switches == before.seen().switches
+  @layout == before.layout
+    and @seen().switches == before.seen().switches
+    and @crowded_switches() == before.crowded_switches()
 }
 
 // How many switches it takes to get from one layout to another.
@@ -371,6 +377,7 @@ pub fn Remote.switch_to(edit self, layout: Int) {
   claim if layout == old @layout { identical(self, old self) }
   claim @seen().switches
     == (old self).seen().switches + distance(old @layout, layout, @right_alts.size)
+  claim if (old @holders).is_empty() { @crowded_switches() == (old self).crowded_switches() }
 
   if layout == @layout { return }
   switch = @switch else panic("a machine with several layouts has a switch")
@@ -388,6 +395,7 @@ fn Remote.tap_switch(edit self, switch: Switch) {
   claim @layout == if old @layout + 1 == @right_alts.size { 0 } else { old @layout + 1 }
   claim @follows(old self, none) and @strokes() == (old self).strokes()
   claim @seen().switches == (old self).seen().switches + 1
+  claim if @holders.is_empty() { @crowded_switches() == (old self).crowded_switches() }
 
   @unsent.push(:down(switch.first))
   @unsent.push(:down(switch.second))

@@ -118,6 +118,9 @@ pub type Translator {
     if (old self).leaves_nothing_to_type() { @leaves_nothing_to_type() }
   }
 
+  // Nor is any key down there to repeat in the middle of a switch.
+  claim every pub method { @has_switched_safely(old self) }
+
   // Only `lose_focus` stops presses from being handled.
   claim every pub method except [lose_focus] {
     if old @has_focus { @has_focus }
@@ -1089,6 +1092,10 @@ spec fn Translator.is_meant_in(self, layout: Layout, key: KeyCode) -> Bool {
 
 spec fn Translator.leaves_nothing_to_type(self) -> Bool {
   @repeats == :forwarded or every key, _ in @remote.holders { key.kind is :function | :lock }
+}
+
+spec fn Translator.has_switched_safely(self, before: Translator) -> Bool {
+  @repeats == :forwarded or @remote.crowded_switches() == before.remote.crowded_switches()
 }
 
 pub spec fn Translator.has_no_stray_key(self) -> Bool {

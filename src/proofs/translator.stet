@@ -19,6 +19,7 @@ spec fn Translator.only_typed(self, before: Translator, pressed: KeyCode?) -> Bo
     and @remote.follows(before.remote, pressed)
     and @remote.keeps_presses(before.remote, pressed)
     and (@leaves_nothing_to_type() or not before.leaves_nothing_to_type())
+    and @has_switched_safely(before)
 }
 
 spec fn Translator.holds_command(self) -> Bool {
