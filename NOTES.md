@@ -1,7 +1,7 @@
 # Notes
 
 ## Open questions
-None.
+- If my left Cmd stands for Ctrl, is my tap of Cmd+Shift a tap of Ctrl+Shift that I made, as rule 7 means it? For now it is, since a tap of Cmd alone is a tap of Ctrl. So it's passed on, unless Ctrl+Shift is the switch.
 
 ## Rules that must always hold
 1. What I type arrives as the same characters, apart from rule 8. If no remote layout can produce one, I'm told, and nothing arrives in its place.
@@ -44,6 +44,5 @@ None.
 - My own tap of the switch is spoiled as its first key goes up, so a shortcut with the same modifiers gains nothing. Either Shift, Ctrl or Alt counts, but AltGr doesn't. Alt+Shift is spoiled even with Meta down, in case the remote takes that for its switch.
 - A change of the local layout that changes no remote modifier sends nothing, and a tap that I've begun goes on. One that does change them spoils it.
 - If I say which remote layout is on while keys are still down there, they're lifted as if the old one were on.
-- A left Cmd that stands for Ctrl does so in taps too. My tap of Cmd+Shift is a tap of Ctrl+Shift that I made, so it's passed on unless that's the switch.
-- While I hold both that Cmd and the left Ctrl, the remote left Ctrl stays down until I've let go of both.
+- While I hold both the left Ctrl and a Cmd that stands for it, the remote left Ctrl stays down until I've let go of both.
 - With a local Windows layout, that Cmd is never part of AltGr. It counts while AltGr is down, and Cmd+Alt is a shortcut even on a key where Ctrl+Alt would type.
