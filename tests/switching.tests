@@ -119,6 +119,26 @@ test "otherwise it switches to the nearest layout that can send it" {
     == "control_left -meta_left {alt_shift} {alt_shift} +meta_left quote"
 }
 
+test "beside French, Russian doesn't send Ctrl+A, which Linux would take for Ctrl+Q" {
+  var translator = Translator.with_layouts(us(), [french(), russian()], :meta_space)
+  expect written(translator.type_text("я")) == "{meta_space} z"
+  expect play(edit translator, "+control_left c digit_1") == "+control_left c digit_1"
+  expect play(edit translator, "+a") == "-control_left {meta_space} +control_left +q"
+  expect translator.active_layout() == 0
+}
+
+test "beside US, it doesn't send Ctrl+/ on the key that types its point" {
+  var translator = to_us_and_russian(us(), :meta_space)
+  expect written(translator.type_text("я")) == "{meta_space} z"
+  expect play(edit translator, "+control_left z") == "+control_left z"
+  expect play(edit translator, "+slash") == "-control_left {meta_space} +control_left +slash"
+  expect translator.active_layout() == 0
+
+  var alone = Translator.with_layouts(us(), [russian()], :meta_space)
+  expect written(alone.type_text("я")) == "z"
+  expect play(edit alone, "+control_left +slash") == "+control_left +slash"
+}
+
 test "a shortcut with the switch's own modifiers switches just once" {
   var translator = Translator.with_layouts(german(), [us(), german()], :control_shift)
   expect play(edit translator, "+control_left +shift_right") == "+control_left +shift_right"
