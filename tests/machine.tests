@@ -17,6 +17,8 @@ pub type Effect =
 pub data Machine {
   lines: List<List<Text>>,
   has_latin_letter: Bool = true,
+  // The machine's layouts that have Latin letters, if it has several.
+  latin_layouts: List<Machine> = [],
   down: Set<KeyCode> = Set(),
   locks: Locks = Locks {},
   // Whether a lock that's turned off still counts until its key is up, as on Linux.
@@ -62,14 +64,19 @@ pub fn Machine.new(layout: Str) -> Machine {
 
 // The same keys and locks under another machine's layout.
 pub fn Machine.with_layout(self, other: Machine) -> Machine {
-  Machine { ..self, lines: other.lines, has_latin_letter: other.has_latin_letter }
+  Machine {
+    ..self,
+    lines: other.lines,
+    has_latin_letter: other.has_latin_letter,
+    latin_layouts: other.latin_layouts,
+  }
 }
 
 fn words_by_line(text: Str) -> List<List<Text>> {
   text.lines().map(line => line.words().map(word => copy word))
 }
 
-const us_text: Str = embed "../layouts/us.txt"
+pub const us_text: Str = embed "../layouts/us.txt"
 const us_machine = Machine { lines: words_by_line(us_text) }
 
 pub fn Machine.is_windows(self) -> Bool { @lines.has(["altgr", "windows"]) }
@@ -112,10 +119,20 @@ pub fn Machine.word(self, key: KeyCode, shift: Bool, alt_graph: Bool, is_locked:
   if word == "none" { none } else { word }
 }
 
-// The word that names a shortcut on a key.
+// The word that names a shortcut on a key, if systems agree on it. Without Latin letters, some go
+// by US. Linux goes by what the key types if that's ASCII, and otherwise by one of the Latin
+// layouts.
 pub fn Machine.shortcut_word(self, key: KeyCode, shift: Bool, alt_graph: Bool) -> Text? {
   if @has_latin_letter { return @word(key, shift, alt_graph, false) }
-  us_machine.word(key, shift, alt_graph, false)
+  name = try us_machine.word(key, shift, alt_graph, false)
+  own = text_of(@word(key, shift, alt_graph, false) else "")
+  on_linux = @latin_layouts.map(latin => if own.bytes.any(byte => byte < 128) {
+    copy own
+  } else {
+    text_of(latin.word(key, shift, alt_graph, false) else "")
+  })
+
+  if on_linux.all(other => other == name) { name } else { none }
 }
 
 // The word that a key has now, if Ctrl, Alt and Meta are left out.

@@ -6,7 +6,7 @@ import keybridge {
 }
 import random
 import unicode
-import ./machine { Commands, Effect, Machine, no_commands, text_of, typing }
+import ./machine { Commands, Effect, Machine, no_commands, text_of, typing, us_text }
 
 type Step =
   | press(KeyCode)
@@ -51,7 +51,8 @@ fn Session.with_layouts(
 ) -> Session {
   layouts = remote.map(text => parse_layout(text))
   translator = Translator.with_layouts(parse_layout(local), layouts, switch, repeats, left_meta)
-  machines = remote.map(text => Machine(text))
+  latin_layouts = remote.map(text => Machine(text)).filter(machine => machine.has_latin_letter)
+  machines = remote.map(text => Machine { ..Machine(text), latin_layouts })
   used: Switch? = if remote.size > 1 { switch } else { none }
   session_with(translator, local, machines, used, repeats, left_meta)
 }
@@ -631,6 +632,22 @@ test "and on a machine that has them all" {
   samples = sample_files.map(file => file.1.utf8_lossy())
   local = samples[each(0..samples.size)]
   press_every_key(Session.with_layouts(local, samples, each(Switch.all), :forwarded))
+}
+
+test "so does every shortcut, whichever of two or three sample layouts is on" {
+  samples = sample_files.map(file => file.1.utf8_lossy())
+  remote = samples.filter(_ => each(false, true))
+  if remote.size is not 2 | 3 { return }
+
+  var session = Session.with_layouts(us_text, remote, :meta_space, :forwarded)
+  on = each(0..remote.size)
+  modifier_sets: List<List<KeyCode>> = [[:control_left], [:control_left, :shift_left], [:alt_right]]
+  for held in modifier_sets {
+    for key in KeyCode.all.filter(key => key.kind == :writing) {
+      session.play(:come_back_in(on, held, Locks {}, none))
+      session.play(:press(key))
+    }
+  }
 }
 
 test "so does every shortcut with a left Cmd that stands for Ctrl" {
