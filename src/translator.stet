@@ -7,7 +7,7 @@ import ./arrival {
   text_arrives,
 }
 import ./keys { KeyCode, Locks }
-import ./layout { Layout, Level, RightAlt, Symbol }
+import ./layout { Layout, Level, RightAlt, Symbol, for_shortcuts_among }
 import ./letters
 import ./planner { Chord, Planner }
 import ./remote { Event, Remote, Switch, distance, is_left_down, locks_before, strokes_in }
@@ -164,7 +164,7 @@ pub fn Translator.with_layouts(
 
   claim if succeeds {
     every at, layout in old remote {
-      identical(result.remote_end(at).names, layout.for_shortcuts())
+      identical(result.remote_end(at).names, for_shortcuts_among(layout, old remote))
     }
   }
 
@@ -184,7 +184,7 @@ fn start(
   Translator {
     speller: Speller(remote),
     local_shortcuts: local.for_shortcuts(),
-    shortcut_planners: remote.map(layout => Planner(layout.for_shortcuts())),
+    shortcut_planners: remote.map(layout => Planner(for_shortcuts_among(layout, remote))),
     remote: Remote(remote.map(layout => layout.right_alt), switch),
     local_layout: local,
     remote_layouts: remote,

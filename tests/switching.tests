@@ -139,6 +139,28 @@ test "beside US, it doesn't send Ctrl+/ on the key that types its point" {
   expect play(edit alone, "+control_left +slash") == "+control_left +slash"
 }
 
+test "a US name needs every Latin layout to agree, and is reported if no layout can send it" {
+  var translator = Translator.with_layouts(us(), [russian(), us(), german()], :meta_space)
+  expect play(edit translator, "+control_left x z")
+    == "+control_left x -control_left {meta_space} +control_left z"
+
+  var lacking = Translator.with_layouts(us(), [russian(), parse_layout("KeyA a")], :meta_space)
+  expect play(edit lacking, "+control_left a digit_1 b") == "+control_left a digit_1 ?b"
+}
+
+test "a key that types anything else in ASCII loses its US name, but one that types nothing doesn't" {
+  remote = parse_layout("KeyA text:ф@\nKeyB dead:^\nKeyC dead:´\nBackquote dead:`")
+  var translator = Translator.with_layouts(us(), [remote, us()], :meta_space)
+  expect play(edit translator, "+control_left c d backquote") == "+control_left c d backquote"
+  key = each("a", "b")
+  expect play(edit translator, key) == "-control_left {meta_space} +control_left {key}"
+}
+
+test "with no Latin layout in the list, every US name is used" {
+  var translator = Translator.with_layouts(us(), [russian(), parse_layout("KeyA α")], :meta_space)
+  expect play(edit translator, "+control_left a slash") == "+control_left a slash"
+}
+
 test "a shortcut with the switch's own modifiers switches just once" {
   var translator = Translator.with_layouts(german(), [us(), german()], :control_shift)
   expect play(edit translator, "+control_left +shift_right") == "+control_left +shift_right"
