@@ -71,6 +71,20 @@ test "a right Alt comes back as the left one in a layout with AltGr, and is neve
   expect play(edit translator, "-alt_right") == "-alt_left"
 }
 
+test "beside German, Russian gets the right Alt as the left one, since Linux keeps it for AltGr" {
+  var translator = Translator.with_layouts(us(), [german(), russian()], :meta_space)
+  expect written(translator.type_text("я")) == "{meta_space} z"
+  expect play(edit translator, "+alt_right f f4 -alt_right") == "+alt_left f f4 -alt_left"
+}
+
+test "that's so wherever the layout with AltGr is in the list, and only if there is one" {
+  var translator = Translator.with_layouts(us(), [us(), german()], :meta_space)
+  expect play(edit translator, "+alt_right f -alt_right") == "+alt_left f -alt_left"
+
+  var without = to_us_and_russian(us(), :meta_space)
+  expect play(edit without, "+alt_right f -alt_right") == "+alt_right f -alt_right"
+}
+
 test "a borrowed lock is put back after a switch" {
   var translator = Translator.with_layouts(us(), [french(), russian()], :alt_shift)
   expect written(translator.type_text("ÉЯ")) == "caps_lock digit_2 {alt_shift} z caps_lock"
