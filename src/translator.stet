@@ -108,6 +108,19 @@ pub type Translator {
     }
   }
 
+  // A machine may keep one layout's AltGr in all the others. So unless the user holds AltGr, those
+  // keys mean the same in each of its layouts.
+  claim every pub method {
+    here = @meant_modifiers()
+    there = remote.modifiers_after(@sent())
+    if succeeds and not (here.alt_right and @local_layout.right_alt != :alt) {
+      every layout in @remote_layouts {
+        strokes.commands(layout, there) == strokes.commands(@local_layout, here)
+          and not strokes.chosen_level(layout, there).has_alt_graph
+      }
+    }
+  }
+
   // A remote key is down only for a local key that's down too.
   claim every pub method {
     if (old self).has_no_stray_key() { @has_no_stray_key() }

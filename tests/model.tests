@@ -291,6 +291,11 @@ fn Session.take_event(edit self, event: Event, may_tap: Bool) -> List<Effect> {
       expect not @remote.down.has(key)
         or (@repeats == :forwarded and key.kind is not :modifier | :lock)
 
+      // Linux may keep one layout's AltGr in the others, so there the right Alt is never just Alt.
+      expect key != :alt_right
+        or @layouts[@on].has_alt_graph()
+        or not @layouts.any(layout => layout.has_alt_graph())
+
       // An Alt that the user doesn't hold is only ever pressed to spoil a tap.
       expect key != :alt_left
         or @local.commands().alt
