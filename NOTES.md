@@ -33,11 +33,11 @@
 - A keypad key moves the cursor unless it types, or would without AltGr. One that moves it locally, but wouldn't remotely, is sent as the arrow or other key that moves the same way. If there's none, as for the 5, nothing is sent.
 - A character's shortcut is never sent on Space or the keypad, even if they type that character, since there it would be another shortcut.
 - A Caps Lock or Num Lock key that's still down is lifted before a character is typed, and a Num Lock key before any keypad key is sent.
-- A held AltGr is passed on only to a remote layout with an AltGr that isn't Windows's. Elsewhere it would arrive as Alt or Ctrl+Alt. A right Alt is sent as the left one if the remote right Alt is AltGr.
+- A held AltGr is passed on only to a remote layout with an AltGr that isn't Windows's. Elsewhere it would arrive as Alt or Ctrl+Alt.
 - With a Windows layout, the left Ctrl doesn't count while AltGr is down, since Windows reports it with every AltGr. If Shift is down, Alt is tapped before that Ctrl is lifted, and after it's pressed again because AltGr went up first.
 - A tap of Ctrl+Shift is a modifier's press that leaves Ctrl and Shift down, without Alt or Meta, and then the lifting of either, with no press between. AltGr doesn't count as Alt, and lifting it isn't such a tap.
 - A shortcut isn't sent to a Windows layout if it would need AltGr there, or if it's a Ctrl+Alt that would type a character under the locks that are on. That includes Space and the keypad. Its character is reported, if it has one.
-- With several remote layouts, what the remote can type means all of them together. What's passed on for the right Alt, and whether a keypad key moves the cursor there, go by the one that's on.
+- With several remote layouts, what the remote can type means all of them together. Whether a held AltGr is passed on, and whether a keypad key moves the cursor there, go by the one that's on.
 - Where keys type several characters, losing few comes first. Among the ways that lose fewest, the layout that's on is kept for as long as it can be, and then the nearest one ahead that can go on takes over.
 - A shortcut on Space or the keypad switches too, if it would type in the Windows layout that's on.
 - A remote Space that's still down is lifted before a switch by Meta+Space, and its local key's release then sends nothing.

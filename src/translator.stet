@@ -267,7 +267,16 @@ pub fn Translator.press(edit self, key: KeyCode) -> Output {
       @locks = @locks.after(key)
       @remote.hold(key, key)
     }
-    :function | :writing | :keypad => missing = @press_key(key)
+    :function | :writing | :keypad => {
+      spec ready = self
+      prove @stroke(key) == (old self).stroke(key)
+      prove @meaning(key) == (old self).meaning(key)
+      prove if (old self).is_restored() { @is_ready() }
+      missing = @press_key(key)
+      prove if (old self).is_restored() { @has_sent(ready, key, @remote.strokes(), missing) }
+      prove ready.has_led_to_nearest(key, @remote) == (old self).has_led_to_nearest(key, @remote)
+      prove if (old self).is_restored() { @has_sent(old self, key, @remote.strokes(), missing) }
+    }
   }
 
   // The strokes are right already, and restoring the modifiers and locks adds none.
@@ -863,16 +872,21 @@ fn Translator.mirror(self, layout: Layout, key: KeyCode) -> KeyCode? {
   if key.kind != :modifier or @local_layout.is_phantom(key, @held) { return none }
   if key == :meta_left and @left_meta == :control { return :control_left }
   if key != :alt_right { return key }
-  mirror_right_alt(@local_layout.right_alt, layout.right_alt)
+  mirror_right_alt(@local_layout.right_alt, layout.right_alt, @has_remote_alt_graph())
 }
 
-// Alt must never arrive as AltGr, nor AltGr as Alt, which opens menus. On Windows, AltGr would
-// arrive as Ctrl+Alt and take the left Ctrl up with it, so there it's only ever borrowed.
-table mirror_right_alt(local: RightAlt, remote: RightAlt) -> KeyCode? {
-  :alt | :alt       => :alt_right
-  :alt | _          => :alt_left
-  _    | :alt_graph => :alt_right
-  _    | _          => none
+fn Translator.has_remote_alt_graph(self) -> Bool {
+  @remote_layouts.any(layout => layout.right_alt != :alt)
+}
+
+// Alt must never arrive as AltGr, which Linux may keep from one layout in all the others. Nor must
+// AltGr arrive as Alt, which opens menus. On Windows, AltGr would arrive as Ctrl+Alt and take the
+// left Ctrl up with it, so there it's only ever borrowed.
+table mirror_right_alt(local: RightAlt, remote: RightAlt, any_has_alt_graph: Bool) -> KeyCode? {
+  :alt | :alt       | false => :alt_right
+  :alt | _          | _     => :alt_left
+  _    | :alt_graph | _     => :alt_right
+  _    | _          | _     => none
 }
 
 // The claims above are written in terms of these definitions.
@@ -1088,10 +1102,11 @@ spec fn Translator.is_meant_to_be_down(self, key: KeyCode) -> Bool {
 spec fn Translator.is_meant_in(self, layout: Layout, key: KeyCode) -> Bool {
   holds_right_alt = @held.has(:alt_right) and @local_layout.right_alt == :alt
   holds_alt_graph = @held.has(:alt_right) and @local_layout.right_alt != :alt
+  is_only_alt = layout.right_alt == :alt and not @has_remote_alt_graph()
   match key {
-    :alt_left => @held.has(key) or (holds_right_alt and layout.right_alt != :alt)
+    :alt_left => @held.has(key) or (holds_right_alt and not is_only_alt)
     :alt_right => match layout.right_alt {
-      :alt => holds_right_alt
+      :alt => holds_right_alt and is_only_alt
       :alt_graph => holds_alt_graph
       :windows_alt_graph => false
     }

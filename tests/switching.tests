@@ -63,11 +63,11 @@ test "AltGr is passed on once a layout that has it is on" {
   expect play(edit translator, "-alt_right") == "-alt_right"
 }
 
-test "a right Alt comes back as the left one in a layout with AltGr, and is never tapped" {
+test "a right Alt is the left one before and after a switch to AltGr, and is never tapped" {
   var translator = Translator.with_layouts(us(), [us(), german()], :alt_shift)
-  expect play(edit translator, "+alt_right") == "+alt_right"
+  expect play(edit translator, "+alt_right") == "+alt_left"
   expect written(translator.type_text("ü"))
-    == "control_left -alt_right {alt_shift} bracket_left +alt_left control_left"
+    == "control_left -alt_left {alt_shift} bracket_left +alt_left control_left"
   expect play(edit translator, "-alt_right") == "-alt_left"
 }
 
@@ -186,7 +186,7 @@ test "a shortcut's Alt is the one that its layout needs" {
   var translator =
     Translator.with_layouts(parse_layout("KeyA a\nKeyB ü"), [us(), german()], :alt_shift)
   expect play(edit translator, "+alt_right b -alt_right")
-    == "+alt_right control_left -alt_right {alt_shift} +alt_left bracket_left -alt_left"
+    == "+alt_left control_left -alt_left {alt_shift} +alt_left bracket_left -alt_left"
 }
 
 test "a shortcut that no layout can send is reported, and causes no switch" {
@@ -304,9 +304,14 @@ test "a layout that isn't in the list changes nothing, and doesn't give the focu
 
 test "the modifiers and locks are restored as the layout that's said to be on needs them" {
   var translator = Translator.with_layouts(us(), [us(), german()], :alt_shift)
-  expect play(edit translator, "+alt_right") == "+alt_right"
+  expect play(edit translator, "+alt_right") == "+alt_left"
   expect written(translator.gain_focus_in(1, [:alt_right], Locks {}, Locks { caps: true }))
-    == "control_left -alt_right caps_lock +alt_left control_left"
+    == "control_left -alt_left caps_lock +alt_left control_left"
+
+  var from_german = Translator.with_layouts(german(), [us(), german()], :alt_shift)
+  expect play(edit from_german, "+alt_right") == ""
+  expect written(from_german.gain_focus_in(1, [:alt_right], Locks {})) == "+alt_right"
+  expect written(from_german.gain_focus_in(0, [:alt_right], Locks {})) == "-alt_right"
 }
 
 test "a tap that began in one layout is spoiled even if another is said to be on" {
@@ -317,8 +322,8 @@ test "a tap that began in one layout is spoiled even if another is said to be on
     == "alt_left -alt_right -control_left -shift_left"
 }
 
-test "a right Alt that's down is lifted as what it was, even if it would now be Windows's AltGr" {
+test "a right Alt is the left one beside Windows's AltGr too, and is lifted without a tap" {
   var translator = Translator.with_layouts(us(), [us(), parse_layout("altgr windows")], :alt_shift)
-  expect play(edit translator, "+meta_left +alt_right") == "+meta_left +alt_right"
-  expect written(translator.gain_focus_in(1, [], Locks {})) == "control_left -meta_left -alt_right"
+  expect play(edit translator, "+meta_left +alt_right") == "+meta_left +alt_left"
+  expect written(translator.gain_focus_in(1, [], Locks {})) == "control_left -meta_left -alt_left"
 }
