@@ -60,3 +60,22 @@ test "Enter and Tab are never pressed to finish an accent, since they'd act as t
   var translator = Translator(us(), remote)
   expect play(edit translator, "x y") == "?x ?y"
 }
+
+test "the German sample makes ć and ², as Linux does" {
+  var translator = Translator(german(), german())
+  expect play(edit translator, "equal +c") == "equal +c"
+  expect play(edit translator, "-c") == "-c"
+  expect play(edit translator, "backquote +digit_2") == "+alt_right +digit_2 -alt_right"
+
+  var to_us = Translator(german(), us())
+  expect play(edit to_us, "equal c") == "?ć"
+}
+
+test "a paste gets those pairs too, but doesn't make or use one where it needn't" {
+  var to_french = Translator(us(), french()), to_german = Translator(us(), german())
+  expect written(to_french.type_text("ŵ")) == "bracket_left z"
+  expect written(to_german.type_text("Petrović")) == "+shift_left p -shift_left e t r o v i equal c"
+  expect written(to_german.type_text("^2")) == "backquote space digit_2"
+  expect written(to_german.type_text("²³")) == "+alt_right digit_2 digit_3 -alt_right"
+  expect written(to_french.type_text("²")) == "backquote"
+}
