@@ -2,6 +2,7 @@
 
 ## Open questions
 - If my left Cmd stands for Ctrl, is my tap of Cmd+Shift a tap of Ctrl+Shift that I made, as rule 7 means it? For now it is, since a tap of Cmd alone is a tap of Ctrl. So it's passed on, unless Ctrl+Shift is the switch.
+- Should a paste of ³ still switch from French to German, as it did before French could make it with ^ and 3? The ticket says that a pasted character keeps its presses, but rule 10 allows no switch that isn't needed. For now rule 10 wins, and French types it.
 
 ## Rules that must always hold
 1. What I type arrives as the same characters, apart from rule 8. If no remote layout can produce one, I'm told, and nothing arrives in its place.

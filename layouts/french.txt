@@ -60,7 +60,15 @@ locked Backslash *
 
 accent ^  a â  e ê  i î  o ô  u û
 accent ^  A Â  E Ê  I Î  O Ô  U Û
+accent ^  c ĉ  g ĝ  h ĥ  j ĵ  s ŝ  w ŵ  y ŷ  z ẑ
+accent ^  C Ĉ  G Ĝ  H Ĥ  J Ĵ  S Ŝ  W Ŵ  Y Ŷ  Z Ẑ
+accent ^  à ầ  é ế  è ề
+accent ^  À Ầ  É Ế  È Ề
+accent ^  0 ⁰  1 ¹  2 ²  3 ³  4 ⁴  5 ⁵  6 ⁶  7 ⁷  8 ⁸  9 ⁹
+accent ^  + ⁺  - ⁻  = ⁼  ( ⁽  ) ⁾  . ·
 accent ^  dead:^ ^
 accent ¨  a ä  e ë  i ï  o ö  u ü  y ÿ
 accent ¨  A Ä  E Ë  I Ï  O Ö  U Ü  Y Ÿ
-accent ¨  dead:¨ ¨  space "
+accent ¨  h ḧ  w ẅ  x ẍ  ù ǜ  t ẗ
+accent ¨  H Ḧ  W Ẅ  X Ẍ  Ù Ǜ
+accent ¨  dead:¨ ¨  space "  ' U+0344

@@ -56,10 +56,20 @@ locked NumpadDecimal , none ,
 
 accent ^  a â  e ê  i î  o ô  u û
 accent ^  A Â  E Ê  I Î  O Ô  U Û
+accent ^  c ĉ  g ĝ  h ĥ  j ĵ  s ŝ  w ŵ  y ŷ  z ẑ
+accent ^  C Ĉ  G Ĝ  H Ĥ  J Ĵ  S Ŝ  W Ŵ  Y Ŷ  Z Ẑ
+accent ^  0 ⁰  1 ¹  2 ²  3 ³  4 ⁴  5 ⁵  6 ⁶  7 ⁷  8 ⁸  9 ⁹
+accent ^  + ⁺  - ⁻  = ⁼  ( ⁽  ) ⁾  . ·
 accent ^  dead:^ ^
 accent ´  a á  e é  i í  o ó  u ú  y ý
 accent ´  A Á  E É  I Í  O Ó  U Ú  Y Ý
+accent ´  c ć  g ǵ  k ḱ  l ĺ  m ḿ  n ń  p ṕ  r ŕ  s ś  w ẃ  z ź
+accent ´  C Ć  G Ǵ  K Ḱ  L Ĺ  M Ḿ  N Ń  P Ṕ  R Ŕ  S Ś  W Ẃ  Z Ź
+accent ´  ü ǘ  v ǘ  j text:j́
+accent ´  Ü Ǘ  V Ǘ  J text:J́
 accent ´  dead:´ ´  space '
 accent `  a à  e è  i ì  o ò  u ù
 accent `  A À  E È  I Ì  O Ò  U Ù
+accent `  n ǹ  w ẁ  y ỳ  ü ǜ  v ǜ  m text:m̀
+accent `  N Ǹ  W Ẁ  Y Ỳ  Ü Ǜ  V Ǜ  M text:M̀
 accent `  dead:` `

@@ -79,3 +79,14 @@ test "a paste gets those pairs too, but doesn't make or use one where it needn't
   expect written(to_german.type_text("²³")) == "+alt_right digit_2 digit_3 -alt_right"
   expect written(to_french.type_text("²")) == "backquote"
 }
+
+test "a pair may make a letter and a separate mark, and the letter alone is typed as before" {
+  var translator = Translator(german(), german())
+  expect play(edit translator, "equal j j") == "equal j j"
+  expect written(translator.type_text("jj\u{301}m")) == "j equal j m"
+}
+
+test "a character that an accent makes in the layout that's on needs no switch to its own key" {
+  var translator = Translator.with_layouts(us(), [french(), german()], :meta_space)
+  expect written(translator.type_text("³")) == "bracket_left +shift_left digit_3 -shift_left"
+}

@@ -13,6 +13,7 @@ fn paste(take remote: Layout, text: Str) -> Text {
 test "a letter arrives in its composed form if only that can be typed" {
   expect paste(german(), "Mu\u{308}ller") == "+shift_left m -shift_left bracket_left l l e r"
   expect paste(german(), "Mu\u{308}ller") == paste(german(), "Müller")
+  expect paste(german(), "u\u{308}\u{301}") == "equal v"
   expect paste(russian(), "мои\u{306}") == "v j q"
   expect paste(french(), "E\u{301}e\u{302}")
     == "caps_lock digit_2 bracket_left +shift_left e -shift_left caps_lock"
@@ -32,7 +33,7 @@ test "a composed form may still have a mark" {
 test "any other letter loses what can't be typed, which is reported as it was given" {
   expect paste(german(), "u\u{308}q\u{301}") == "bracket_left q ?\u{301}"
   expect paste(us(), "e\u{301}") == "e ?\u{301}"
-  expect paste(german(), "u\u{308}\u{301}") == "u ?\u{308} ?\u{301}"
+  expect paste(german(), "a\u{308}\u{301}") == "a ?\u{308} ?\u{301}"
   expect paste(german(), "u\u{308}\u{20dd}") == "u ?\u{308} ?\u{20dd}"
   expect paste(german(), "\u{301}\r\n\u{341}") == "enter ?\u{301} ?\u{341}"
 }

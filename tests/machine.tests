@@ -175,6 +175,10 @@ fn Machine.combined(self, accent: Str, next: Str) -> Text? {
 }
 
 pub fn text_of(word: Str) -> Text {
+  if word.strip_prefix("U+")?.parse_digits(16) is some(code) {
+    return "{Char.of(u32(code)) else panic("{word} is no character")}"
+  }
+
   if word == "space" { " " } else { word.trim_prefix("dead:").trim_prefix("text:") }
 }
 

@@ -690,6 +690,24 @@ fn press_every_key(take start: Session) {
   }
 }
 
+test "every accent and the key after it arrive, between each pair of sample layouts" {
+  local = sample_files[each(0..sample_files.size)].1.utf8_lossy()
+  remote = sample_files[each(0..sample_files.size)].1.utf8_lossy()
+  var session = Session(local, remote, :forwarded)
+  var presses = List<List<Step>>(), accents = List<List<Step>>()
+  for key in KeyCode.all.filter(key => key.kind == :writing) {
+    for shift in [Step.release(:shift_left), :press(:shift_left)] {
+      steps: List<Step> = [shift, :press(key), :release(key)]
+      word = session.local.word(key, shift is :press(_), false, false) else continue
+      if word.starts_with("dead:") { accents.push(steps) } else { presses.push(steps) }
+    }
+  }
+
+  for accent in accents {
+    for step in presses.flat_map(press => accent + press) { session.play(step) }
+  }
+}
+
 test "AltGr changes nothing about the keypad of a sample layout" {
   local = sample_files[each(0..sample_files.size)].1.utf8_lossy()
   remote = sample_files[each(0..sample_files.size)].1.utf8_lossy()
