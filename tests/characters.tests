@@ -1,6 +1,6 @@
 // Keys that go by the character that they type.
 
-import keybridge { Locks, Translator, parse_layout }
+import keybridge { Layout, Locks, Translator, parse_layout }
 import /samples { french, german, us }
 import ./script { play, written }
 
@@ -121,4 +121,23 @@ test "a keypad key gets a stand-in under AltGr if it would type there, or do not
   var translator = Translator(german(), parse_layout("altgr\nNumpad4 none none ←\nNumpad6 6"))
   expect play(edit translator, "+alt_right numpad_4 numpad_6 numpad_8")
     == "+alt_right arrow_left arrow_right numpad_8"
+}
+
+const mac_keypad = "Period . :\nComma , ;\nNumpad4 4\nNumpadDecimal ,"
+
+fn decimal_under_num_lock(take local: Layout, take remote: Layout) -> Text {
+  var translator = Translator(local, remote)
+  expect written(translator.gain_focus([], Locks { num: true }, Locks { num: true })) == ""
+  play(edit translator, "+numpad_decimal")
+}
+
+test "a Mac's keypad types the same under Num Lock, at either end" {
+  expect decimal_under_num_lock(us(), parse_layout(mac_keypad)) == "+period"
+  expect decimal_under_num_lock(parse_layout(mac_keypad), us()) == "+comma"
+}
+
+test "unless a line says what it types there, before or after" {
+  locked = "locked NumpadDecimal ."
+  remote = parse_layout(each("{locked}\n{mac_keypad}", "{mac_keypad}\n{locked}"))
+  expect decimal_under_num_lock(us(), remote) == "+numpad_decimal"
 }
