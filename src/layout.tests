@@ -64,3 +64,42 @@ test "Caps Lock exchanges several small letters only with all capitals" {
   expect layout.symbol(:c, :plain, Locks { caps: true }) == :text("CH")
   expect layout.symbol(:l, :plain, Locks { caps: true }) == :text("lj")
 }
+
+type Word = comma | letter | accent | nothing
+
+table symbol_for(word: Word) -> Symbol? {
+  :comma   => :text(",")
+  :letter  => :text("a")
+  :accent  => :accent('^')
+  :nothing => none
+}
+
+data Description { is_locked: Bool, words: [Word; 4] }
+
+test "under Num Lock, a keypad key goes by how it was last described, in any order" (
+  right_alt: RightAlt,
+  descriptions: List<Description>,
+) {
+  for key in KeyCode.all.filter(key => key.kind == :keypad) {
+    var layout = Layout(right_alt), said_of_lock: List<Symbol?>? = none
+    usual = typed(layout, key, Locks { num: true })
+    is_digit = layout.symbol(key, :plain, Locks {}) is none and usual[0] is not none
+    for description in descriptions {
+      symbols = description.words.map(word => symbol_for(word))
+      if description.is_locked {
+        layout.set_locked(key, symbols)
+        said_of_lock = if right_alt == :alt {
+          [symbols[0], symbols[1], none, none]
+        } else {
+          symbols
+        }
+      } else {
+        layout.set_key(key, symbols)
+      }
+
+      unlocked = typed(layout, key, Locks {})
+      expect typed(layout, key, Locks { num: true })
+        == (said_of_lock else if is_digit and unlocked[0] is none { usual } else { unlocked })
+    }
+  }
+}

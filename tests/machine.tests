@@ -49,8 +49,11 @@ pub fn Machine.new(layout: Str) -> Machine {
     shared_keys.add(name + " {word}".repeat(if is_windows { 2 } else { 4 }) + "\n")
   }
 
+  // A keypad key that types with no lock doesn't get its usual digit under Num Lock.
+  own_lines = words_by_line(layout)
   for char in "0123456789.".chars {
     name = if char == '.' { "NumpadDecimal" } else { "Numpad{char}" }
+    if own_lines.any(line => line.size > 1 and line[0] == name and line[1] != "none") { continue }
     shared_keys.add("locked {name} {char} none {if is_windows { "none" } else { "{char}" }}\n")
   }
 
