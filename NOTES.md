@@ -30,6 +30,7 @@
 - A layout has a Latin letter, and so names its own shortcuts, if some key types one of a to z or A to Z with no modifier or lock. A shortcut on a key that has no name sends nothing, and nothing is reported.
 - In judging which US names a remote layout may use, an accent key counts as typing its character, as it does in any shortcut. A key for several characters types something in ASCII if any of them is.
 - Without a `locked` line, Caps Lock exchanges a key's several small letters with what Shift gives only if that's all capitals.
+- A keypad key that's an accent key with no modifier or lock stays one under Num Lock, as one that types a character does.
 - A writing key that types nothing in the local layout sends nothing.
 - A keypad key moves the cursor unless it types, or would without AltGr. One that moves it locally, but wouldn't remotely, is sent as the arrow or other key that moves the same way. If there's none, as for the 5, nothing is sent.
 - A character's shortcut is never sent on Space or the keypad, even if they type that character, since there it would be another shortcut.

@@ -36,10 +36,13 @@ pub type Layout {
   pub readonly right_alt: RightAlt,
   unlocked: Map<KeyCode, Symbols> = Map(),
   locked: Map<KeyCode, Symbols> = Map(),
+  // The keypad's usual digits and point, for Num Lock to fall back on.
+  digits: Map<KeyCode, Symbols> = Map(),
   combinations: Map<(Char, Symbol), Symbol> = Map(),
 }
   claim every key, _ in @unlocked { key.kind is not :modifier | :lock }
   claim every key, _ in @locked { key.kind is not :modifier | :lock }
+  claim every key, _ in @digits { key.kind == :keypad }
 
 // Symbols were given to a key that means the same in every layout, such as Enter or Shift.
 pub data NotATypingKey { key: KeyCode }
@@ -50,6 +53,9 @@ NotATypingKey is Shown {
 
 // A layout that has only what keyboards share: Space, Enter, Tab and the keypad.
 pub fn Layout.new(right_alt: RightAlt = :alt) -> Layout {
+  // Only `set_locked` can overrule what `set_key` says of a keypad key.
+  claim result.locked.is_empty()
+
   var layout = Layout { right_alt }
   layout.unlocked[:enter] = [:text("\n")]
   layout.unlocked[:tab] = [:text("\t")]
@@ -61,7 +67,7 @@ pub fn Layout.new(right_alt: RightAlt = :alt) -> Layout {
       layout.unlocked[key] =
         List.filled(if ignores_alt_graph { 4 } else { 2 }, some(Symbol.text(text)))
     } else if num_lock_text(key) is some(text) {
-      layout.locked[key] = [:text(text), none, if ignores_alt_graph { :text(text) } else { none }]
+      layout.digits[key] = [:text(text), none, if ignores_alt_graph { :text(text) } else { none }]
     }
   }
 
@@ -95,11 +101,16 @@ table num_lock_text(key: KeyCode) -> Str? {
 }
 
 // Says what a key types. Unless `set_locked` says otherwise, Caps Lock exchanges a small letter
-// with the capital that Shift gives, except on the keypad, and changes nothing else.
+// with the capital that Shift gives, except on the keypad, and changes nothing else. Nor does Num
+// Lock change a keypad key that types something with no modifier.
 pub fn Layout.set_key(edit self, key: KeyCode, take symbols: Symbols) fails NotATypingKey {
   claim fails == (key.kind is not :writing | :keypad)
   claim if succeeds { @types_under(key, Locks {}, old symbols) }
-  claim @differs_only_on(old self, key)
+  claim if key.kind == :keypad and symbol_at(old symbols, :plain) is not none {
+    @locked.has(key) or @types_under(key, Locks { num: true }, old symbols)
+  }
+
+  claim @differs_only_on(old self, key) and identical(@locked, old @locked)
 
   if key.kind is not :writing | :keypad { fail NotATypingKey { key } }
   @unlocked[key] = symbols
@@ -140,10 +151,18 @@ pub fn Layout.symbol(self, key: KeyCode, level: Level, locks: Locks) -> Symbol? 
   if level.has_alt_graph and @right_alt == :alt { return none }
   is_locked = if key.kind == :keypad { locks.num } else { locks.caps }
   if is_locked and @locked.get(key) is some(symbols) { return symbol_at(symbols, level) }
+  if is_locked and @digits.get(key) is some(symbols) and not @types_alone(key) {
+    return symbol_at(symbols, level)
+  }
 
   symbols = try @unlocked.get(key)
   is_exchanged = is_locked and key.kind != :keypad and is_case_pair(symbols, level.has_alt_graph)
   symbol_at(symbols, level_of(level.has_shift != is_exchanged, level.has_alt_graph))
+}
+
+// Whether a key types something with no modifier or lock.
+fn Layout.types_alone(self, key: KeyCode) -> Bool {
+  @unlocked.get(key) is some(symbols) and symbol_at(symbols, :plain) is not none
 }
 
 // Whether this is a keypad key that isn't typing. AltGr may silence a digit, as it does on Windows,
