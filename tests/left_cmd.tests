@@ -83,11 +83,34 @@ test "Cmd with a Ctrl key is just Ctrl, until both are up" {
     == "+control_right +control_left y -control_left -control_right"
 }
 
-test "the user's tap of Cmd+Shift is one of Ctrl+Shift, which is spoiled if that's the switch" {
-  var passing = to_us_and_german(:alt_shift), spoiling = to_us_and_german(:control_shift)
-  tap = "+meta_left shift_left -meta_left"
-  expect play(edit passing, tap) == "+control_left shift_left -control_left"
-  expect play(edit spoiling, tap) == "+control_left +shift_left alt_left -shift_left -control_left"
+test "Cmd+Shift is no tap of Ctrl+Shift, with any switch or none" {
+  var translator = if each(false, true) {
+    to_us_and_german(each(Switch.all))
+  } else {
+    from_mac(us(), german())
+  }
+
+  expect play(edit translator, "+meta_left shift_left -meta_left")
+    == "+control_left +shift_left alt_left -shift_left -control_left"
+  expect play(edit translator, "+shift_left meta_left -shift_left")
+    == "+shift_left +control_left alt_left -control_left -shift_left"
+}
+
+test "the user's own tap of Ctrl+Shift arrives, unless Cmd was down at some point in it" {
+  var translator = from_mac(us(), german())
+  own = "+control_left shift_left -control_left"
+  expect play(edit translator, own) == own
+  expect play(edit translator, "+control_left +shift_left") == "+control_left +shift_left"
+  expect play(edit translator, "meta_left") == ""
+  expect play(edit translator, "-shift_left") == "alt_left -shift_left"
+  expect play(edit translator, "-control_left {own}") == "-control_left {own}"
+  expect play(edit translator, "+control_left meta_left shift_left -control_left") == own
+}
+
+test "a shortcut with Cmd+Shift gains nothing" {
+  var translator = from_mac(us(), german())
+  expect play(edit translator, "+meta_left +shift_left z -shift_left -meta_left")
+    == "+control_left +shift_left y -shift_left -control_left"
 }
 
 test "Cmd+Alt isn't sent where Ctrl+Alt would type" {
