@@ -314,6 +314,11 @@ pub fn Translator.release(edit self, key: KeyCode) -> Output {
     @taps() == (old self).taps() and not @is_tap_begun()
   }
 
+  // It finishes none under a left Meta that stands for Ctrl.
+  claim if (old self).is_restored() and (old self).holds_meta_for_control() {
+    @taps() == (old self).taps()
+  }
+
   // If Windows's AltGr goes up before its Ctrl, that Ctrl is pressed, which mustn't begin a tap.
   may_tap = @remote.is_tapping
   @held.swap_remove(key)

@@ -29,7 +29,7 @@ pub data Machine {
   accent: Text? = none,
   // Whether the last key to go down was a modifier, and Alt or Meta was down then, without Ctrl.
   is_tapping: Bool = false,
-  // The same for Ctrl and Shift, without Alt or Meta.
+  // The same for Ctrl and Shift, without Alt, Meta or a Cmd that stands for Ctrl.
   is_tapping_control_shift: Bool = false,
 }
 
@@ -90,11 +90,15 @@ pub fn Machine.alt_graph(self) -> Bool { @has_alt_graph() and @down.has(:alt_rig
 pub fn Machine.commands(self) -> Commands {
   Commands {
     control: @down.has(:control_right)
-      or (@down.has(:meta_left) and @has_cmd_for_control)
+      or @holds_cmd_for_control()
       or (@down.has(:control_left) and not (@is_windows() and @alt_graph())),
     alt: @down.has(:alt_left) or (@down.has(:alt_right) and not @has_alt_graph()),
     meta: (@down.has(:meta_left) and not @has_cmd_for_control) or @down.has(:meta_right),
   }
+}
+
+pub fn Machine.holds_cmd_for_control(self) -> Bool {
+  @down.has(:meta_left) and @has_cmd_for_control
 }
 
 fn Machine.holds_meta_key(self) -> Bool { @down.has(:meta_left) or @down.has(:meta_right) }
@@ -204,7 +208,8 @@ pub fn Machine.press(edit self, key: KeyCode) -> List<Effect> {
   commands = @commands()
   if is_new or key.kind is not :modifier | :lock {
     @is_tapping = key.kind == :modifier and (commands.alt or commands.meta) and not commands.control
-    @is_tapping_control_shift = key.kind == :modifier and @holds_control_shift()
+    @is_tapping_control_shift =
+      key.kind == :modifier and @holds_control_shift() and not @holds_cmd_for_control()
   }
 
   if key.kind is :modifier | :lock { return [] }

@@ -35,6 +35,8 @@ type Session {
   // Whether the last press that was sent began a tap of Ctrl+Shift. The remote machine may have
   // ended it since by repeating a key, but the translator can't be sure of that.
   has_sent_control_shift: Bool = false,
+  // Whether a Cmd that stands for Ctrl has been down since that press.
+  has_held_cmd: Bool = false,
 }
 
 fn Session.new(local: Str, remote: Str, repeats: Repeats, left_meta: LeftMeta = :meta) -> Session {
@@ -100,13 +102,17 @@ fn Session.play(edit self, step: Step) {
     }
     :release(key) => {
       may_be_switch = @switch is some(switch) and switch != :meta_space and @local.holds(switch)
-      is_tap = @local.release(key)
+      may_be_cmd_tap = @has_held_cmd and @has_sent_control_shift
+      is_tap = @local.release(key) and not may_be_cmd_tap
       before = @remote.down.filter(held => held.kind != :modifier and @chosen.get(key) != held)
       output = @translator.release(key)
       @expect_arrival([], output, may_tap: is_tap)
 
       // No other tap is spoiled. Windows's AltGr may leave a Ctrl to be pressed.
-      expect may_be_switch or key == :alt_right or output.events.all(event => event is :up(_))
+      expect may_be_switch
+        or may_be_cmd_tap
+        or key == :alt_right
+        or output.events.all(event => event is :up(_))
       expect @remote.down.filter(held => held.kind != :modifier) == before
     }
     :paste(text) => {
@@ -146,6 +152,7 @@ fn Session.play(edit self, step: Step) {
       expect @translator.gain_focus_in(layout, held, locks, remote_locks) fails _
   }
 
+  if @local.holds_cmd_for_control() { @has_held_cmd = true }
   expect @translator.active_layout() == @on
   expect @remote.commands() == @local.commands() and @remote.shift() == @local.shift()
   expect @remote.alt_graph()
@@ -302,6 +309,7 @@ fn Session.take_event(edit self, event: Event, may_tap: Bool) -> List<Effect> {
         or (@has_sent_control_shift and @remote.holds_control_shift())
       effects = @remote.press(key)
       @has_sent_control_shift = @remote.is_tapping_control_shift
+      @has_held_cmd = false
       effects
     }
     :up(key) => {
@@ -582,6 +590,26 @@ test "so does a random session with a list of remote layouts" (
   var session = Session.with_layouts(random_layout(edit rng), remote, switch, repeats, left_meta)
   for _ in 0..300 {
     session.play(random_step(edit rng, session.local.down.keys()))
+  }
+}
+
+// Taps are rare in those sessions, so this one has little but their keys.
+test "so does a random session of Ctrl, Shift and a Cmd that stands for Ctrl" (
+  seed: u64,
+  switch: Switch,
+  repeats: Repeats,
+) {
+  var rng = random.new(seed)
+  remote = List.filled_by(1 + rng.below(2), _ => random_layout(edit rng))
+  var session = Session.with_layouts(random_layout(edit rng), remote, switch, repeats, :control)
+  keys = [KeyCode.meta_left, :control_left, :control_right, :shift_left, :shift_right, :alt_right]
+  for _ in 0..300 {
+    key = pick(edit rng, keys)
+    session.play(match rng.below(20) {
+      0 => random_step(edit rng, session.local.down.keys())
+      1..=7 => :press(key)
+      else => :release(key)
+    })
   }
 }
 
