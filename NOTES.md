@@ -1,7 +1,6 @@
 # Notes
 
 ## Open questions
-- If my left Cmd stands for Ctrl, is my tap of Cmd+Shift a tap of Ctrl+Shift that I made, as rule 7 means it? For now it is, since a tap of Cmd alone is a tap of Ctrl. So it's passed on, unless Ctrl+Shift is the switch.
 - Should a paste of ³ still switch from French to German, as it did before French could make it with ^ and 3? The ticket says that a pasted character keeps its presses, but rule 10 allows no switch that isn't needed. For now rule 10 wins, and French types it.
 
 ## Rules that must always hold
@@ -11,7 +10,7 @@
 4. Letting go of a key lifts the remote key that its press chose, if that's still down, and no other, whatever changed in between.
 5. When I leave the window, no key stays down on the remote machine.
 6. When I come back, the remote locks and modifiers match mine, whatever I pressed or toggled while I was away.
-7. The remote machine never sees a tap of Alt, Meta, Alt+Shift or Ctrl+Shift that I didn't make, except to switch its layout.
+7. The remote machine never sees a tap of Alt, Meta, Alt+Shift or Ctrl+Shift that I didn't make with those keys, except to switch its layout.
 8. A pasted letter that the remote can type in its composed form arrives with its accent, however it was written.
 9. What any remote layout can type arrives as the same characters, whichever was on.
 10. The remote switches only when my text or shortcut needs it, and the translator always knows which layout is on.
@@ -48,4 +47,5 @@
 - A change of the local layout that changes no remote modifier sends nothing, and a tap that I've begun goes on. One that does change them spoils it.
 - If I say which remote layout is on while keys are still down there, they're lifted as if the old one were on.
 - While I hold both the left Ctrl and a Cmd that stands for it, the remote left Ctrl stays down until I've let go of both.
+- That Cmd is part of a tap of Ctrl+Shift if it has been down since the last modifier was pressed on the remote machine. So with the left Ctrl held, a tap of Cmd and then one of Shift is my own tap, and a modifier's repeat changes nothing.
 - With a local Windows layout, that Cmd is never part of AltGr. It counts while AltGr is down, and Cmd+Alt is a shortcut even on a key where Ctrl+Alt would type.

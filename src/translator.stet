@@ -66,6 +66,9 @@ pub type Translator {
   // ever left waiting there.
   accent: Char? = none,
   has_focus: Bool = true,
+  // Whether a left Meta that stands for Ctrl has been let go since a press changed the remote
+  // modifiers. The left Ctrl may be keeping the tap going that it was part of.
+  was_meta_in_tap: Bool = false,
 }
   claim identical(@speller.layouts, @remote_layouts)
   claim @remote.right_alts.size == @remote_layouts.size == @shortcut_planners.size
@@ -133,6 +136,13 @@ pub type Translator {
 
   // Nor is any key down there to repeat in the middle of a switch.
   claim every pub method { @has_switched_safely(old self) }
+
+  // While nothing is sent, it remembers that a left Meta which stands for Ctrl was part of a tap.
+  claim every pub method {
+    if (old self).is_restored() and (old self).is_meta_in_tap() and @sent() == (old self).sent() {
+      @is_meta_in_tap() or not @is_tap_begun()
+    }
+  }
 
   // Only `lose_focus` stops presses from being handled.
   claim every pub method except [lose_focus] {
@@ -261,8 +271,14 @@ pub fn Translator.press(edit self, key: KeyCode) -> Output {
   is_repeat = not @held.add(key)
   var missing = List<Char>()
   match key.kind {
-    // Windows's AltGr lifts the Ctrl that came with it, which mustn't be a tap.
-    :modifier => @remote.set_modifiers(@mirrored_modifiers())
+    :modifier => {
+      wanted = @mirrored_modifiers()
+      if wanted != @remote.modifiers { @was_meta_in_tap = false }
+
+      // Windows's AltGr lifts the Ctrl that came with it, which mustn't be a tap.
+      @remote.set_modifiers(wanted)
+      prove if @remote.unsent.size == 0 { wanted == old @remote.modifiers }
+    }
     :lock => if not is_repeat {
       @locks = @locks.after(key)
       @remote.hold(key, key)
@@ -286,6 +302,7 @@ pub fn Translator.press(edit self, key: KeyCode) -> Output {
   }
 
   prove if (old self).is_restored() { @has_sent(old self, key, @remote.strokes(), missing) }
+  prove if (old self).is_meta_in_tap() and @remote.unsent.size == 0 { @is_meta_in_tap() }
   @finish(missing, may_tap)
 }
 
@@ -314,17 +331,32 @@ pub fn Translator.release(edit self, key: KeyCode) -> Output {
     @taps() == (old self).taps() and not @is_tap_begun()
   }
 
-  // It finishes none under a left Meta that stands for Ctrl.
-  claim if (old self).is_restored() and (old self).holds_meta_for_control() {
-    @taps() == (old self).taps()
+  // It finishes none that a left Meta which stands for Ctrl has been part of.
+  claim if (old self).is_restored() and (old self).is_meta_in_tap() {
+    @taps() == (old self).taps() and @is_meta_in_tap()
   }
 
   // If Windows's AltGr goes up before its Ctrl, that Ctrl is pressed, which mustn't begin a tap.
   may_tap = @remote.is_tapping
+  if key == :meta_left and @holds_meta_for_control() { @was_meta_in_tap = true }
   @held.swap_remove(key)
   @remote.release(key)
-  @remote.pass_modifiers(@mirrored_modifiers())
+
+  // A Mac keeps the 4 of Cmd+Shift+4, so what looks like a tap with that Cmd may be none.
+  if @is_meta_in_tap() {
+    @remote.set_modifiers(@mirrored_modifiers())
+  } else {
+    @remote.pass_modifiers(@mirrored_modifiers())
+  }
+
   @finish([], may_tap)
+}
+
+// Whether a left Meta that stands for Ctrl has been down during the tap that's begun, if one is.
+fn Translator.is_meta_in_tap(self) -> Bool { @holds_meta_for_control() or @was_meta_in_tap }
+
+fn Translator.holds_meta_for_control(self) -> Bool {
+  @left_meta == :control and @held.has(:meta_left)
 }
 
 // Types text that didn't come from keys, such as a paste or an input method's result. A line break
@@ -1073,10 +1105,6 @@ spec fn Translator.meant_modifiers(self) -> Modifiers {
   down = modifiers_among(@held)
   if not @holds_meta_for_control() { return down }
   Modifiers { ..down, control_right: true, meta: @held.has(:meta_right) }
-}
-
-spec fn Translator.holds_meta_for_control(self) -> Bool {
-  @left_meta == :control and @held.has(:meta_left)
 }
 
 spec fn Translator.meaning(self, key: KeyCode) -> Meaning {
