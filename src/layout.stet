@@ -245,6 +245,8 @@ pub fn Layout.for_shortcuts(self) -> Layout {
   var qwerty = Layout(@right_alt)
   for key in KeyCode.all {
     if key.qwerty.char_list() is [plain, shifted] {
+      // So this gives no symbols to a modifier or a lock.
+      prove key.kind == :writing
       qwerty.unlocked[key] = [:text("{plain}"), :text("{shifted}")]
     }
   }

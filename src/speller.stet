@@ -138,6 +138,7 @@ fn Speller.plan(self, chars: [Char], needed: Set<Int>) -> Plan {
   }
 
   for at in reverse 0..chars.size {
+    // The plan is right for the end of the text, which grows by a character each time.
     invariant @is_planned_from(chars, plan, at)
 
     penalty = if needed.has(at) { chars.size } else { 1 }
