@@ -66,8 +66,8 @@ pub type Translator {
   // ever left waiting there.
   accent: Char? = none,
   has_focus: Bool = true,
-  // Whether a left Meta that stands for Ctrl has been let go since a press changed the remote
-  // modifiers. The left Ctrl may be keeping the tap going that it was part of.
+  // Whether a release has found a left Meta that stands for Ctrl down, since a press last changed
+  // the remote modifiers. The left Ctrl can keep a tap going after that Meta is up.
   was_meta_in_tap: Bool = false,
 }
   claim identical(@speller.layouts, @remote_layouts)
@@ -338,25 +338,18 @@ pub fn Translator.release(edit self, key: KeyCode) -> Output {
 
   // If Windows's AltGr goes up before its Ctrl, that Ctrl is pressed, which mustn't begin a tap.
   may_tap = @remote.is_tapping
-  if key == :meta_left and @holds_meta_for_control() { @was_meta_in_tap = true }
+  if @left_meta == :control and @held.has(:meta_left) { @was_meta_in_tap = true }
   @held.swap_remove(key)
   @remote.release(key)
 
   // A Mac keeps the 4 of Cmd+Shift+4, so what looks like a tap with that Cmd may be none.
-  if @is_meta_in_tap() {
+  if @was_meta_in_tap {
     @remote.set_modifiers(@mirrored_modifiers())
   } else {
     @remote.pass_modifiers(@mirrored_modifiers())
   }
 
   @finish([], may_tap)
-}
-
-// Whether a left Meta that stands for Ctrl has been down during the tap that's begun, if one is.
-fn Translator.is_meta_in_tap(self) -> Bool { @holds_meta_for_control() or @was_meta_in_tap }
-
-fn Translator.holds_meta_for_control(self) -> Bool {
-  @left_meta == :control and @held.has(:meta_left)
 }
 
 // Types text that didn't come from keys, such as a paste or an input method's result. A line break
@@ -909,11 +902,8 @@ fn Translator.mirror(self, layout: Layout, key: KeyCode) -> KeyCode? {
   if key.kind != :modifier or @local_layout.is_phantom(key, @held) { return none }
   if key == :meta_left and @left_meta == :control { return :control_left }
   if key != :alt_right { return key }
-  mirror_right_alt(@local_layout.right_alt, layout.right_alt, @has_remote_alt_graph())
-}
-
-fn Translator.has_remote_alt_graph(self) -> Bool {
-  @remote_layouts.any(layout => layout.right_alt != :alt)
+  any_has_alt_graph = @remote_layouts.any(other => other.right_alt != :alt)
+  mirror_right_alt(@local_layout.right_alt, layout.right_alt, any_has_alt_graph)
 }
 
 // Alt must never arrive as AltGr, which Linux may keep from one layout in all the others. Nor must
@@ -1107,6 +1097,13 @@ spec fn Translator.meant_modifiers(self) -> Modifiers {
   Modifiers { ..down, control_right: true, meta: @held.has(:meta_right) }
 }
 
+spec fn Translator.holds_meta_for_control(self) -> Bool {
+  @left_meta == :control and @held.has(:meta_left)
+}
+
+// Whether such a left Meta has been down during the tap that's begun, if one is.
+spec fn Translator.is_meta_in_tap(self) -> Bool { @holds_meta_for_control() or @was_meta_in_tap }
+
 spec fn Translator.meaning(self, key: KeyCode) -> Meaning {
   if not @has_focus { return :text(Typed { text: [], accent: @accent }) }
 
@@ -1135,7 +1132,8 @@ spec fn Translator.is_meant_to_be_down(self, key: KeyCode) -> Bool {
 spec fn Translator.is_meant_in(self, layout: Layout, key: KeyCode) -> Bool {
   holds_right_alt = @held.has(:alt_right) and @local_layout.right_alt == :alt
   holds_alt_graph = @held.has(:alt_right) and @local_layout.right_alt != :alt
-  is_only_alt = layout.right_alt == :alt and not @has_remote_alt_graph()
+  is_only_alt = layout.right_alt == :alt
+    and every other in @remote_layouts { other.right_alt == :alt }
   match key {
     :alt_left => @held.has(key) or (holds_right_alt and not is_only_alt)
     :alt_right => match layout.right_alt {
