@@ -43,6 +43,7 @@ pub type Layout {
   claim every key, _ in @unlocked { key.kind is not :modifier | :lock }
   claim every key, _ in @locked { key.kind is not :modifier | :lock }
   claim every key, _ in @digits { key.kind == :keypad }
+  claim every pub method except [set_locked] { identical(@locked, old @locked) }
 
 // Symbols were given to a key that means the same in every layout, such as Enter or Shift.
 pub data NotATypingKey { key: KeyCode }
@@ -110,7 +111,7 @@ pub fn Layout.set_key(edit self, key: KeyCode, take symbols: Symbols) fails NotA
     @locked.has(key) or @types_under(key, Locks { num: true }, old symbols)
   }
 
-  claim @differs_only_on(old self, key) and identical(@locked, old @locked)
+  claim @differs_only_on(old self, key)
 
   if key.kind is not :writing | :keypad { fail NotATypingKey { key } }
   @unlocked[key] = symbols
@@ -125,6 +126,7 @@ pub fn Layout.set_locked(edit self, key: KeyCode, take symbols: Symbols) fails N
   }
 
   claim @differs_only_on(old self, key)
+  claim every other, _ in @locked { other == key or (old @locked).has(other) }
   claim every level: Level {
     @symbol(key, level, Locks {}) == (old self).symbol(key, level, Locks {})
   }
