@@ -1,27 +1,19 @@
 # Notes
 
-## Open questions
-- Should a paste of ³ still switch from French to German, as it did before French could make it with ^ and 3? The ticket says that a pasted character keeps its presses, but rule 10 allows no switch that isn't needed. For now rule 10 wins, and French types it.
-
 ## Rules that must always hold
-1. What I type arrives as the same characters, apart from rule 8. If no remote layout can produce one, I'm told, and nothing arrives in its place.
-2. My shortcut arrives as the same shortcut, apart from rule 12, or not at all. It never turns into text, and my text never turns into a shortcut.
-3. Once a key has been handled, the remote machine holds the modifiers that I hold, or what stands for them, and its locks are as mine are, whatever was borrowed on the way.
-4. Letting go of a key lifts the remote key that its press chose, if that's still down, and no other, whatever changed in between.
+1. What I type or paste arrives as the same characters if any remote layout can produce them, whichever was on. A pasted letter that the remote can type in its composed form arrives with its accent, however it was written. If no remote layout can produce a character, I'm told, and nothing arrives in its place.
+2. My shortcut arrives as the same shortcut, or not at all. If I ask for my left Cmd to stand for Ctrl, a shortcut with it is the Ctrl shortcut. A shortcut never turns into text, and my text never turns into a shortcut.
+3. The remote machine holds the modifiers that I hold, or what stands for them, and its locks are as mine are. That's so after every key, whatever was borrowed on the way, after a change of layout at either end, and when I come back to the window, whatever I pressed or toggled while I was away.
+4. Letting go of a key lifts the remote key that its press chose, if that's still down, and no other. Nothing that changes in between leaves a key stuck, not even the layout at either end.
 5. When I leave the window, no key stays down on the remote machine.
-6. When I come back, the remote locks and modifiers match mine, whatever I pressed or toggled while I was away.
-7. The remote machine never sees a tap of Alt, Meta, Alt+Shift or Ctrl+Shift that I didn't make with those keys, except to switch its layout.
-8. A pasted letter that the remote can type in its composed form arrives with its accent, however it was written.
-9. What any remote layout can type arrives as the same characters, whichever was on.
-10. The remote switches only when my text or shortcut needs it, and the translator always knows which layout is on.
-11. No change of layout, at either end, leaves a key stuck or a modifier or lock wrong.
-12. If I ask for my left Cmd to stand for Ctrl, a shortcut with it arrives as the Ctrl shortcut, or not at all.
-13. Where the remote repeats keys by itself, no other key is down there during a switch.
+6. The remote machine never sees a tap of Alt, Meta, Alt+Shift or Ctrl+Shift that I didn't make with those keys, except to switch its layout.
+7. The remote switches only when my text or shortcut needs it, and the translator always knows which layout is on.
+8. Where the remote repeats keys by itself, no other key is down there during a switch.
 
 ## Other rules
 - An accent that doesn't combine with the next key is typed alone, and then that key is handled as usual. That includes Enter, an arrow, another accent and `type_text`.
 - Backspace or Escape after an accent only takes the accent back. A shortcut, my own Meta+Space, or a change of focus or of the local layout drops it. Modifiers, locks and keys that type nothing leave it waiting.
-- If a remote key types several characters, text is split so that as few characters as possible are missing. A character that only comes as part of such a key is missing when it's typed alone. Rule 8 comes first, so such a key never takes part of that letter and leaves the rest, even if more is then missing beside it.
+- If a remote key types several characters, text is split so that as few characters as possible are missing. A character that only comes as part of such a key is missing when it's typed alone. Rule 1 comes first, so such a key never takes part of a pasted letter whose composed form can be typed and leaves the rest, even if more is then missing beside it.
 - A combining mark is any character of Unicode's category M. Whether a letter can be typed, in either form, is judged without its neighbors.
 - An accent that was waiting is no part of a pasted letter. A paste counts as one that can be typed whole if that's so with the accent or without it.
 - A shortcut goes by its character even if it gains or loses a Shift on the way. A German Ctrl+Shift+7 arrives on a US keyboard as Ctrl+/, and a US Ctrl+1 on a French one with Shift.
@@ -39,6 +31,7 @@
 - A tap of Ctrl+Shift is a modifier's press that leaves Ctrl and Shift down, without Alt or Meta, and then the lifting of either, with no press between. AltGr doesn't count as Alt, and lifting it isn't such a tap.
 - A shortcut isn't sent to a Windows layout if it would need AltGr there, or if it's a Ctrl+Alt that would type a character under the locks that are on. That includes Space and the keypad. Its character is reported, if it has one.
 - With several remote layouts, what the remote can type means all of them together. Whether a held AltGr is passed on, and whether a keypad key moves the cursor there, go by the one that's on.
+- A character that the layout that's on can make with an accent key takes no switch, even if another layout has a key for it. So beside German, French types ³ with ^ and 3.
 - Where keys type several characters, losing few comes first. Among the ways that lose fewest, the layout that's on is kept for as long as it can be, and then the nearest one ahead that can go on takes over.
 - A shortcut on Space or the keypad switches too, if it would type in the Windows layout that's on.
 - A remote Space that's still down is lifted before a switch by Meta+Space, and its local key's release then sends nothing.
