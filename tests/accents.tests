@@ -90,3 +90,10 @@ test "a character that an accent makes in the layout that's on needs no switch t
   var translator = Translator.with_layouts(us(), [french(), german()], :meta_space)
   expect written(translator.type_text("³")) == "bracket_left +shift_left digit_3 -shift_left"
 }
+
+test "of two different accents before a letter, the first is typed alone" {
+  var translator = Translator(german(), german())
+  expect play(edit translator, "backquote") == ""
+  expect play(edit translator, "equal") == "backquote space"
+  expect play(edit translator, "e") == "equal e"
+}

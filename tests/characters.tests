@@ -141,3 +141,23 @@ test "unless a line says what it types there, before or after" {
   remote = parse_layout(each("{locked}\n{mac_keypad}", "{mac_keypad}\n{locked}"))
   expect decimal_under_num_lock(us(), remote) == "+numpad_decimal"
 }
+
+test "a pasted LF is Enter even after a character that's left out, and a lone CR is reported" {
+  var first = Translator(us(), german()), second = Translator(us(), german())
+  expect written(first.type_text("zя\n")) == "y enter ?я"
+  expect written(second.type_text("z\rz")) == "y y ?\r"
+}
+
+test "the user's Shift is lifted for a character that has none there, and pressed again" {
+  var translator = Translator(french(), us())
+  expect play(edit translator, "+shift_left") == "+shift_left"
+  expect play(edit translator, "+digit_1") == "-shift_left +digit_1 +shift_left"
+  expect play(edit translator, "-digit_1 -shift_left") == "-digit_1 -shift_left"
+}
+
+test "a symbol that a sample leaves out sends nothing, and isn't reported" {
+  var translator = Translator(german(), german())
+  expect play(edit translator, "+alt_right") == "+alt_right"
+  expect play(edit translator, "slash") == ""
+  expect play(edit translator, "-alt_right") == "-alt_right"
+}

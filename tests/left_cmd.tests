@@ -124,3 +124,10 @@ test "with a local Windows layout, Cmd is never part of AltGr" {
     == "+control_left +alt_left q q -alt_left"
   expect play(edit translator, "+alt_right +q") == "+shift_left +digit_2 -shift_left"
 }
+
+test "a Mac's keypad digit goes by its character alone, and by its position under Cmd" {
+  mac = parse_layout("Numpad4 4")
+  var alone = from_mac(mac, us()), with_cmd = from_mac(mac, us())
+  expect play(edit alone, "+numpad_4") == "+digit_4"
+  expect play(edit with_cmd, "+meta_left +numpad_4") == "+control_left +numpad_4"
+}

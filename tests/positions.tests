@@ -60,3 +60,10 @@ test "gaining the focus makes up for a loss that wasn't reported" {
   _ = play(edit translator, "+control_left +enter")
   expect written(translator.gain_focus([], Locks {})) == "-enter -control_left"
 }
+
+test "a paste is typed without the focus, and doesn't bring it back" {
+  var translator = Translator(us(), german())
+  expect written(translator.lose_focus()) == ""
+  expect written(translator.type_text("z")) == "y"
+  expect play(edit translator, "z") == ""
+}

@@ -327,3 +327,31 @@ test "a right Alt is the left one beside Windows's AltGr too, and is lifted with
   expect play(edit translator, "+meta_left +alt_right") == "+meta_left +alt_left"
   expect written(translator.gain_focus_in(1, [], Locks {})) == "control_left -meta_left -alt_left"
 }
+
+test "a paste can be tried on a copy, which leaves the original as it was" {
+  var translator = to_us_and_russian(us(), :meta_space)
+  var trial = copy translator
+  expect written(trial.type_text("я€")) == "{meta_space} z ?€" and trial.active_layout() == 1
+  expect translator.active_layout() == 0 and play(edit translator, "+a") == "+a"
+}
+
+test "an empty list and an unknown layout each fail with a message that says so" {
+  var translator = to_us_and_russian(us()), messages = List<Text>()
+  _ = Translator.with_layouts(us(), [], :meta_space) catch e { messages.push("{e}") }
+  _ = translator.gain_focus_in(2, [], Locks {}) catch e { messages.push("{e}") }
+  expect messages
+    == ["the remote machine needs at least one layout", "the remote machine has no layout number 2"]
+}
+
+test "the user's right Shift is kept through a switch, but not through a borrowed lock alone" {
+  remote = parse_layout("KeyA a A\nlocked KeyA a É")
+  var staying = Translator.with_layouts(us(), [remote, us()], :meta_space)
+  expect play(edit staying, "+shift_right") == "+shift_right"
+  expect written(staying.type_text("É"))
+    == "-shift_right caps_lock +shift_left a -shift_left caps_lock +shift_right"
+
+  var switching = Translator.with_layouts(us(), [us(), remote], :meta_space)
+  expect play(edit switching, "+shift_right") == "+shift_right"
+  expect written(switching.type_text("É"))
+    == "-shift_right {meta_space} caps_lock +shift_right a -shift_right caps_lock +shift_right"
+}
