@@ -1,8 +1,10 @@
 // What each key of a keyboard types.
 
 import unicode
+import ./definitions/strokes {
+  Stroke, chosen_level, has_command, is_shortcut, modifiers_among, typed_symbol,
+}
 import ./keys { KeyCode, Locks }
-import ./strokes { Stroke, chosen_level, has_command, is_shortcut, modifiers_among, typed_symbol }
 
 // What one press types. That's nearly always one character, but some layouts have keys for several.
 pub type KeyText = Text where it.size > 0

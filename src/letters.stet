@@ -2,9 +2,9 @@
 // accented letter. A letter here is a character and the one or more combining marks that follow it.
 
 import unicode
-import ./arrival { form_to_type, pasted, with_letters_composed }
+import ./definitions/arrival { form_to_type, pasted, with_letters_composed }
+import ./definitions/strokes
 import ./speller { Speller }
-import ./strokes
 
 // A text to type, and the positions among its characters of the letters that have to arrive whole.
 pub data Paste { text: Text, needed: Set<Int> = Set() }

@@ -2,9 +2,9 @@
 
 part proofs/planner
 
+import ./definitions/strokes { Stroke, ending_in, just, printed, spelled_by, typed_symbol }
 import ./keys { KeyCode, Locks }
 import ./layout { Layout, Level, Symbol }
-import ./strokes { Stroke, ending_in, just, printed, spelled_by, typed_symbol }
 
 // One press, with the state that it needs. `is_locked` is about the one lock that affects the key.
 pub data Chord { key: KeyCode, level: Level, is_locked: Bool }

@@ -3,13 +3,15 @@
 
 part proofs/speller
 
+import ./definitions/strokes {
+  Stroke, can_type, ending_in, is_split, just, spelled_across, spelled_by, typed_by, typed_symbol,
+}
 import ./keys { Locks }
 import ./layout { Layout, Symbol }
 import ./planner { Planner }
-import ./strokes {
-  Placed, Stroke, can_type, ending_in, is_split, just, spelled_across, spelled_by, typed_by,
-  typed_symbol,
-}
+
+// A symbol, and which of the machine's layouts it's typed in.
+pub data Placed { layout: Int, symbol: Symbol }
 
 // The symbols to type for a text, in order, and the characters that they leave out.
 pub data Spelling { symbols: List<Placed> = [], missing: List<Char> = [] }

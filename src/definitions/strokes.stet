@@ -2,18 +2,16 @@
 // terms, for both ends, and none of it runs. It takes what a key types from `Layout.symbol`, and
 // what an accent makes from `Layout.combine`.
 
-import ./keys { KeyCode, Locks }
-import ./layout { Layout, Level, Symbol }
+import ../keys { KeyCode, Locks }
+import ../layout { Layout, Level, Symbol }
+import ../speller { Placed }
 
 // A press of a key that isn't a modifier or a lock, with the state of those at that moment.
 // `layout` is which of the machine's layouts is on. The local one has just one at a time.
 pub spec data Stroke { key: KeyCode, modifiers: Modifiers, locks: Locks, layout: Int = 0 }
 
-// A symbol, and which of the machine's layouts it's typed in.
-pub data Placed { layout: Int, symbol: Symbol }
-
 // Which modifiers are down. The left and right ones are told apart only where a layout does that.
-pub data Modifiers {
+pub spec data Modifiers {
   shift: Bool,
   control_left: Bool,
   control_right: Bool,
@@ -33,7 +31,7 @@ pub spec fn modifiers_among(down: Set<KeyCode>) -> Modifiers {
   }
 }
 
-pub data Commands { control: Bool, alt: Bool, meta: Bool }
+pub spec data Commands { control: Bool, alt: Bool, meta: Bool }
 
 // Whether a program sees Ctrl, Alt and Meta.
 pub spec fn commands(layout: Layout, down: Modifiers) -> Commands {

@@ -1,9 +1,9 @@
 // Rules 1 and 2 of NOTES.md: what a local press means, and what it takes for that to have arrived.
 // The translator's claims are written in these terms, and none of it runs.
 
-import ./keys { KeyCode, Locks }
-import ./layout { Layout, Level, Symbol }
-import ./letters { composed_form, is_mark }
+import ../keys { KeyCode, Locks }
+import ../layout { Layout, Level, Symbol }
+import ../letters { composed_form, is_mark }
 import ./strokes {
   Modifiers, Stroke, Typed, can_type, chosen_level, commands, ending_in, is_shortcut, is_split,
   just, printed, typed_by, typed_next, typed_symbol,
