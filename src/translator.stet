@@ -1,5 +1,8 @@
-// Decides what each local event means, and has the remote keyboard do the same.
+// Decides what each local event means, and has the remote keyboard do the same. This file has the
+// public calls and their claims, and the parts in translator/ do the work.
 
+part translator/typing, translator/shortcuts, translator/positions
+part translator/modifiers, translator/repeats
 part definitions/translator, proofs/translator
 
 import ./definitions/arrival {
@@ -489,8 +492,7 @@ pub fn Translator.set_local_layout(edit self, take layout: Layout) -> Output {
   @finish([], may_tap: @mirrored_modifiers() == @remote.modifiers)
 }
 
-// Sends any key but a modifier or a lock. Like the functions below, it returns the characters that
-// are missing.
+// Sends any key but a modifier or a lock. Returns the characters that are missing.
 fn Translator.press_key(edit self, key: KeyCode) -> List<Char> {
   proved require key.kind is not :modifier | :lock
   claim @only_typed(old self, key)
@@ -510,329 +512,6 @@ fn Translator.press_key(edit self, key: KeyCode) -> List<Char> {
     some(_) if key.kind == :function => @press_function_key(key)
     some(level) => @press_typing_key(key, level)
   }
-}
-
-// Sends a key that's pressed with Ctrl, Alt or Meta, in the nearest layout that has its shortcut.
-fn Translator.press_shortcut(edit self, key: KeyCode) -> List<Char> {
-  proved require key.kind is not :modifier | :lock and not @remote.is_switch_key(key, @held)
-  claim @only_typed(old self, key)
-  claim if (old self).is_ready() and (old self).meaning(key) is :shortcut {
-    @has_sent(old self, key, @remote.strokes(), result)
-  }
-
-  // The user has given up on the accent, and typing it would take lifting the shortcut's modifiers.
-  @accent = none
-
-  count = @remote_layouts.size
-  for ahead in 0..count {
-    invariant identical(self, Translator { ..old self, accent: none })
-    invariant if @holds_command() { @cannot_send_within(@remote.layout, ahead, key) }
-
-    layout = (@remote.layout + ahead) % count
-    if @shortcut_in(layout, key) is some(shortcut) {
-      @send_shortcut(layout, shortcut, key)
-      return []
-    }
-  }
-
-  @shortcut_symbol(key)?.chars() else []
-}
-
-// The remote key for a shortcut, and the modifiers that have to be down.
-data Shortcut { key: KeyCode, modifiers: Set<KeyCode> }
-
-fn Translator.send_shortcut(edit self, layout: Int, shortcut: Shortcut, key: KeyCode) {
-  proved require 0 <= layout < @remote_layouts.size and shortcut.is_for(key)
-  proved require not @remote.is_switch_key(shortcut.key, shortcut.modifiers)
-
-  @switch_to(layout)
-  @remote.set_modifiers(shortcut.modifiers)
-  if key.has_character_shortcuts() {
-    @send_key(shortcut.key, key)
-  } else {
-    @send_position(key, key)
-  }
-}
-
-// What a key's shortcut is known by. Caps Lock doesn't turn Ctrl+Z into Ctrl+Shift+Z.
-fn Translator.shortcut_symbol(self, key: KeyCode) -> Symbol? {
-  claim strokes.printed(result) == arrival.shortcut_name(@local_end(), @stroke(key))
-
-  level = @local_layout.level(@held)
-  if key.has_character_shortcuts() { return @local_shortcuts.symbol(key, level, Locks {}) }
-  @local_layout.symbol(key, level, @locks)
-}
-
-// How a key's shortcut would be sent if this remote layout were on, if it could be.
-fn Translator.shortcut_in(self, layout: Int, key: KeyCode) -> Shortcut? {
-  proved require 0 <= layout < @remote_layouts.size and key.kind is not :modifier | :lock
-  claim if result is some(shortcut) {
-    shortcut.is_for(key) and modifiers_among(shortcut.modifiers).meta == @meant_modifiers().meta
-  }
-
-  claim if @holds_command() { @is_shortcut_in(layout, key, result) }
-
-  there = @remote_layouts[layout]
-  down = @mirrored_in(there)
-  if not key.has_character_shortcuts() {
-    // On Windows, Ctrl+Alt types the third symbol of Space or a keypad key too.
-    if there.typing_level(key, down, @locks) is not none { return none }
-    return Shortcut { key, modifiers: down }
-  }
-
-  symbol = try @shortcut_symbol(key)
-  chords = @shortcut_planners[layout].shortcut_chords(symbol, there.level(down), key)
-  for at, chord in chords {
-    invariant every tried in chords[..at] { not @fits_shortcut(layout, tried) }
-
-    modifiers = shortcut_modifiers(there, down, chord.level)
-    if is_remote_shortcut(there, chord, modifiers, @locks) {
-      proof @is_the_shortcut(layout, key, chord)
-      return Shortcut { key: chord.key, modifiers }
-    }
-  }
-
-  prove every sent: Stroke {
-    not is_same_shortcut(@local_end(), @remote_end(layout), @stroke(key), sent)
-  } by {
-    @has_no_other_shortcut(layout, key, chords, sent)
-  }
-
-  none
-}
-
-// The Ctrl, Alt and Meta keys among those that are down, and the keys that choose this level.
-fn shortcut_modifiers(layout: Layout, down: Set<KeyCode>, level: Level) -> Set<KeyCode> {
-  claim every key in result { key.kind == :modifier }
-  claim modifiers_among(result) == with_level(layout, modifiers_among(down), level)
-
-  commands = layout.command_keys(down)
-  choosers = remote.keys_for(level, down)
-  spec kept = commands
-  modifiers = commands.union(choosers)
-  prove every key: KeyCode { modifiers.has(key) == (kept.has(key) or choosers.has(key)) }
-  modifiers
-}
-
-// On Windows, AltGr would add Ctrl+Alt to a shortcut, and Ctrl+Alt may type a character.
-fn is_remote_shortcut(layout: Layout, chord: Chord, modifiers: Set<KeyCode>, locks: Locks) -> Bool {
-  not (chord.level.has_alt_graph and layout.right_alt == :windows_alt_graph)
-    and layout.typing_level(chord.key, modifiers, locks) is none
-}
-
-fn Translator.press_typing_key(edit self, key: KeyCode, level: Level) -> List<Char> {
-  proved require key.kind is :writing | :keypad
-  proved require @local_layout.typing_level(key, @held, @locks) == level
-  claim @only_typed(old self, key)
-  claim if (old self).is_ready() { @has_sent(old self, key, @remote.strokes(), result) }
-
-  if @local_layout.symbol(key, level, @locks) is some(symbol) {
-    @send_text(@compose(symbol), key)
-  } else if @local_layout.moves_cursor(key, level, @locks) {
-    @press_function_key(key)
-  } else {
-    []
-  }
-}
-
-// The text that a symbol completes. An accent that doesn't combine with it comes first, alone.
-fn Translator.compose(edit self, symbol: Symbol) -> Text {
-  claim identical(self, Translator { ..old self, accent: @accent })
-  claim arrival.after_symbol(@local_layout, old @accent, symbol)
-    == Typed { text: result.chars.remaining(), accent: @accent }
-
-  var outcome = symbol
-  if @accent is some(waiting) and @local_layout.combine(waiting, symbol) is some(combined) {
-    @accent = none
-    outcome = combined
-  }
-
-  first = @take_accent()
-  match outcome {
-    :text(text) => first + text
-    :accent(accent) => {
-      @accent = accent
-      first
-    }
-  }
-}
-
-fn Translator.take_accent(edit self) -> Text {
-  claim identical(self, Translator { ..old self, accent: none })
-  claim result.chars.remaining() == alone(old @accent)
-    and result.is_empty() == (old @accent is none)
-
-  if @accent.take() is some(accent) { "{accent}" } else { "" }
-}
-
-// Sends a key by its position, after any accent that was waiting.
-fn Translator.press_function_key(edit self, key: KeyCode) -> List<Char> {
-  proved require key.kind is :function | :keypad
-  claim @only_typed(old self, key) and @accent is none
-  claim if (old self).is_ready() and (old self).meaning(key) is :position(_) {
-    @has_sent(old self, key, @remote.strokes(), result)
-  }
-
-  claim if old @accent is not none and key is :backspace | :escape {
-    identical(@remote, old @remote) and result == []
-  }
-
-  accent = @take_accent()
-
-  // The user means to take back the accent, and not the character before it.
-  if not accent.is_empty() and key is :backspace | :escape { return [] }
-
-  missing = @send_text(accent, none)
-  @restore()
-
-  // The accent has gone, and the remote modifiers are the user's again.
-  spec is_position = (old self).is_ready() and (old self).meaning(key) is :position(_)
-  prove @only_typed(old self, key)
-  prove if is_position {
-    @position_for(key) == arrival.position_there(@local_layout, @remote_layout(), @stroke(key))
-  }
-
-  prove if @may_repeat(key) { (old self).may_repeat(key) }
-
-  if @position_for(key) is some(remote_key) {
-    spec last = @remote.stroke(remote_key)
-    prove looks_the_same(@local_layout, @remote_layout(), @stroke(key), last)
-
-    @send_position(remote_key, key)
-  }
-
-  missing
-}
-
-// If a keypad key moves the cursor here but wouldn't there, the key that moves the same way goes
-// in its place.
-fn Translator.position_for(self, key: KeyCode) -> KeyCode? {
-  claim if result is some(sent) {
-    sent.kind == :function
-      or (sent == key
-        and (key.kind != :keypad
-          or @remote_layout().symbol(key, @remote_level(), @remote.locks) is none))
-  }
-
-  moves_cursor = @remote_layout().moves_cursor(key, @remote_level(), @remote.locks)
-  if key.kind == :keypad and not moves_cursor { keys.navigation_key(key) } else { key }
-}
-
-// Types a text, and leaves its last key down for the local key that was pressed, if one was.
-fn Translator.send_text(
-  edit self,
-  text: Str,
-  pressed: KeyCode?,
-  needed: Set<Int> = Set(),
-) -> List<Char> {
-  claim @only_typed(old self, pressed) and @accent == old @accent
-  claim @stays_for(old self, text.chars.remaining())
-  claim if (old @remote).strokes() == [] {
-    text_arrives(@remote_layouts, text.chars.remaining(), @remote.strokes(), result)
-  }
-
-  spelling = @speller.spell(text, @remote.layout, needed)
-  for index, placed in spelling.symbols {
-    invariant @only_typed(old self, pressed) and @accent == old @accent
-    invariant @stays_for(old self, text.chars.remaining())
-    invariant if (old @remote).strokes() == [] {
-      typed_by(@remote_layouts, @remote.strokes())
-          == spelled_across(@remote_layouts, spelling.symbols[..index])
-        and @remote.strokes().size == index
-        and (index == 0
-          or @remote.strokes()[index - 1].layout == spelling.symbols[index - 1].layout)
-    }
-
-    @send_symbol(placed, pressed, is_last: index == spelling.symbols.size - 1)
-  }
-
-  spelling.missing
-}
-
-// Presses the key for a symbol in its layout, and leaves what it borrows for the caller to restore.
-fn Translator.send_symbol(edit self, placed: Placed, pressed: KeyCode?, is_last: Bool) {
-  proved require @speller.can_press(placed)
-  claim @only_typed(old self, pressed) and @accent == old @accent
-  claim if placed.layout == old @remote.layout { @has_stayed(old self) }
-  claim @remote.strokes().last() is some(stroke)
-    and @remote.strokes() == (old @remote).strokes() + [stroke]
-    and stroke.layout == placed.layout
-    and typed_symbol(@remote_layouts[placed.layout], stroke) == placed.symbol
-
-  // A switch lifts the user's modifiers, but it's still best to borrow little beyond them.
-  var lifted = Set<KeyCode>()
-  if placed.layout != @remote.layout {
-    @switch_to(placed.layout)
-    lifted = @mirrored_modifiers()
-  }
-
-  level = @remote_layout().level(if lifted.is_empty() { @remote.modifiers } else { lifted })
-  chord = @speller.planners[placed.layout].chord(placed.symbol, level, @remote.locks, pressed)
-    else panic("a spelling has only symbols that can be pressed")
-
-  @remote.prepare_to_type(chord.level, chord.locks(@remote.locks), lifted)
-  prove chord.key.kind != :lock
-    and typed_symbol(@remote_layout(), @remote.stroke(chord.key)) == placed.symbol
-  if is_last and pressed is some(holder) {
-    @send_key(chord.key, holder)
-  } else {
-    // Otherwise the last press would be a repeat, which the remote machine may ignore.
-    if pressed is some(holder) { @remote.release(holder) }
-    @remote.tap(chord.key)
-  }
-}
-
-// A key that the remote machine repeated in the middle of a switch would spoil it unseen, so there
-// every key is lifted first.
-fn Translator.switch_to(edit self, layout: Int) {
-  proved require 0 <= layout < @remote_layouts.size
-  claim @only_typed(old self, none) and @accent == old @accent
-  claim @remote.layout == layout and @remote.locks == old @remote.locks
-  claim @remote.strokes() == (old @remote).strokes()
-  claim if layout == old @remote.layout { identical(self, old self) }
-  claim @seen().switches
-    == (old self).seen().switches + distance(old @remote.layout, layout, @remote_layouts.size)
-
-  if @repeats == :by_remote and layout != @remote.layout { @remote.release_all() }
-  @remote.switch_to(layout)
-}
-
-// Presses a key that could type, once its modifiers are in place.
-fn Translator.send_key(edit self, key: KeyCode, holder: KeyCode) {
-  proved require key.kind != :modifier and not @remote.is_switch_key(key, @remote.modifiers)
-  claim @only_typed(old self, holder) and @accent == old @accent
-  claim @remote.has_pressed(old @remote, key) and @has_stayed(old self)
-
-  match @repeats {
-    :forwarded => @remote.hold(key, holder)
-    :by_remote => {
-      @remote.release(holder)
-      @remote.tap(key)
-    }
-  }
-}
-
-// Space or a keypad key would start to type if a modifier were let go while it's down, so only a
-// function key is left for the remote machine to repeat.
-fn Translator.send_position(edit self, key: KeyCode, holder: KeyCode) {
-  proved require key.kind != :modifier and (key == holder or holder.kind != :function)
-  proved require not @remote.is_switch_key(key, @remote.modifiers)
-  claim @only_typed(old self, holder) and @accent == old @accent and @has_stayed(old self)
-  claim @remote.has_pressed(old @remote, key)
-    or ((old self).may_repeat(holder) and key == holder and identical(self, old self))
-
-  // On Linux, the keypad would go on typing until Num Lock's key is up.
-  if key.kind == :keypad { @remote.lift(:num_lock) }
-
-  if holder.kind != :function {
-    @send_key(key, holder)
-  } else if not @is_left_to_repeat(key) {
-    @remote.hold(key, holder)
-  }
-}
-
-fn Translator.is_left_to_repeat(self, key: KeyCode) -> Bool {
-  @repeats == :by_remote and key.kind == :function and @remote.holders.get(key) == key
 }
 
 fn Translator.remote_layout(self) -> read Layout { @remote_layouts[@remote.layout] }
@@ -857,60 +536,4 @@ fn Translator.finish(edit self, take missing: List<Char>, may_tap: Bool = false)
   @restore()
   if not may_tap { @remote.cancel_tap() }
   Output { events: @remote.take_events(), missing }
-}
-
-fn Translator.restore(edit self) {
-  claim identical(self, Translator { ..old self, remote: @remote })
-    and @remote.follows(old @remote, none)
-    and @has_stayed(old self)
-  claim @remote.locks == @locks and @remote.strokes() == (old @remote).strokes()
-  claim every key: KeyCode {
-    @remote.modifiers.has(key) == (key.kind == :modifier and @is_meant_to_be_down(key))
-  }
-
-  claim if old @remote.locks == @locks { identical(@remote.holders, old @remote.holders) }
-  claim if (old self).has_nothing_to_restore() { identical(self, old self) }
-
-  @remote.set_locks(@locks)
-  @remote.set_modifiers(@mirrored_modifiers())
-}
-
-// The remote modifier keys that stand for the ones that the user holds.
-fn Translator.mirrored_modifiers(self) -> Set<KeyCode> { @mirrored_in(@remote_layout()) }
-
-// The same, if this remote layout were on.
-fn Translator.mirrored_in(self, layout: Layout) -> Set<KeyCode> {
-  claim every key: KeyCode {
-    result.has(key) == (key.kind == :modifier and @is_meant_in(layout, key))
-  }
-
-  var mirrored = Set<KeyCode>()
-  for key in @held {
-    invariant every added in mirrored { added.kind == :modifier and @is_meant_in(layout, added) }
-    invariant every done in @held {
-      if not _rest.has(done) and @mirror(layout, done) is some(wanted) { mirrored.has(wanted) }
-    }
-
-    if @mirror(layout, key) is some(remote_key) { mirrored.add(remote_key) }
-  }
-
-  mirrored
-}
-
-fn Translator.mirror(self, layout: Layout, key: KeyCode) -> KeyCode? {
-  if key.kind != :modifier or @local_layout.is_phantom(key, @held) { return none }
-  if key == :meta_left and @left_meta == :control { return :control_left }
-  if key != :alt_right { return key }
-  any_has_alt_graph = @remote_layouts.any(other => other.right_alt != :alt)
-  mirror_right_alt(@local_layout.right_alt, layout.right_alt, any_has_alt_graph)
-}
-
-// Alt must never arrive as AltGr, which Linux may keep from one layout in all the others. Nor must
-// AltGr arrive as Alt, which opens menus. On Windows, AltGr would arrive as Ctrl+Alt and take the
-// left Ctrl up with it, so there it's only ever borrowed.
-table mirror_right_alt(local: RightAlt, remote: RightAlt, any_has_alt_graph: Bool) -> KeyCode? {
-  :alt | :alt       | false => :alt_right
-  :alt | _          | _     => :alt_left
-  _    | :alt_graph | _     => :alt_right
-  _    | _          | _     => none
 }

@@ -1,0 +1,113 @@
+// Sends a key that types, or a paste, as the same characters. A function that returns characters
+// returns those that are missing.
+
+part of translator
+
+fn Translator.press_typing_key(edit self, key: KeyCode, level: Level) -> List<Char> {
+  proved require key.kind is :writing | :keypad
+  proved require @local_layout.typing_level(key, @held, @locks) == level
+  claim @only_typed(old self, key)
+  claim if (old self).is_ready() { @has_sent(old self, key, @remote.strokes(), result) }
+
+  if @local_layout.symbol(key, level, @locks) is some(symbol) {
+    @send_text(@compose(symbol), key)
+  } else if @local_layout.moves_cursor(key, level, @locks) {
+    @press_function_key(key)
+  } else {
+    []
+  }
+}
+
+// The text that a symbol completes. An accent that doesn't combine with it comes first, alone.
+fn Translator.compose(edit self, symbol: Symbol) -> Text {
+  claim identical(self, Translator { ..old self, accent: @accent })
+  claim arrival.after_symbol(@local_layout, old @accent, symbol)
+    == Typed { text: result.chars.remaining(), accent: @accent }
+
+  var outcome = symbol
+  if @accent is some(waiting) and @local_layout.combine(waiting, symbol) is some(combined) {
+    @accent = none
+    outcome = combined
+  }
+
+  first = @take_accent()
+  match outcome {
+    :text(text) => first + text
+    :accent(accent) => {
+      @accent = accent
+      first
+    }
+  }
+}
+
+fn Translator.take_accent(edit self) -> Text {
+  claim identical(self, Translator { ..old self, accent: none })
+  claim result.chars.remaining() == alone(old @accent)
+    and result.is_empty() == (old @accent is none)
+
+  if @accent.take() is some(accent) { "{accent}" } else { "" }
+}
+
+// Types a text, and leaves its last key down for the local key that was pressed, if one was.
+fn Translator.send_text(
+  edit self,
+  text: Str,
+  pressed: KeyCode?,
+  needed: Set<Int> = Set(),
+) -> List<Char> {
+  claim @only_typed(old self, pressed) and @accent == old @accent
+  claim @stays_for(old self, text.chars.remaining())
+  claim if (old @remote).strokes() == [] {
+    text_arrives(@remote_layouts, text.chars.remaining(), @remote.strokes(), result)
+  }
+
+  spelling = @speller.spell(text, @remote.layout, needed)
+  for index, placed in spelling.symbols {
+    invariant @only_typed(old self, pressed) and @accent == old @accent
+    invariant @stays_for(old self, text.chars.remaining())
+    invariant if (old @remote).strokes() == [] {
+      typed_by(@remote_layouts, @remote.strokes())
+          == spelled_across(@remote_layouts, spelling.symbols[..index])
+        and @remote.strokes().size == index
+        and (index == 0
+          or @remote.strokes()[index - 1].layout == spelling.symbols[index - 1].layout)
+    }
+
+    @send_symbol(placed, pressed, is_last: index == spelling.symbols.size - 1)
+  }
+
+  spelling.missing
+}
+
+// Presses the key for a symbol in its layout, and leaves what it borrows for the caller to restore.
+fn Translator.send_symbol(edit self, placed: Placed, pressed: KeyCode?, is_last: Bool) {
+  proved require @speller.can_press(placed)
+  claim @only_typed(old self, pressed) and @accent == old @accent
+  claim if placed.layout == old @remote.layout { @has_stayed(old self) }
+  claim @remote.strokes().last() is some(stroke)
+    and @remote.strokes() == (old @remote).strokes() + [stroke]
+    and stroke.layout == placed.layout
+    and typed_symbol(@remote_layouts[placed.layout], stroke) == placed.symbol
+
+  // A switch lifts the user's modifiers, but it's still best to borrow little beyond them.
+  var lifted = Set<KeyCode>()
+  if placed.layout != @remote.layout {
+    @switch_to(placed.layout)
+    lifted = @mirrored_modifiers()
+  }
+
+  level = @remote_layout().level(if lifted.is_empty() { @remote.modifiers } else { lifted })
+  chord = @speller.planners[placed.layout].chord(placed.symbol, level, @remote.locks, pressed)
+    else panic("a spelling has only symbols that can be pressed")
+
+  @remote.prepare_to_type(chord.level, chord.locks(@remote.locks), lifted)
+  prove chord.key.kind != :lock
+    and typed_symbol(@remote_layout(), @remote.stroke(chord.key)) == placed.symbol
+  if is_last and pressed is some(holder) {
+    @send_key(chord.key, holder)
+  } else {
+    // Otherwise the last press would be a repeat, which the remote machine may ignore.
+    if pressed is some(holder) { @remote.release(holder) }
+    @remote.tap(chord.key)
+  }
+}
