@@ -181,3 +181,11 @@ pub fn Locks.after(self, key: KeyCode) -> Locks {
     else => self
   }
 }
+
+// Whether either key of a modifier is among those that are down.
+pub fn has_control(down: Set<KeyCode>) -> Bool {
+  down.has(:control_left) or down.has(:control_right)
+}
+
+pub fn has_shift(down: Set<KeyCode>) -> Bool { down.has(:shift_left) or down.has(:shift_right) }
+pub fn has_meta(down: Set<KeyCode>) -> Bool { down.has(:meta_left) or down.has(:meta_right) }

@@ -187,10 +187,7 @@ pub fn Layout.combine(self, accent: Char, next: Symbol) -> Symbol? {
 
 // The level that these keys choose while they're down.
 pub fn Layout.level(self, down: Set<KeyCode>) -> Level {
-  level_of(
-    down.has(:shift_left) or down.has(:shift_right),
-    @right_alt != :alt and down.has(:alt_right),
-  )
+  level_of(keys.has_shift(down), @right_alt != :alt and down.has(:alt_right))
 }
 
 // Those of these keys that turn a press into a shortcut: Ctrl, Alt and Meta.
@@ -230,12 +227,12 @@ pub fn Layout.typing_level(self, key: KeyCode, down: Set<KeyCode>, locks: Locks)
   commands = @command_keys(down)
   if commands.is_empty() { return @level(down) }
 
-  has_control = commands.has(:control_left) or commands.has(:control_right)
-  has_meta = commands.has(:meta_left) or commands.has(:meta_right)
-  is_control_alt = down.has(:alt_right) or (has_control and commands.has(:alt_left))
-  if @right_alt != :windows_alt_graph or has_meta or not is_control_alt { return none }
+  is_control_alt = down.has(:alt_right) or (keys.has_control(commands) and commands.has(:alt_left))
+  if @right_alt != :windows_alt_graph or keys.has_meta(commands) or not is_control_alt {
+    return none
+  }
 
-  level = level_of(@level(down).has_shift, true)
+  level = level_of(keys.has_shift(down), true)
   if @symbol(key, level, locks) is none { none } else { level }
 }
 

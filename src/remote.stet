@@ -3,7 +3,7 @@
 part definitions/remote, proofs/remote
 
 import ./definitions/strokes { Modifiers, Stroke, modifiers_among }
-import ./keys { KeyCode, Locks }
+import ./keys { KeyCode, Locks, has_control, has_meta, has_shift }
 import ./layout { Level, RightAlt }
 
 // A `down` for a key that's already down is an auto-repeat.
@@ -231,10 +231,6 @@ fn can_be_tapped(down: Set<KeyCode>, right_alt: RightAlt) -> Bool {
 fn finishes_tap(key: KeyCode, down: Set<KeyCode>) -> Bool {
   key != :alt_right or not has_control(down)
 }
-
-fn has_control(down: Set<KeyCode>) -> Bool { down.has(:control_left) or down.has(:control_right) }
-fn has_shift(down: Set<KeyCode>) -> Bool { down.has(:shift_left) or down.has(:shift_right) }
-fn has_meta(down: Set<KeyCode>) -> Bool { down.has(:meta_left) or down.has(:meta_right) }
 
 fn has_alt(down: Set<KeyCode>, right_alt: RightAlt) -> Bool {
   down.has(:alt_left) or (down.has(:alt_right) and right_alt == :alt)
