@@ -53,7 +53,7 @@ pub type Remote {
   claim every pub method except [report_layout] { @setup() == (old self).setup() }
 
   // No other method makes a tap, or switches.
-  claim every pub method except [pass_modifiers] { @taps() == (old self).taps() }
+  claim every pub method except [set_modifiers_allowing_tap] { @taps() == (old self).taps() }
   claim every pub method except [switch_to, report_layout] { @has_stayed(old self) }
 
 // With one layout there's nothing to switch to, so the switch's keys are like any others.
@@ -70,14 +70,14 @@ pub fn Remote.take_events(edit self) -> List<Event> {
 }
 
 // Leaves exactly these modifiers down, without tapping any.
-pub fn Remote.set_modifiers(edit self, wanted: Set<KeyCode>) {
+pub fn Remote.set_modifiers_without_tap(edit self, wanted: Set<KeyCode>) {
   proved require every key in wanted { key.kind == :modifier }
   claim every key: KeyCode { @modifiers.has(key) == wanted.has(key) }
   claim @has_only_moved_modifiers(old self)
   claim if wanted == old @modifiers { identical(self, old self) }
 
-  if @would_tap(wanted) { @cancel_tap() }
-  @pass_modifiers(wanted)
+  if @would_tap(wanted) { @spoil_tap() }
+  @set_modifiers_allowing_tap(wanted)
 }
 
 // Whether it would be a tap to leave only these modifiers down.
@@ -87,7 +87,7 @@ fn Remote.would_tap(self, wanted: Set<KeyCode>) -> Bool {
 
 // Spoils a tap that has begun, by pressing another key. Ctrl does nothing by itself, and nor does
 // Alt while Ctrl is down.
-pub fn Remote.cancel_tap(edit self) {
+pub fn Remote.spoil_tap(edit self) {
   claim every key: KeyCode { @modifiers.has(key) == (old @modifiers).has(key) }
   claim @has_only_moved_modifiers(old self)
   claim not @is_tapping
@@ -101,7 +101,7 @@ pub fn Remote.cancel_tap(edit self) {
 // Leaves exactly these modifiers down, even if that's a tap, unless it's one of the switch. Those
 // that have to go are lifted first, so that two which aren't wanted together, such as Alt and
 // Shift, never meet.
-pub fn Remote.pass_modifiers(edit self, wanted: Set<KeyCode>) {
+pub fn Remote.set_modifiers_allowing_tap(edit self, wanted: Set<KeyCode>) {
   proved require every key in wanted { key.kind == :modifier }
   claim every key: KeyCode { @modifiers.has(key) == wanted.has(key) }
   claim @has_only_moved_modifiers(old self)
@@ -119,7 +119,7 @@ pub fn Remote.pass_modifiers(edit self, wanted: Set<KeyCode>) {
         == ((old @modifiers).has(other) and (wanted.has(other) or _rest.has(other)))
     }
 
-    if @would_switch(key) { @cancel_tap() }
+    if @would_switch(key) { @spoil_tap() }
     @lift_modifier(key)
   }
 
@@ -165,7 +165,7 @@ pub fn Remote.switch_to(edit self, layout: Int) {
 
   if layout == @layout { return }
   switch = @switch else panic("a machine with several layouts has a switch")
-  @set_modifiers(Set())
+  @set_modifiers_without_tap(Set())
 
   // Otherwise the press of Space would be a repeat, which the remote machine may ignore.
   @lift(switch.second)
@@ -244,7 +244,7 @@ pub fn Remote.set_locks(edit self, wanted: Locks) {
   claim @strokes() == (old self).strokes()
 
   if @locks == wanted { return }
-  @set_modifiers(Set())
+  @set_modifiers_without_tap(Set())
   if @locks.caps != wanted.caps { @tap(:caps_lock) }
   if @locks.num != wanted.num { @tap(:num_lock) }
   if @locks.scroll != wanted.scroll { @tap(:scroll_lock) }
@@ -260,7 +260,7 @@ pub fn Remote.prepare_to_type(edit self, level: Level, locks: Locks, lifted: Set
   @lift(:caps_lock)
   @lift(:num_lock)
   @set_locks(locks)
-  @set_modifiers(keys_for(level, if lifted.is_empty() { @modifiers } else { lifted }))
+  @set_modifiers_without_tap(keys_for(level, if lifted.is_empty() { @modifiers } else { lifted }))
 }
 
 // The modifier keys that choose a level. A Shift key that's among those `down` is kept.
@@ -352,7 +352,7 @@ pub fn Remote.release_all(edit self) {
   claim @strokes() == (old self).strokes()
 
   for key in @holders.keys() { @lift(key) }
-  @set_modifiers(Set())
+  @set_modifiers_without_tap(Set())
 }
 
 pub fn Remote.lift(edit self, key: KeyCode) {

@@ -2,18 +2,18 @@ fn holding(modifier: KeyCode) -> Remote {
   require modifier.kind == :modifier
 
   var remote = Remote {}
-  remote.set_modifiers(Set.of([modifier]))
+  remote.set_modifiers_without_tap(Set.of([modifier]))
   _ = remote.take_events()
   remote
 }
 
 test "only the modifiers that differ are sent, and the lifts go first" {
   var remote = Remote {}
-  remote.set_modifiers(Set.of([KeyCode.shift_left, :control_left]))
+  remote.set_modifiers_without_tap(Set.of([KeyCode.shift_left, :control_left]))
   expect remote.take_events() == [:down(:shift_left), :down(:control_left)]
 
   // Alt is tapped before that, since the lift would be a tap of Ctrl+Shift.
-  remote.set_modifiers(Set.of([KeyCode.alt_right, :control_left]))
+  remote.set_modifiers_without_tap(Set.of([KeyCode.alt_right, :control_left]))
   expect remote.take_events()
     == [:down(:alt_left), :up(:alt_left), :up(:shift_left), :down(:alt_right)]
 }
@@ -70,7 +70,7 @@ test "a switch lifts the modifiers, and then taps its keys once for each layout 
     :up(:shift_left),
     :up(:control_left),
   ]
-  remote.set_modifiers(Set.of([KeyCode.alt_right]))
+  remote.set_modifiers_without_tap(Set.of([KeyCode.alt_right]))
   remote.switch_to(0)
   expect remote.take_events() == [:down(:alt_right)]
   remote.switch_to(2)
@@ -92,8 +92,8 @@ test "a Space that's down is lifted before Meta+Space, and other keys stay down"
 
 test "a tap of the switch is never passed on" {
   var remote = Remote([:alt, :alt], :alt_shift)
-  remote.pass_modifiers(Set.of([KeyCode.alt_right, :shift_right]))
+  remote.set_modifiers_allowing_tap(Set.of([KeyCode.alt_right, :shift_right]))
   expect remote.take_events() == [:down(:alt_right), :down(:shift_right)]
-  remote.pass_modifiers(Set.of([KeyCode.shift_right]))
+  remote.set_modifiers_allowing_tap(Set.of([KeyCode.shift_right]))
   expect remote.take_events() == [:down(:control_left), :up(:control_left), :up(:alt_right)]
 }

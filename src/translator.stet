@@ -278,7 +278,7 @@ pub fn Translator.press(edit self, key: KeyCode) -> Output {
       if wanted != @remote.modifiers { @was_meta_in_tap = false }
 
       // Windows's AltGr lifts the Ctrl that came with it, which mustn't be a tap.
-      @remote.set_modifiers(wanted)
+      @remote.set_modifiers_without_tap(wanted)
       prove if @remote.unsent.size == 0 { wanted == old @remote.modifiers }
     }
     :lock => if not is_repeat {
@@ -346,9 +346,9 @@ pub fn Translator.release(edit self, key: KeyCode) -> Output {
 
   // A Mac keeps the 4 of Cmd+Shift+4, so what looks like a tap with that Cmd may be none.
   if @was_meta_in_tap {
-    @remote.set_modifiers(@mirrored_modifiers())
+    @remote.set_modifiers_without_tap(@mirrored_modifiers())
   } else {
-    @remote.pass_modifiers(@mirrored_modifiers())
+    @remote.set_modifiers_allowing_tap(@mirrored_modifiers())
   }
 
   @finish([], may_tap)
@@ -534,6 +534,6 @@ fn Translator.finish(edit self, take missing: List<Char>, may_tap: Bool = false)
   claim if may_tap and (old self).has_nothing_to_restore() { result.events == old @remote.unsent }
 
   @restore()
-  if not may_tap { @remote.cancel_tap() }
+  if not may_tap { @remote.spoil_tap() }
   Output { events: @remote.take_events(), missing }
 }

@@ -15,7 +15,7 @@ fn Translator.restore(edit self) {
   claim if (old self).has_nothing_to_restore() { identical(self, old self) }
 
   @remote.set_locks(@locks)
-  @remote.set_modifiers(@mirrored_modifiers())
+  @remote.set_modifiers_without_tap(@mirrored_modifiers())
 }
 
 // The remote modifier keys that stand for the ones that the user holds.

@@ -36,7 +36,7 @@ fn Translator.send_shortcut(edit self, layout: Int, shortcut: Shortcut, key: Key
   proved require not @remote.is_switch_key(shortcut.key, shortcut.modifiers)
 
   @switch_to(layout)
-  @remote.set_modifiers(shortcut.modifiers)
+  @remote.set_modifiers_without_tap(shortcut.modifiers)
   if key.has_character_shortcuts() {
     @send_key(shortcut.key, key)
   } else {
