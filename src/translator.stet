@@ -2,7 +2,7 @@
 // public calls and their claims, and the parts in translator/ do the work.
 
 part translator/typing, translator/shortcuts, translator/positions
-part translator/modifiers, translator/repeats
+part translator/modifiers, translator/taps, translator/repeats
 part definitions/translator, proofs/translator
 
 import ./definitions/arrival {
@@ -68,9 +68,9 @@ pub type Translator {
   // ever left waiting there.
   accent: Char? = none,
   has_focus: Bool = true,
-  // Whether a release has found a left Meta that stands for Ctrl down, since a press last changed
-  // the remote modifiers. The left Ctrl can keep a tap going after that Meta is up.
-  was_meta_in_tap: Bool = false,
+  // Whether a left Meta that stands for Ctrl has been down since a modifier's press last changed
+  // the remote modifiers, and so is part of any tap that's begun.
+  is_meta_in_tap: Bool = false,
 }
   claim identical(@speller.layouts, @remote_layouts)
   claim @remote.right_alts.size == @remote_layouts.size == @shortcut_planners.size
@@ -139,10 +139,15 @@ pub type Translator {
   // Nor is any key down there to repeat in the middle of a switch.
   claim every pub method { @has_switched_safely(old self) }
 
-  // While nothing is sent, it remembers that a left Meta which stands for Ctrl was part of a tap.
+  // A left Meta that stands for Ctrl is part of a tap while it's down, and stays so while nothing
+  // is sent.
   claim every pub method {
-    if (old self).is_restored() and (old self).is_meta_in_tap() and @sent() == (old self).sent() {
-      @is_meta_in_tap() or not @is_tap_begun()
+    if succeeds and @holds_meta_for_control() { @is_meta_in_tap }
+  }
+
+  claim every pub method {
+    if (old self).is_restored() and old @is_meta_in_tap and @sent() == (old self).sent() {
+      @is_meta_in_tap or not @is_tap_begun()
     }
   }
 
@@ -267,20 +272,11 @@ pub fn Translator.press(edit self, key: KeyCode) -> Output {
   // Without the focus, the release might never be seen.
   if not @has_focus { return @finish([]) }
 
-  // A key that the remote machine repeats ends a tap by itself, and mustn't repeat with Ctrl or
-  // Alt.
-  may_tap = key.kind == :modifier or @is_left_to_repeat(key)
+  cause = @cause_of_press(key)
   is_repeat = not @held.add(key)
   var missing = List<Char>()
   match key.kind {
-    :modifier => {
-      wanted = @mirrored_modifiers()
-      if wanted != @remote.modifiers { @was_meta_in_tap = false }
-
-      // Windows's AltGr lifts the Ctrl that came with it, which mustn't be a tap.
-      @remote.set_modifiers_without_tap(wanted)
-      prove if @remote.unsent.size == 0 { wanted == old @remote.modifiers }
-    }
+    :modifier => {}  // `finish` sends it.
     :lock => if not is_repeat {
       @locks = @locks.after(key)
       @remote.hold(key, key)
@@ -304,8 +300,7 @@ pub fn Translator.press(edit self, key: KeyCode) -> Output {
   }
 
   prove if (old self).is_restored() { @has_sent(old self, key, @remote.strokes(), missing) }
-  prove if (old self).is_meta_in_tap() and @remote.unsent.size == 0 { @is_meta_in_tap() }
-  @finish(missing, may_tap)
+  @finish(missing, cause)
 }
 
 // Handles a local key going up.
@@ -334,24 +329,13 @@ pub fn Translator.release(edit self, key: KeyCode) -> Output {
   }
 
   // It finishes none that a left Meta which stands for Ctrl has been part of.
-  claim if (old self).is_restored() and (old self).is_meta_in_tap() {
-    @taps() == (old self).taps() and @is_meta_in_tap()
+  claim if (old self).is_restored() and old @is_meta_in_tap {
+    @taps() == (old self).taps() and @is_meta_in_tap
   }
 
-  // If Windows's AltGr goes up before its Ctrl, that Ctrl is pressed, which mustn't begin a tap.
-  may_tap = @remote.is_tapping
-  if @left_meta == :control and @held.has(:meta_left) { @was_meta_in_tap = true }
   @held.swap_remove(key)
   @remote.release(key)
-
-  // A Mac keeps the 4 of Cmd+Shift+4, so what looks like a tap with that Cmd may be none.
-  if @was_meta_in_tap {
-    @remote.set_modifiers_without_tap(@mirrored_modifiers())
-  } else {
-    @remote.set_modifiers_allowing_tap(@mirrored_modifiers())
-  }
-
-  @finish([], may_tap)
+  @finish([], :release)
 }
 
 // Types text that didn't come from keys, such as a paste or an input method's result. A line break
@@ -489,7 +473,7 @@ pub fn Translator.set_local_layout(edit self, take layout: Layout) -> Output {
   @local_shortcuts = layout.for_shortcuts()
   @local_layout = layout
   @accent = none
-  @finish([], may_tap: @mirrored_modifiers() == @remote.modifiers)
+  @finish([], :new_local_layout)
 }
 
 // Sends any key but a modifier or a lock. Returns the characters that are missing.
@@ -517,12 +501,10 @@ fn Translator.press_key(edit self, key: KeyCode) -> List<Char> {
 fn Translator.remote_layout(self) -> read Layout { @remote_layouts[@remote.layout] }
 fn Translator.remote_level(self) -> Level { @remote_layout().level(@remote.modifiers) }
 
-// Every call ends here, so that the remote modifiers and locks are the user's again. With
-// `may_tap`, the user may be tapping modifiers. Otherwise, letting go of one later mustn't look
-// like a tap.
-fn Translator.finish(edit self, take missing: List<Char>, may_tap: Bool = false) -> Output {
+// Every call ends here, so that the remote modifiers and locks are the user's again.
+fn Translator.finish(edit self, take missing: List<Char>, cause: Cause = :other) -> Output {
   claim result.missing == old missing
-    and identical(self, Translator { ..old self, remote: @remote })
+    and identical(self, Translator { ..old self, remote: @remote, is_meta_in_tap: @is_meta_in_tap })
   claim @is_restored() and @first_locks() == (old @remote).first_locks()
   claim @remote.setup() == (old @remote).setup() and @has_stayed(old self)
   claim @sent() == (old self).sent() + result.events
@@ -530,10 +512,33 @@ fn Translator.finish(edit self, take missing: List<Char>, may_tap: Bool = false)
   claim every key, holder in @remote.holders { (old @remote.holders).get(key) == holder }
   claim strokes_in(result.events, (old self).sent(), @first_locks(), @remote.setup())
     == (old @remote).strokes()
-  claim @remote.taps() == (old @remote).taps() and (may_tap or not @remote.is_tapping)
-  claim if may_tap and (old self).has_nothing_to_restore() { result.events == old @remote.unsent }
 
-  @restore()
-  if not may_tap { @remote.spoil_tap() }
+  // Only a release finishes a tap, and only one that was begun, with no left Meta for Ctrl in it.
+  claim @remote.taps() == (old @remote).taps()
+    or (cause == :release and old @remote.is_tapping and not old @is_meta_in_tap)
+
+  // `:other` leaves no tap begun, and a release or a new local layout begins none.
+  claim if cause == :other { not @remote.is_tapping }
+  claim if cause == :release and old @remote.locks == @locks {
+    old @remote.is_tapping or not @remote.is_tapping
+  }
+
+  claim if cause == :new_local_layout and old @remote.locks == @locks {
+    result.events == old @remote.unsent or not @remote.is_tapping
+  }
+
+  // A cause that leaves a tap open adds no event if there's nothing to restore.
+  claim if cause is not :release | :other and (old self).has_nothing_to_restore() {
+    result.events == old @remote.unsent
+  }
+
+  // That Meta is remembered until a modifier's press sends something.
+  claim if @holds_meta_for_control() { @is_meta_in_tap }
+  claim if old @is_meta_in_tap {
+    @is_meta_in_tap or (cause == :modifier_press and result.events != [])
+  }
+
+  @remote.set_locks(@locks)
+  @settle_modifiers(cause)
   Output { events: @remote.take_events(), missing }
 }

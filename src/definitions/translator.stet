@@ -185,9 +185,6 @@ spec fn Translator.holds_meta_for_control(self) -> Bool {
   @left_meta == :control and @held.has(:meta_left)
 }
 
-// Whether such a left Meta has been down during the tap that's begun, if one is.
-spec fn Translator.is_meta_in_tap(self) -> Bool { @holds_meta_for_control() or @was_meta_in_tap }
-
 spec fn Translator.meaning(self, key: KeyCode) -> Meaning {
   if not @has_focus { return :text(Typed { text: [], accent: @accent }) }
 
