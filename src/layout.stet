@@ -5,6 +5,7 @@ import ./definitions/strokes {
   Stroke, chosen_level, has_command, is_shortcut, modifiers_among, typed_symbol,
 }
 import ./keys { KeyCode, Locks }
+import ./shortcut_names { ShortcutNames }
 
 // What one press types. That's nearly always one character, but some layouts have keys for several.
 pub type KeyText = Text where it.size > 0
@@ -236,12 +237,12 @@ pub fn Layout.typing_level(self, key: KeyCode, down: Set<KeyCode>, locks: Locks)
   if @symbol(key, level, locks) is none { none } else { level }
 }
 
-// The layout that gives shortcuts their names. A keyboard with no Latin letters uses US QWERTY for
-// that, so Ctrl+С in Russian is Ctrl+C.
+// A layout whose keys type the names of this one's shortcuts. It's only for the package's callers,
+// since the translator goes by ShortcutNames itself.
 pub fn Layout.for_shortcuts(self) -> Layout {
   claim result.right_alt == @right_alt
 
-  if @has_latin_letter() { return self }
+  if ShortcutNames(self) is :own { return self }
 
   var qwerty = Layout(@right_alt)
   for key in KeyCode.all {
@@ -253,44 +254,6 @@ pub fn Layout.for_shortcuts(self) -> Layout {
   }
 
   qwerty
-}
-
-// The same for one of a remote machine's layouts. If any of them has Latin letters, one that has
-// none keeps only the US names that systems agree on.
-pub fn for_shortcuts_among(layout: Layout, layouts: [Layout]) -> Layout {
-  claim result.right_alt == layout.right_alt
-
-  var names = layout.for_shortcuts()
-  if layout.has_latin_letter() { return names }
-  latin = layouts.filter(other => other.has_latin_letter())
-  if latin.is_empty() { return names }
-
-  for key in KeyCode.all.filter(key => key.has_character_shortcuts()) {
-    names.unlocked[key] = [Level.plain, :shift].map(level => {
-      name = try names.symbol(key, level, Locks {})
-      if layout.agrees_on(name, key, level, latin) { some(name) } else { none }
-    })
-  }
-
-  names
-}
-
-// Whether Linux too would give a press this name. It goes by what the press types if that's ASCII,
-// and otherwise by one of the machine's Latin layouts.
-fn Layout.agrees_on(self, name: Symbol, key: KeyCode, level: Level, latin: [Layout]) -> Bool {
-  own = @chars_on(key, level)
-  if own.any(char => Int(char) < 128) { return own == name.chars() }
-  latin.all(other => other.chars_on(key, level) == name.chars())
-}
-
-fn Layout.chars_on(self, key: KeyCode, level: Level) -> List<Char> {
-  @symbol(key, level, Locks {})?.chars() else []
-}
-
-fn Layout.has_latin_letter(self) -> Bool { KeyCode.all.any(key => @types_latin_letter(key)) }
-
-fn Layout.types_latin_letter(self, key: KeyCode) -> Bool {
-  @symbol(key, :plain, Locks {}) is some(:text(text)) and text.size == 1 and text[0].is_letter()
 }
 
 table level_of(has_shift: Bool, has_alt_graph: Bool) -> Level {

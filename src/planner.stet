@@ -2,7 +2,7 @@
 
 part proofs/planner
 
-import ./definitions/strokes { Stroke, ending_in, just, printed, spelled_by, typed_symbol }
+import ./definitions/strokes { Stroke, ending_in, just, spelled_by, typed_symbol }
 import ./keys { KeyCode, Locks }
 import ./layout { Layout, Level, Symbol }
 
@@ -93,7 +93,7 @@ fn list_chords(layout: Layout) -> Map<Symbol, List<Chord>> {
   chords
 }
 
-fn all_chords() -> List<Chord> {
+pub fn all_chords() -> List<Chord> {
   claim every chord: Chord { result.has(chord) }
 
   var chords = List<Chord>()
@@ -185,60 +185,14 @@ pub fn Planner.chord(
   try chords.min_by(chord => cost(chord, level, locks, pressed))
 }
 
-// The chords that could stand for a symbol in a shortcut, with the cheapest first. A shortcut
-// ignores the locks, and doesn't care whether ^ is an accent or a character.
-pub fn Planner.shortcut_chords(
-  self,
-  symbol: Symbol,
-  level: Level,
-  pressed: KeyCode,
-) -> List<Chord> {
-  claim every chord: Chord {
-    result.has(chord)
-      == (chord.key.kind == :writing
-        and chord.key != :space
-        and not chord.is_locked
-        and printed(chord.symbol(@layout)) == printed(symbol))
-  }
-
-  exact = @exact_shortcut_chords(symbol, level, pressed)
-  other = lookalike(symbol) else return exact
-  exact + @exact_shortcut_chords(other, level, pressed)
-}
-
-fn Planner.exact_shortcut_chords(
-  self,
-  symbol: Symbol,
-  level: Level,
-  pressed: KeyCode,
-) -> List<Chord> {
-  claim every chord: Chord {
-    result.has(chord)
-      == (chord.key.has_character_shortcuts()
-        and not chord.is_locked
-        and chord.symbol(@layout) == symbol)
-  }
-
-  chords = @chords.get(symbol) else return []
-  chords
-    .filter(chord => chord.key.has_character_shortcuts() and not chord.is_locked)
-    .sorted_by(chord => cost(chord, level, Locks {}, pressed))
-}
-
-fn lookalike(symbol: Symbol) -> Symbol? {
-  claim every other: Symbol {
-    (printed(other) == printed(symbol)) == (other == symbol or result == other)
-  }
-
-  match symbol {
-    :accent(accent) => :text("{accent}")
-    :text(text) => if text.char_list() is [only] { :accent(only) } else { none }
-  }
-}
-
 // The keypad is the last resort, since programs treat it differently. Next worst is to toggle a
 // lock.
-fn cost(chord: Chord, level: Level, locks: Locks, pressed: KeyCode?) -> (Bool, Bool, Int, Bool) {
+pub fn cost(
+  chord: Chord,
+  level: Level,
+  locks: Locks,
+  pressed: KeyCode?,
+) -> (Bool, Bool, Int, Bool) {
   is_elsewhere = pressed != chord.key
   borrowed = [
     chord.level.has_shift != level.has_shift,

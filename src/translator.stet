@@ -13,10 +13,11 @@ import ./definitions/strokes {
   Modifiers, Stroke, Typed, modifiers_among, spelled_across, typed_by, typed_symbol,
 }
 import ./keys { KeyCode, Locks }
-import ./layout { Layout, Level, RightAlt, Symbol, for_shortcuts_among }
+import ./layout { Layout, Level, RightAlt, Symbol }
 import ./letters
-import ./planner { Chord, Planner }
+import ./planner { Chord }
 import ./remote { Event, Remote, Switch, distance, is_left_down, locks_before, strokes_in }
+import ./shortcut_names { ShortcutKeys, ShortcutNames }
 import ./speller { Placed, Speller }
 
 pub data Output {
@@ -55,9 +56,9 @@ pub type Translator {
   local_layout: Layout,
   remote_layouts: List<Layout>,
   speller: Speller,
-  // The same for shortcuts, which may be named in another alphabet.
-  local_shortcuts: Layout,
-  shortcut_planners: List<Planner>,
+  // A shortcut goes from a local key to its name, and from that to a key of a remote layout.
+  shortcut_names: ShortcutNames,
+  shortcut_keys: List<ShortcutKeys>,
   repeats: Repeats,
   left_meta: LeftMeta,
   remote: Remote,
@@ -73,16 +74,15 @@ pub type Translator {
   is_meta_in_tap: Bool = false,
 }
   claim identical(@speller.layouts, @remote_layouts)
-  claim @remote.right_alts.size == @remote_layouts.size == @shortcut_planners.size
+  claim @remote.right_alts.size == @remote_layouts.size == @shortcut_keys.size
   claim every at, layout in @remote_layouts {
-    @remote.right_alts[at] == layout.right_alt
-      and @shortcut_planners[at].layout.right_alt == layout.right_alt
+    @remote.right_alts[at] == layout.right_alt and identical(@shortcut_keys[at].layout, layout)
   }
 
   // It keeps to the layouts, the switch and the options that it was given.
   claim every pub method {
     identical(@remote_layouts, old @remote_layouts)
-      and identical(@shortcut_planners, old @shortcut_planners)
+      and identical(@shortcut_keys, old @shortcut_keys)
       and @remote.switch == old @remote.switch
       and @repeats == old @repeats
       and @left_meta == old @left_meta
@@ -170,8 +170,8 @@ pub fn Translator.new(
   left_meta: LeftMeta = :meta,
 ) -> Translator {
   claim result.is_new(old local, [old remote], repeats, left_meta)
-  claim identical(result.local_end().names, (old local).for_shortcuts())
-  claim identical(result.remote_end(0).names, (old remote).for_shortcuts())
+  claim identical(result.local_end().names, ShortcutNames(old local))
+  claim identical(result.remote_end(0).names, ShortcutNames(old remote))
 
   // With one layout, it makes no difference which switch is named.
   start(local, [remote], :alt_shift, repeats, left_meta)
@@ -189,12 +189,12 @@ pub fn Translator.with_layouts(
   claim fails == (old remote).is_empty()
   claim if succeeds { result.is_new(old local, old remote, repeats, left_meta) }
   claim if succeeds {
-    identical(result.local_end().names, (old local).for_shortcuts())
+    identical(result.local_end().names, ShortcutNames(old local))
   }
 
   claim if succeeds {
     every at, layout in old remote {
-      identical(result.remote_end(at).names, for_shortcuts_among(layout, old remote))
+      identical(result.remote_end(at).names, ShortcutNames(layout, old remote))
     }
   }
 
@@ -213,8 +213,8 @@ fn start(
 ) -> Translator {
   Translator {
     speller: Speller(remote),
-    local_shortcuts: local.for_shortcuts(),
-    shortcut_planners: remote.map(layout => Planner(for_shortcuts_among(layout, remote))),
+    shortcut_names: ShortcutNames(local),
+    shortcut_keys: remote.map(layout => ShortcutKeys(layout, ShortcutNames(layout, remote))),
     remote: Remote(remote.map(layout => layout.right_alt), switch),
     local_layout: local,
     remote_layouts: remote,
@@ -459,7 +459,7 @@ fn Translator.start_over(edit self, held: [KeyCode], locks: Locks, remote_locks:
 pub fn Translator.set_local_layout(edit self, take layout: Layout) -> Output {
   claim if (old self).is_restored() { @sent() == (old self).sent() + result.events }
   claim identical(@local_layout, old layout)
-  claim identical(@local_end().names, (old layout).for_shortcuts())
+  claim identical(@local_end().names, ShortcutNames(old layout))
   claim identical(@held, old @held) and @locks == old @locks and @accent is none
   claim @has_focus == old @has_focus
   claim if (old self).is_restored() { @types_nothing(old self, result) }
@@ -470,7 +470,7 @@ pub fn Translator.set_local_layout(edit self, take layout: Layout) -> Output {
     @taps() == (old self).taps() and (result.events == [] or not @is_tap_begun())
   }
 
-  @local_shortcuts = layout.for_shortcuts()
+  @shortcut_names = ShortcutNames(layout)
   @local_layout = layout
   @accent = none
   @finish([], :new_local_layout)

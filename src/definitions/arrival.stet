@@ -4,6 +4,7 @@
 import ../keys { KeyCode, Locks }
 import ../layout { Layout, Level, Symbol }
 import ../letters { composed_form, is_mark }
+import ../shortcut_names { ShortcutNames }
 import ./strokes {
   Modifiers, Stroke, Typed, can_type, chosen_level, commands, ending_in, is_shortcut, is_split,
   just, printed, typed_by, typed_next, typed_symbol,
@@ -135,8 +136,8 @@ pub spec fn looks_the_same(local: Layout, remote: Layout, meant: Stroke, sent: S
     and sent.locks == meant.locks
 }
 
-// One end's layout, and the layout that names its shortcuts.
-pub spec data End { layout: Layout, names: Layout }
+// One end's layout, and the names of its shortcuts.
+pub spec data End { layout: Layout, names: ShortcutNames }
 
 // All that's sent for a shortcut is one stroke, which is the same shortcut. Or nothing is sent and
 // its characters are reported, but only if there's no such stroke.
@@ -183,7 +184,7 @@ pub spec fn is_named_by_character(key: KeyCode) -> Bool { key.kind == :writing a
 pub spec fn shortcut_name(end: End, stroke: Stroke) -> [Char] {
   level = chosen_level(end.layout, stroke.modifiers)
   if is_named_by_character(stroke.key) {
-    return printed(end.names.symbol(stroke.key, level, Locks {}))
+    return printed(end.names.name(end.layout, stroke.key, level))
   }
 
   printed(end.layout.symbol(stroke.key, level, stroke.locks))

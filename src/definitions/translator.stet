@@ -107,12 +107,12 @@ spec fn Translator.are_control_shortcuts(self, sent: [Stroke]) -> Bool {
   }
 }
 
-spec fn Translator.local_end(self) -> End { End { layout: @local_layout, names: @local_shortcuts } }
+spec fn Translator.local_end(self) -> End { End { layout: @local_layout, names: @shortcut_names } }
 
 spec fn Translator.remote_end(self, layout: Int) -> End {
   require 0 <= layout < @remote_layouts.size
 
-  End { layout: @remote_layouts[layout], names: @shortcut_planners[layout].layout }
+  End { layout: @remote_layouts[layout], names: @shortcut_keys[layout].names }
 }
 
 // Whether the remote machine has gone straight to the nearest layout that can send this key's

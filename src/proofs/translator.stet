@@ -25,12 +25,12 @@ spec fn Translator.fits_shortcut(self, layout: Int, chord: Chord) -> Bool {
 
 // Whether a chord has the name of a local key's shortcut.
 spec fn Translator.has_name_of(self, layout: Int, key: KeyCode, chord: Chord) -> Bool {
-  planner = @shortcut_planners.get(layout) else return false
+  there = @shortcut_keys.get(layout) else return false
   name = arrival.shortcut_name(@local_end(), @stroke(key))
   arrival.is_named_by_character(chord.key)
     and not chord.is_locked
     and name.size > 0
-    and strokes.printed(chord.symbol(planner.layout)) == name
+    and strokes.printed(there.names.name(there.layout, chord.key, chord.level)) == name
 }
 
 proof fn Translator.is_the_shortcut(self, layout: Int, key: KeyCode, chord: Chord) {

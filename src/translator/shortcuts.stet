@@ -49,7 +49,7 @@ fn Translator.shortcut_symbol(self, key: KeyCode) -> Symbol? {
   claim strokes.printed(result) == arrival.shortcut_name(@local_end(), @stroke(key))
 
   level = @local_layout.level(@held)
-  if key.has_character_shortcuts() { return @local_shortcuts.symbol(key, level, Locks {}) }
+  if key.has_character_shortcuts() { return @shortcut_names.name(@local_layout, key, level) }
   @local_layout.symbol(key, level, @locks)
 }
 
@@ -71,7 +71,7 @@ fn Translator.shortcut_in(self, layout: Int, key: KeyCode) -> Shortcut? {
   }
 
   symbol = try @shortcut_symbol(key)
-  chords = @shortcut_planners[layout].shortcut_chords(symbol, there.level(down), key)
+  chords = @shortcut_keys[layout].chords_for(symbol, there.level(down), key)
   for at, chord in chords {
     invariant every tried in chords[..at] { not @fits_shortcut(layout, tried) }
 
