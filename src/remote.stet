@@ -250,17 +250,14 @@ pub fn Remote.set_locks(edit self, wanted: Locks) {
   if @locks.scroll != wanted.scroll { @tap(:scroll_lock) }
 }
 
-// Sets these locks, and leaves down the modifiers of this level and no others. `lifted` is any that
-// a switch has just lifted, whose Shift is better than a borrowed one.
-pub fn Remote.prepare_to_type(edit self, level: Level, locks: Locks, lifted: Set<KeyCode>) {
-  claim @follows(old self, none) and @strokes() == (old self).strokes()
-  claim @locks == locks and modifiers_among(@modifiers) == strokes.modifiers_for(level)
+// The same, once any Caps Lock or Num Lock key is up, since on Linux a lock doesn't go off till
+// then.
+pub fn Remote.set_locks_to_type(edit self, wanted: Locks) {
+  claim @locks == wanted and @follows(old self, none) and @strokes() == (old self).strokes()
 
-  // On Linux, a lock doesn't go off until its key is up.
   @lift(:caps_lock)
   @lift(:num_lock)
-  @set_locks(locks)
-  @set_modifiers_without_tap(keys_for(level, if lifted.is_empty() { @modifiers } else { lifted }))
+  @set_locks(wanted)
 }
 
 // The modifier keys that choose a level. A Shift key that's among those `down` is kept.

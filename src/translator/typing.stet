@@ -89,18 +89,22 @@ fn Translator.send_symbol(edit self, placed: Placed, pressed: KeyCode?, is_last:
     and stroke.layout == placed.layout
     and typed_symbol(@remote_layouts[placed.layout], stroke) == placed.symbol
 
-  // A switch lifts the user's modifiers, but it's still best to borrow little beyond them.
-  var lifted = Set<KeyCode>()
+  // It's best to borrow little beyond the modifiers that are down, or those that a switch has
+  // lifted.
+  var lifted_by_switch: Set<KeyCode>? = none
   if placed.layout != @remote.layout {
     @switch_to(placed.layout)
-    lifted = @mirrored_modifiers()
+    lifted_by_switch = @mirrored_modifiers()
   }
 
-  level = @remote_layout().level(if lifted.is_empty() { @remote.modifiers } else { lifted })
+  level = @remote_layout().level(lifted_by_switch else @remote.modifiers)
   chord = @speller.planners[placed.layout].chord(placed.symbol, level, @remote.locks, pressed)
     else panic("a spelling has only symbols that can be pressed")
 
-  @remote.prepare_to_type(chord.level, chord.locks(@remote.locks), lifted)
+  // Toggling a lock lifts the modifiers, so they go second.
+  @remote.set_locks_to_type(chord.locks(@remote.locks))
+  modifiers = remote.keys_for(chord.level, lifted_by_switch else @remote.modifiers)
+  @remote.set_modifiers_without_tap(modifiers)
   prove chord.key.kind != :lock
     and typed_symbol(@remote_layout(), @remote.stroke(chord.key)) == placed.symbol
   if is_last and pressed is some(holder) {
