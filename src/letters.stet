@@ -4,23 +4,25 @@
 import unicode
 import ./definitions/arrival { form_to_type, pasted, with_letters_composed }
 import ./definitions/strokes
-import ./speller { Speller }
+import ./speller { Speller, Spelling }
 
-// A text to type, and the positions among its characters of the letters that have to arrive whole.
-pub data Paste { text: Text, needed: Set<Int> = Set() }
-
-// Composes each letter that can only be typed that way. `accent` is one that was waiting, which
-// goes first and is no part of a letter.
-pub fn compose(speller: Speller, accent: Str, text: Str) -> Paste {
-  claim result.text.chars.remaining()
-    == pasted(speller.layouts, accent.chars.remaining(), text.chars.remaining())
+// Spells a paste from the `first` layout, composing each letter that can only be typed that way.
+// `accent` is one that was waiting, which goes first and is no part of a letter.
+pub fn spell_paste(speller: Speller, accent: Str, text: Str, first: Int) -> Spelling {
+  require 0 <= first < speller.planners.size
+  claim speller.is_right(
+    result,
+    pasted(speller.layouts, accent.chars.remaining(), text.chars.remaining()),
+    first,
+  )
 
   chars = text.char_list()
   var typed = accent.char_list()
   if not chars.any(is_mark) or speller.can_type(chars) or speller.can_type(typed + chars) {
-    return Paste { text: accent + text }
+    return speller.spell(accent + text, first)
   }
 
+  // `needed` is the positions in `typed` of the letters that have to arrive whole.
   var needed = Set<Int>(), start = 0
   for at in 0..chars.size {
     invariant start <= at and (at < chars.size or start == at)
@@ -42,7 +44,7 @@ pub fn compose(speller: Speller, accent: Str, text: Str) -> Paste {
 
   composed = Text.from_chars(typed)
   proof strokes.has_these_chars(composed, typed)
-  Paste { text: composed, needed }
+  speller.spell(composed, first, needed)
 }
 
 // The form in which a letter is typed, if its composed form can be. Otherwise it's none, as it is

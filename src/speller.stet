@@ -1,7 +1,7 @@
 // Works out which symbols give a text on a machine with one or more layouts, and in which of them
 // to type each.
 
-part proofs/speller
+part definitions/speller, proofs/speller
 
 import ./definitions/strokes {
   Stroke, can_type, ending_in, is_split, just, spelled_across, spelled_by, typed_by, typed_symbol,
@@ -22,10 +22,6 @@ pub type Speller {
 }
   claim @planners.size == @layouts.size and @planners.size > 0
   claim every at, planner in @planners { identical(planner.layout, @layouts[at]) }
-
-pub spec fn Speller.can_press(self, placed: Placed) -> Bool {
-  @planners.get(placed.layout) is some(planner) and planner.can_press(placed.symbol)
-}
 
 pub fn Speller.new(layouts: [Layout]) -> Speller {
   require not layouts.is_empty()
@@ -53,22 +49,7 @@ data Plan { lost: List<Int>, steps: List<List<Step>> }
 // long as that loses no more, and then does the same in the nearest one ahead that can go on.
 pub fn Speller.spell(self, text: Str, first: Int = 0, needed: Set<Int> = Set()) -> Spelling {
   require 0 <= first < @planners.size
-
-  // The symbols type the text, apart from the missing characters, and leave no accent waiting.
-  claim spelled_across(@layouts, result.symbols) is some(typed)
-    and typed.accent is none
-    and is_split(text.chars.remaining(), typed.text, result.missing)
-
-  // Nothing is missing from a text that can be typed, and nor is a character that can be.
-  claim if can_type(@layouts, text.chars.remaining()) { result.missing == [] }
-  claim every char in result.missing { not can_type(@layouts, [char]) }
-
-  // There's no switch in a text that the first layout can type.
-  claim if can_type([@layouts[first]], text.chars.remaining()) {
-    every placed in result.symbols { placed.layout == first }
-  }
-
-  claim every placed in result.symbols { @can_press(placed) }
+  claim @is_right(result, text.chars.remaining(), first)
 
   chars = text.char_list()
   plan = @plan(chars, needed)

@@ -18,7 +18,7 @@ import ./letters
 import ./planner { Chord }
 import ./remote { Event, Remote, Switch, distance, is_left_down, locks_before, strokes_in }
 import ./shortcut_names { ShortcutKeys, ShortcutNames }
-import ./speller { Placed, Speller }
+import ./speller { Placed, Speller, Spelling }
 
 pub data Output {
   // What to send to the remote machine, in order.
@@ -362,9 +362,9 @@ pub fn Translator.type_text(edit self, text: Str) -> Output {
   claim if (old self).is_restored() { @taps() == (old self).taps() and not @is_tap_begun() }
 
   accent = @take_accent()
-  paste = letters.compose(@speller, accent, text.replace("\r\n", "\n"))
-  missing = @send_text(paste.text, none, paste.needed)
-  @finish(missing)
+  spelling = letters.spell_paste(@speller, accent, text.replace("\r\n", "\n"), @remote.layout)
+  @send_symbols(spelling.symbols, none)
+  @finish(spelling.missing)
 }
 
 // Releases every remote key. Presses are then ignored until `gain_focus`.

@@ -49,34 +49,38 @@ fn Translator.take_accent(edit self) -> Text {
 }
 
 // Types a text, and leaves its last key down for the local key that was pressed, if one was.
-fn Translator.send_text(
-  edit self,
-  text: Str,
-  pressed: KeyCode?,
-  needed: Set<Int> = Set(),
-) -> List<Char> {
+fn Translator.send_text(edit self, text: Str, pressed: KeyCode?) -> List<Char> {
   claim @only_typed(old self, pressed) and @accent == old @accent
   claim @stays_for(old self, text.chars.remaining())
   claim if (old @remote).strokes() == [] {
     text_arrives(@remote_layouts, text.chars.remaining(), @remote.strokes(), result)
   }
 
-  spelling = @speller.spell(text, @remote.layout, needed)
-  for index, placed in spelling.symbols {
-    invariant @only_typed(old self, pressed) and @accent == old @accent
-    invariant @stays_for(old self, text.chars.remaining())
-    invariant if (old @remote).strokes() == [] {
-      typed_by(@remote_layouts, @remote.strokes())
-          == spelled_across(@remote_layouts, spelling.symbols[..index])
-        and @remote.strokes().size == index
-        and (index == 0
-          or @remote.strokes()[index - 1].layout == spelling.symbols[index - 1].layout)
-    }
+  spelling = @speller.spell(text, @remote.layout)
+  @send_symbols(spelling.symbols, pressed)
+  spelling.missing
+}
 
-    @send_symbol(placed, pressed, is_last: index == spelling.symbols.size - 1)
+fn Translator.send_symbols(edit self, symbols: [Placed], pressed: KeyCode?) {
+  proved require every placed in symbols { @speller.can_press(placed) }
+  claim @only_typed(old self, pressed) and @accent == old @accent
+  claim @has_stayed(old self) or any placed in symbols { placed.layout != old @remote.layout }
+  claim if (old @remote).strokes() == [] {
+    typed_by(@remote_layouts, @remote.strokes()) == spelled_across(@remote_layouts, symbols)
   }
 
-  spelling.missing
+  for index, placed in symbols {
+    invariant @only_typed(old self, pressed) and @accent == old @accent
+    invariant @has_stayed(old self) or any other in symbols { other.layout != old @remote.layout }
+    invariant if (old @remote).strokes() == [] {
+      typed_by(@remote_layouts, @remote.strokes())
+          == spelled_across(@remote_layouts, symbols[..index])
+        and @remote.strokes().size == index
+        and (index == 0 or @remote.strokes()[index - 1].layout == symbols[index - 1].layout)
+    }
+
+    @send_symbol(placed, pressed, is_last: index == symbols.size - 1)
+  }
 }
 
 // Presses the key for a symbol in its layout, and leaves what it borrows for the caller to restore.
