@@ -4,7 +4,7 @@
 part definitions/speller, proofs/speller
 
 import ./definitions/strokes {
-  Stroke, can_type, ending_in, is_split, just, spelled_across, spelled_by, typed_by, typed_symbol,
+  Stroke, can_type, ending_in, is_split, just, spelled_across, typed_by, typed_symbol,
 }
 import ./keys { Locks }
 import ./layout { Layout, Symbol }

@@ -18,7 +18,7 @@ import ./letters
 import ./planner { Chord }
 import ./remote { Event, Remote, Switch, distance, is_left_down, locks_before, strokes_in }
 import ./shortcut_names { ShortcutKeys, ShortcutNames }
-import ./speller { Placed, Speller, Spelling }
+import ./speller { Placed, Speller }
 
 pub data Output {
   // What to send to the remote machine, in order.
@@ -493,7 +493,7 @@ fn Translator.press_key(edit self, key: KeyCode) -> List<Char> {
 
   match @local_layout.typing_level(key, @held, @locks) {
     none => @press_shortcut(key)
-    some(_) if key.kind == :function => @press_function_key(key)
+    some(_) if key.kind == :function => @press_by_position(key)
     some(level) => @press_typing_key(key, level)
   }
 }

@@ -2,6 +2,7 @@
 
 part of translator
 
+// Puts back the locks and modifiers that were borrowed, in the middle of a call.
 fn Translator.restore(edit self) {
   claim identical(self, Translator { ..old self, remote: @remote })
     and @remote.follows(old @remote, none)

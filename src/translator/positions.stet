@@ -3,8 +3,8 @@
 
 part of translator
 
-// Sends a key by its position, after any accent that was waiting.
-fn Translator.press_function_key(edit self, key: KeyCode) -> List<Char> {
+// Any accent that was waiting is typed first, and is returned if it's missing.
+fn Translator.press_by_position(edit self, key: KeyCode) -> List<Char> {
   proved require key.kind is :function | :keypad
   claim @only_typed(old self, key) and @accent is none
   claim if (old self).is_ready() and (old self).meaning(key) is :position(_) {

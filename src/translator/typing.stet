@@ -10,16 +10,16 @@ fn Translator.press_typing_key(edit self, key: KeyCode, level: Level) -> List<Ch
   claim if (old self).is_ready() { @has_sent(old self, key, @remote.strokes(), result) }
 
   if @local_layout.symbol(key, level, @locks) is some(symbol) {
-    @send_text(@compose(symbol), key)
+    @send_text(@combine_with_accent(symbol), key)
   } else if @local_layout.moves_cursor(key, level, @locks) {
-    @press_function_key(key)
+    @press_by_position(key)
   } else {
     []
   }
 }
 
 // The text that a symbol completes. An accent that doesn't combine with it comes first, alone.
-fn Translator.compose(edit self, symbol: Symbol) -> Text {
+fn Translator.combine_with_accent(edit self, symbol: Symbol) -> Text {
   claim identical(self, Translator { ..old self, accent: @accent })
   claim arrival.after_symbol(@local_layout, old @accent, symbol)
     == Typed { text: result.chars.remaining(), accent: @accent }
