@@ -501,8 +501,9 @@ fn Translator.press_key(edit self, key: KeyCode) -> List<Char> {
 fn Translator.remote_layout(self) -> read Layout { @remote_layouts[@remote.layout] }
 fn Translator.remote_level(self) -> Level { @remote_layout().level(@remote.modifiers) }
 
-// Every call ends here, so that the remote modifiers and locks are the user's again.
-fn Translator.finish(edit self, take missing: List<Char>, cause: Cause = :other) -> Output {
+// Every call ends here, so that the remote modifiers and locks are the user's again. It's inline
+// so that a call pays only for its own cause's rule.
+inline fn Translator.finish(edit self, take missing: List<Char>, cause: Cause = :other) -> Output {
   claim result.missing == old missing
     and identical(self, Translator { ..old self, remote: @remote, is_meta_in_tap: @is_meta_in_tap })
   claim @is_restored() and @first_locks() == (old @remote).first_locks()
