@@ -2,6 +2,7 @@
 
 import keybridge { Layout, Locks, Switch, Translator, parse_layout }
 import /samples { german, us }
+import ./fixtures { windows }
 import ./script { play, written }
 
 fn from_mac(take local: Layout, take remote: Layout) -> Translator {
@@ -10,10 +11,6 @@ fn from_mac(take local: Layout, take remote: Layout) -> Translator {
 
 fn to_us_and_german(switch: Switch) -> Translator {
   Translator.with_layouts(german(), [us(), german()], switch, left_meta: :control)
-}
-
-fn windows() -> Layout {
-  parse_layout("altgr windows\nKeyQ q Q @\nKeyW w W") catch e { panic("{e}") }
 }
 
 test "Cmd+Z is Ctrl+Z, but only if that's asked for" {

@@ -655,21 +655,21 @@ fn random_keys_for(edit rng: random.Rng, pasted: Str) -> List<Text> {
 
 const sample_files = embed "../layouts/"
 
+fn sample_texts() -> List<Text> { sample_files.map(file => file.1.utf8_lossy()) }
+
+// A test that calls this runs once for each sample layout's text.
+fn each_sample() -> Text { sample_texts()[each(0..sample_files.size)] }
+
 test "every press on each sample layout arrives on each other one" {
-  local = sample_files[each(0..sample_files.size)].1.utf8_lossy()
-  remote = sample_files[each(0..sample_files.size)].1.utf8_lossy()
-  press_every_key(Session(local, remote, :forwarded))
+  press_every_key(Session(each_sample(), each_sample(), :forwarded))
 }
 
 test "and on a machine that has them all" {
-  samples = sample_files.map(file => file.1.utf8_lossy())
-  local = samples[each(0..samples.size)]
-  press_every_key(Session.with_layouts(local, samples, each(Switch.all), :forwarded))
+  press_every_key(Session.with_layouts(each_sample(), sample_texts(), each(Switch.all), :forwarded))
 }
 
 test "so does every shortcut, whichever of two or three sample layouts is on" {
-  samples = sample_files.map(file => file.1.utf8_lossy())
-  remote = samples.filter(_ => each(false, true))
+  remote = sample_texts().filter(_ => each(false, true))
   if remote.size is not 2 | 3 { return }
 
   var session = Session.with_layouts(us_text, remote, :meta_space, :forwarded)
@@ -684,9 +684,7 @@ test "so does every shortcut, whichever of two or three sample layouts is on" {
 }
 
 test "so does every shortcut with a left Cmd that stands for Ctrl" {
-  local = sample_files[each(0..sample_files.size)].1.utf8_lossy()
-  remote = sample_files[each(0..sample_files.size)].1.utf8_lossy()
-  var session = Session(local, remote, :forwarded, :control)
+  var session = Session(each_sample(), each_sample(), :forwarded, :control)
   for modifier in [KeyCode.meta_left, :shift_right] {
     session.play(:press(modifier))
     for key in KeyCode.all.filter(key => key.kind is :writing | :keypad) {
@@ -719,9 +717,7 @@ fn press_every_key(take start: Session) {
 }
 
 test "every accent and the key after it arrive, between each pair of sample layouts" {
-  local = sample_files[each(0..sample_files.size)].1.utf8_lossy()
-  remote = sample_files[each(0..sample_files.size)].1.utf8_lossy()
-  var session = Session(local, remote, :forwarded)
+  var session = Session(each_sample(), each_sample(), :forwarded)
   var presses = List<List<Step>>(), accents = List<List<Step>>()
   for key in KeyCode.all.filter(key => key.kind == :writing) {
     for shift in [Step.release(:shift_left), :press(:shift_left)] {
@@ -737,8 +733,8 @@ test "every accent and the key after it arrive, between each pair of sample layo
 }
 
 test "AltGr changes nothing about the keypad of a sample layout" {
-  local = sample_files[each(0..sample_files.size)].1.utf8_lossy()
-  remote = sample_files[each(0..sample_files.size)].1.utf8_lossy()
+  local = each_sample()
+  remote = each_sample()
   if not Machine(local).has_alt_graph() { return }
 
   locks = Locks { num: each(false, true) }

@@ -1,8 +1,9 @@
 // A remote machine that repeats keys by itself.
 
-import keybridge { Repeats, Switch, Translator }
+import keybridge { Switch, Translator }
 import /samples { german, russian, us }
-import ./script { play, written }
+import ./fixtures { to_us_and_russian }
+import ./script { alt_shift, control_shift, meta_space, play, written }
 
 test "a character's key is up before its modifiers are restored, and each repeat taps it" {
   var translator = Translator(us(), german(), :by_remote)
@@ -25,14 +26,8 @@ test "Space and the keypad aren't left down, where letting go of a modifier woul
     == "+control_left space space -control_left"
 }
 
-const alt_shift = "+alt_left shift_left -alt_left"
-
-fn to_us_and_russian(repeats: Repeats, switch: Switch = :alt_shift) -> Translator {
-  Translator.with_layouts(russian(), [us(), russian()], switch, repeats)
-}
-
 test "a held arrow is lifted before a switch, where it could repeat and spoil it" {
-  var translator = to_us_and_russian(:by_remote)
+  var translator = to_us_and_russian(russian(), repeats: :by_remote)
   expect play(edit translator, "+arrow_left") == "+arrow_left"
   expect play(edit translator, "digit_1") == "digit_1"
   expect play(edit translator, "+f") == "-arrow_left {alt_shift} f"
@@ -40,7 +35,7 @@ test "a held arrow is lifted before a switch, where it could repeat and spoil it
 }
 
 test "it stays down where repeats are forwarded" {
-  var translator = to_us_and_russian(:forwarded)
+  var translator = to_us_and_russian(russian(), repeats: :forwarded)
   expect play(edit translator, "+arrow_left digit_1") == "+arrow_left digit_1"
   expect play(edit translator, "f") == "{alt_shift} f"
   expect play(edit translator, "-arrow_left") == "-arrow_left"
@@ -49,10 +44,10 @@ test "it stays down where repeats are forwarded" {
 test "any switch lifts every key, and the modifiers last" {
   (switch, tap) = each(
     (Switch.alt_shift, alt_shift),
-    (Switch.control_shift, "+control_left shift_left -control_left"),
-    (Switch.meta_space, "+meta_left space -meta_left"),
+    (Switch.control_shift, control_shift),
+    (Switch.meta_space, meta_space),
   )
-  var translator = to_us_and_russian(:by_remote, switch)
+  var translator = to_us_and_russian(russian(), switch, :by_remote)
   held = "+shift_right +delete +scroll_lock"
   expect play(edit translator, held) == held
   expect written(translator.type_text("я"))
@@ -67,7 +62,7 @@ test "a shortcut lifts a held arrow only if it switches" {
 }
 
 test "an arrow that a switch has lifted is pressed again if it goes on repeating here" {
-  var translator = to_us_and_russian(:by_remote)
+  var translator = to_us_and_russian(russian(), repeats: :by_remote)
   expect play(edit translator, "+arrow_left") == "+arrow_left"
   expect written(translator.type_text("я")) == "-arrow_left {alt_shift} z"
   expect play(edit translator, "+arrow_left +arrow_left") == "+arrow_left"

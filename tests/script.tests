@@ -2,6 +2,11 @@
 
 import keybridge { KeyCode, Output, Translator }
 
+// A tap of each switch.
+pub const alt_shift = "+alt_left shift_left -alt_left"
+pub const control_shift = "+control_left shift_left -control_left"
+pub const meta_space = "+meta_left space -meta_left"
+
 // Plays local events, and returns what they gave, written the same way.
 pub fn play(edit translator: Translator, script: Str) -> Text {
   var all = Output {}

@@ -1,16 +1,9 @@
 // A remote machine with several layouts, and a switch that moves it on to the next.
 
-import keybridge { Layout, Locks, NoLayouts, Switch, Translator, UnknownLayout, parse_layout }
+import keybridge { Locks, NoLayouts, Switch, Translator, UnknownLayout, parse_layout }
 import /samples { french, german, russian, us }
-import ./script { play, written }
-
-const alt_shift = "+alt_left shift_left -alt_left"
-const control_shift = "+control_left shift_left -control_left"
-const meta_space = "+meta_left space -meta_left"
-
-fn to_us_and_russian(take local: Layout, switch: Switch = :alt_shift) -> Translator {
-  Translator.with_layouts(local, [us(), russian()], switch)
-}
+import ./fixtures { to_us_and_russian }
+import ./script { alt_shift, control_shift, meta_space, play, written }
 
 test "an empty list of layouts is refused" {
   expect Translator.with_layouts(us(), [], each(Switch.all)) fails NoLayouts {}
@@ -196,8 +189,8 @@ test "a shortcut that no layout can send is reported, and causes no switch" {
 }
 
 test "a shortcut that would type on Windows switches to a layout where it doesn't" {
-  windows = parse_layout("altgr windows\nKeyQ q Q @\nSpace space space U+00A0")
-  var translator = Translator.with_layouts(us(), [windows, us()], :alt_shift)
+  on_windows = parse_layout("altgr windows\nKeyQ q Q @\nSpace space space U+00A0")
+  var translator = Translator.with_layouts(us(), [on_windows, us()], :alt_shift)
   key = each("q", "space")
   expect play(edit translator, "+control_left +alt_left") == "+control_left +alt_left"
   expect play(edit translator, key)

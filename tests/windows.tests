@@ -1,12 +1,9 @@
 // On Windows, AltGr is Ctrl+Alt.
 
-import keybridge { Layout, Translator, parse_layout }
+import keybridge { Translator, parse_layout }
 import /samples { german, us }
+import ./fixtures { windows }
 import ./script { play }
-
-fn windows() -> Layout {
-  parse_layout("altgr windows\nKeyQ q Q @\nKeyW w W\nDigit8 8 ( [") catch e { panic("{e}") }
-}
 
 test "the Ctrl that comes with AltGr doesn't make a shortcut" {
   var translator = Translator(windows(), us())
