@@ -1,4 +1,4 @@
-// A slow, plain model of a computer with a keyboard, which stands for both ends in model.tests. It
+// A slow, plain model of a computer with a keyboard, which stands for both ends in judge.tests. It
 // reads a layout's text for itself, and shares only the names of keys and events with the package.
 
 import keybridge { KeyCode, Locks, Switch }
