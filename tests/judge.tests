@@ -89,75 +89,22 @@ fn session_with(
 
 pub fn Session.play(edit self, step: Step) {
   match step {
-    :press(key) => {
-      // Such a machine has repeated the key by now, if this one has.
-      if @repeats == :by_remote and @chosen.get(key) == key and key.kind == :function {
-        @remote.end_tap()
-      }
-
-      is_own_switch = @switch is some(switch) and @local.is_switched_by(key, true, switch)
-      effects = if @has_focus { @local.press(key) } else { [] }
-      output = @translator.press(key)
-      @expect_arrival(if is_own_switch { [] } else { effects }, output)
-      for event in output.events {
-        if event is :down(sent) and sent.kind != :modifier and @remote.down.has(sent) {
-          @chosen[key] = sent
-        }
-      }
-    }
-    :release(key) => {
-      may_be_switch = @switch is some(switch) and switch != :meta_space and @local.holds(switch)
-      may_be_cmd_tap = @has_held_cmd and @has_sent_control_shift
-      is_tap = @local.release(key) and not may_be_cmd_tap
-      before = @remote.down.filter(held => held.kind != :modifier and @chosen.get(key) != held)
-      output = @translator.release(key)
-      @expect_arrival([], output, may_tap: is_tap)
-
-      // No other tap is spoiled. Windows's AltGr may leave a Ctrl to be pressed.
-      expect may_be_switch
-        or may_be_cmd_tap
-        or key == :alt_right
-        or output.events.all(event => event is :up(_))
-      expect @remote.down.filter(held => held.kind != :modifier) == before
-    }
-    :paste(text) => {
-      @local.end_tap()
-      (meant, needed) = @pasted(@local.flush_accent(), text.split_text("\r\n").list().join("\n"))
-      @expect_arrival(meant, @translator.type_text(text), needed: needed)
-    }
-    :change_local(layout) => {
-      @local = @local.with_layout(Machine(layout))
-      @local.accent = none
-      before = copy @remote.down
-      output = @translator.set_local_layout(parse_layout(layout))
-      @expect_arrival([], output)
-      expect before.difference(@remote.down).all(key => key.kind == :modifier)
-      expect output.events.is_empty() == (@remote.down == before)
-      if not output.events.is_empty() { @local.end_tap() }
-    }
-    :leave => {
-      @has_focus = false
-      @local.down.clear()
-      @local.accent = none
-      @expect_arrival([], @translator.lose_focus())
-      expect @remote.down.is_empty()
-    }
-    :come_back(held, locks, remote_locks) => {
-      @come_back(held, locks, remote_locks)
-      @expect_arrival([], @translator.gain_focus(held, locks, remote_locks))
-      expect @remote.down.all(key => key.kind == :modifier)
-    }
-    :come_back_in(layout, held, locks, remote_locks) if 0 <= layout < @layouts.size => {
-      @put_on(layout)
-      @come_back(held, locks, remote_locks)
-      @expect_arrival([], @translator.gain_focus_in(layout, held, locks, remote_locks))
-      expect @remote.down.all(key => key.kind == :modifier)
-    }
+    :press(key) => @press(key)
+    :release(key) => @release(key)
+    :paste(text) => @paste(text)
+    :change_local(layout) => @change_local(layout)
+    :leave => @leave()
+    :come_back(held, locks, remote_locks) => @come_back(held, locks, remote_locks)
     :come_back_in(layout, held, locks, remote_locks) =>
-      expect @translator.gain_focus_in(layout, held, locks, remote_locks) fails _
+      @come_back_in(layout, held, locks, remote_locks)
   }
 
   if @local.holds_cmd_for_control() { @has_held_cmd = true }
+  @expect_ends_to_agree()
+}
+
+// What has to hold after any step.
+fn Session.expect_ends_to_agree(self) {
   expect @translator.active_layout() == @on
   expect @remote.commands() == @local.commands() and @remote.shift() == @local.shift()
   expect @remote.alt_graph()
@@ -173,7 +120,90 @@ pub fn Session.play(edit self, step: Step) {
   }
 }
 
+fn Session.press(edit self, key: KeyCode) {
+  // Such a machine has repeated the key by now, if this one has.
+  if @repeats == :by_remote and @chosen.get(key) == key and key.kind == :function {
+    @remote.end_tap()
+  }
+
+  is_own_switch = @switch is some(switch) and @local.is_switched_by(key, true, switch)
+  effects = if @has_focus { @local.press(key) } else { [] }
+  output = @translator.press(key)
+  @expect_arrival(if is_own_switch { [] } else { effects }, output)
+  for event in output.events {
+    if event is :down(sent) and sent.kind != :modifier and @remote.down.has(sent) {
+      @chosen[key] = sent
+    }
+  }
+}
+
+fn Session.release(edit self, key: KeyCode) {
+  may_be_switch = @switch is some(switch) and switch != :meta_space and @local.holds(switch)
+  may_be_cmd_tap = @has_held_cmd and @has_sent_control_shift
+  is_tap = @local.release(key) and not may_be_cmd_tap
+  before = @remote.down.filter(held => held.kind != :modifier and @chosen.get(key) != held)
+  output = @translator.release(key)
+  @expect_arrival([], output, may_tap: is_tap)
+
+  // No other tap is spoiled. Windows's AltGr may leave a Ctrl to be pressed.
+  expect may_be_switch
+    or may_be_cmd_tap
+    or key == :alt_right
+    or output.events.all(event => event is :up(_))
+  expect @remote.down.filter(held => held.kind != :modifier) == before
+}
+
+fn Session.paste(edit self, text: Str) {
+  @local.end_tap()
+  (meant, needed) = @pasted(@local.flush_accent(), text.split_text("\r\n").list().join("\n"))
+  @expect_arrival(meant, @translator.type_text(text), needed: needed)
+}
+
+fn Session.change_local(edit self, layout: Str) {
+  @local = @local.with_layout(Machine(layout))
+  @local.accent = none
+  before = copy @remote.down
+  output = @translator.set_local_layout(parse_layout(layout))
+  @expect_arrival([], output)
+  expect before.difference(@remote.down).all(key => key.kind == :modifier)
+  expect output.events.is_empty() == (@remote.down == before)
+  if not output.events.is_empty() { @local.end_tap() }
+}
+
+fn Session.leave(edit self) {
+  @has_focus = false
+  @local.down.clear()
+  @local.accent = none
+  @expect_arrival([], @translator.lose_focus())
+  expect @remote.down.is_empty()
+}
+
 fn Session.come_back(edit self, held: [KeyCode], locks: Locks, remote_locks: Locks?) {
+  @focus_machines(held, locks, remote_locks)
+  @expect_arrival([], @translator.gain_focus(held, locks, remote_locks))
+  expect @remote.down.all(key => key.kind == :modifier)
+}
+
+fn Session.come_back_in(
+  edit self,
+  layout: Int,
+  held: [KeyCode],
+  locks: Locks,
+  remote_locks: Locks?,
+) {
+  if not (0 <= layout < @layouts.size) {
+    expect @translator.gain_focus_in(layout, held, locks, remote_locks) fails _
+    return
+  }
+
+  @put_on(layout)
+  @focus_machines(held, locks, remote_locks)
+  @expect_arrival([], @translator.gain_focus_in(layout, held, locks, remote_locks))
+  expect @remote.down.all(key => key.kind == :modifier)
+}
+
+// Leaves both machines as the user finds them on coming back.
+fn Session.focus_machines(edit self, held: [KeyCode], locks: Locks, remote_locks: Locks?) {
   @has_focus = true
   @local = Machine { ..@local, down: Set.of(held), locks, accent: none }
   @local.end_tap()
