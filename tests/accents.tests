@@ -71,7 +71,7 @@ test "the German sample makes ć and ², as Linux does" {
   expect play(edit to_us, "equal c") == "?ć"
 }
 
-test "a paste gets those pairs too, but doesn't make or use one where it needn't" {
+test "a paste uses the samples' accent pairs, but doesn't make or use one where it needn't" {
   var to_french = Translator(us(), french()), to_german = Translator(us(), german())
   expect written(to_french.type_text("ŵ")) == "bracket_left z"
   expect written(to_german.type_text("Petrović")) == "+shift_left p -shift_left e t r o v i equal c"
@@ -80,7 +80,7 @@ test "a paste gets those pairs too, but doesn't make or use one where it needn't
   expect written(to_french.type_text("²")) == "backquote"
 }
 
-test "a pair may make a letter and a separate mark, and the letter alone is typed as before" {
+test "an accent pair may make a letter and a separate mark, and the bare letter keeps its key" {
   var translator = Translator(german(), german())
   expect play(edit translator, "equal j j") == "equal j j"
   expect written(translator.type_text("jj\u{301}m")) == "j equal j m"

@@ -136,7 +136,7 @@ test "a Mac's keypad types the same under Num Lock, at either end" {
   expect decimal_under_num_lock(parse_layout(mac_keypad), us()) == "+comma"
 }
 
-test "unless a line says what it types there, before or after" {
+test "a locked line overrules a Mac's keypad under Num Lock, wherever it is in the text" {
   locked = "locked NumpadDecimal ."
   remote = parse_layout(each("{locked}\n{mac_keypad}", "{mac_keypad}\n{locked}"))
   expect decimal_under_num_lock(us(), remote) == "+numpad_decimal"

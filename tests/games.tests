@@ -7,14 +7,14 @@ import ./script { play }
 
 fn for_a_game() -> Translator { Translator(by_position(), by_position()) }
 
-test "the same real layout at both ends isn't enough, since an accent key waits" {
+test "the same real layout at both ends won't do for a game, since an accent key waits" {
   var real = Translator(german(), german()), game = for_a_game()
   expect play(edit real, "backquote") == ""
   expect play(edit game, "backquote intl_backslash +alt_right")
     == "backquote intl_backslash +alt_right"
 }
 
-test "every key goes down, repeats and goes up in its own place, under any modifiers and locks" {
+test "in a game, every key goes down, repeats and goes up in place, under any modifiers and locks" {
   var held = List<KeyCode>()
   for modifier in [KeyCode.shift_right, :control_left, :alt_right, :meta_left] {
     if each(false, true) { held.push(modifier) }
@@ -28,7 +28,7 @@ test "every key goes down, repeats and goes up in its own place, under any modif
   }
 }
 
-test "keys that overlap are sent just as they came, but typing or the keypad lifts a lock key" (
+test "a game's keys overlap just as they came, but typing or the keypad lifts a lock key" (
   seed: u64,
 ) {
   var rng = random.new(seed), translator = for_a_game()

@@ -31,7 +31,7 @@ test "Ctrl stays down for as long as Cmd does" {
   expect play(edit translator, "meta_left") == "control_left"
 }
 
-test "a shortcut that can't be sent is reported" {
+test "a shortcut with Cmd that can't be sent is reported" {
   var translator = from_mac(german(), us())
   expect play(edit translator, "+meta_left") == "+control_left"
   expect play(edit translator, "+bracket_left") == "?ü"
@@ -104,7 +104,7 @@ test "the user's own tap of Ctrl+Shift arrives, unless Cmd was down at some poin
   expect play(edit translator, "+control_left meta_left shift_left -control_left") == own
 }
 
-test "a shortcut with Cmd+Shift gains nothing" {
+test "a shortcut with Cmd+Shift gains no key to spoil a tap" {
   var translator = from_mac(us(), german())
   expect play(edit translator, "+meta_left +shift_left z -shift_left -meta_left")
     == "+control_left +shift_left y -shift_left -control_left"

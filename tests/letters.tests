@@ -30,7 +30,7 @@ test "a composed form may still have a mark" {
   expect paste(parse_layout("KeyA ẹ\nKeyB U+0301"), "e\u{301}\u{323}") == "a b"
 }
 
-test "any other letter loses what can't be typed, which is reported as it was given" {
+test "a letter that can't be typed in either form loses parts, which are reported as given" {
   expect paste(german(), "u\u{308}q\u{301}") == "bracket_left q ?\u{301}"
   expect paste(us(), "e\u{301}") == "e ?\u{301}"
   expect paste(german(), "a\u{308}\u{301}") == "a ?\u{308} ?\u{301}"
@@ -44,7 +44,7 @@ test "a letter that can be typed as it's written isn't composed" {
   expect paste(remote, "e\u{301}ñ") == "e quote ?ñ"
 }
 
-test "nor is a letter of a text that can be typed whole" {
+test "no letter is composed in a text that can be typed whole" {
   remote = parse_layout("KeyA text:ae\u{301}\nKeyB é")
   expect paste(remote, "ae\u{301}") == "a"
   expect paste(remote, "ae\u{301}ñ") == "b ?a ?ñ"
@@ -58,13 +58,13 @@ test "nothing but a letter is rewritten" {
   expect paste(parse_layout("KeyE e\nQuote U+0301"), "é") == "?é"
 }
 
-test "nothing is joined across calls" {
+test "a letter and its mark aren't joined across two pastes" {
   var translator = Translator(us(), french())
   expect written(translator.type_text("e")) == "e"
   expect written(translator.type_text("\u{301}")) == "?\u{301}"
 }
 
-test "nothing is joined for pressed keys, or to an accent that was waiting" {
+test "a mark isn't joined to a pressed key's letter, or to an accent that was waiting" {
   local = parse_layout("KeyA text:e\u{301}\nKeyB dead:¨\nKeyE e\nQuote U+0301")
   var translator = Translator(local, parse_layout("KeyE e é\nKeyX ¨ ΅"))
   expect play(edit translator, "a e quote b") == "e e ?\u{301} ?\u{301}"

@@ -4,7 +4,7 @@ import keybridge { Locks, Translator, parse_layout }
 import /samples { french, german, us }
 import ./script { play, written }
 
-test "keys that are down stay down, and a waiting accent is dropped" {
+test "a new local layout leaves keys down, and drops a waiting accent" {
   var translator = Translator(german(), us())
   expect play(edit translator, "+y equal") == "+z"
   expect written(translator.set_local_layout(us())) == ""
@@ -40,7 +40,7 @@ test "a Ctrl that becomes part of Windows's AltGr is lifted without a tap of Ctr
     == "alt_left -control_left"
 }
 
-test "a tap that the user has begun goes on if no modifier changes" {
+test "the user's tap goes on through a new local layout that changes no modifier" {
   var translator = Translator(us(), us())
   expect play(edit translator, "+alt_left +shift_left") == "+alt_left +shift_left"
   expect written(translator.set_local_layout(german())) == ""

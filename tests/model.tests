@@ -18,7 +18,7 @@ test "a random session between random layouts arrives as it was meant" (
   }
 }
 
-test "so does a random session with a list of remote layouts" (
+test "a random session with a list of remote layouts arrives as it was meant" (
   seed: u64,
   switch: Switch,
   repeats: Repeats,
@@ -32,8 +32,8 @@ test "so does a random session with a list of remote layouts" (
   }
 }
 
-// Taps are rare in those sessions, so this one has little but their keys.
-test "so does a random session of Ctrl, Shift and a Cmd that stands for Ctrl" (
+// Taps are rare in the sessions above, so this one has little but their keys.
+test "a random session of Ctrl, Shift and a Cmd that stands for Ctrl arrives as it was meant" (
   seed: u64,
   switch: Switch,
   repeats: Repeats,
@@ -60,7 +60,10 @@ test "a random paste of letters and marks arrives as it was meant" (seed: u64) {
   for step in [Step.paste(pasted), :press(:a), :paste(pasted)] { session.play(step) }
 }
 
-test "so does one whose keys are spread over several layouts" (seed: u64, switch: Switch) {
+test "a random paste arrives as it was meant if its keys are spread over several layouts" (
+  seed: u64,
+  switch: Switch,
+) {
   var rng = random.new(seed), remote: List<Text> = ["", "", ""]
   pasted = random_letters(edit rng, 6)
   for key in random_keys_for(edit rng, pasted) { remote[rng.below(3)].add("{key}\n") }
@@ -79,11 +82,11 @@ test "every press on each sample layout arrives on each other one" {
   press_every_key(Session(each_sample(), each_sample(), :forwarded))
 }
 
-test "and on a machine that has them all" {
+test "every press on each sample layout arrives on a machine that has them all" {
   press_every_key(Session.with_layouts(each_sample(), sample_texts(), each(Switch.all), :forwarded))
 }
 
-test "so does every shortcut, whichever of two or three sample layouts is on" {
+test "every shortcut arrives, whichever of two or three sample layouts is on" {
   remote = sample_texts().filter(_ => each(false, true))
   if remote.size is not 2 | 3 { return }
 
@@ -98,7 +101,7 @@ test "so does every shortcut, whichever of two or three sample layouts is on" {
   }
 }
 
-test "so does every shortcut with a left Cmd that stands for Ctrl" {
+test "every shortcut with a left Cmd that stands for Ctrl arrives, between the sample layouts" {
   var session = Session(each_sample(), each_sample(), :forwarded, :control)
   for modifier in [KeyCode.meta_left, :shift_right] {
     session.play(:press(modifier))

@@ -5,14 +5,14 @@ import /samples { german, russian, us }
 import ./fixtures { to_us_and_russian }
 import ./script { alt_shift, control_shift, meta_space, play, written }
 
-test "a character's key is up before its modifiers are restored, and each repeat taps it" {
+test "with :by_remote, a character's key is up before its modifiers are restored, at each repeat" {
   var translator = Translator(us(), german(), :by_remote)
   slash = "+shift_left digit_7 -shift_left"
   expect play(edit translator, "+slash +slash -slash") == "{slash} {slash}"
   expect play(edit translator, "+control_left +slash") == "+control_left {slash}"
 }
 
-test "a key that goes by position is held, and left to repeat there" {
+test "with :by_remote, a key that goes by position is held, and left to repeat there" {
   var translator = Translator(us(), german(), :by_remote)
   expect play(edit translator, "+backspace +backspace +backspace") == "+backspace"
   expect play(edit translator, "-backspace") == "-backspace"
@@ -34,14 +34,14 @@ test "a held arrow is lifted before a switch, where it could repeat and spoil it
   expect play(edit translator, "-arrow_left") == ""
 }
 
-test "it stays down where repeats are forwarded" {
+test "a held arrow stays down through a switch where repeats are forwarded" {
   var translator = to_us_and_russian(russian(), repeats: :forwarded)
   expect play(edit translator, "+arrow_left digit_1") == "+arrow_left digit_1"
   expect play(edit translator, "f") == "{alt_shift} f"
   expect play(edit translator, "-arrow_left") == "-arrow_left"
 }
 
-test "any switch lifts every key, and the modifiers last" {
+test "with :by_remote, any switch lifts every key, and the modifiers last" {
   (switch, tap) = each(
     (Switch.alt_shift, alt_shift),
     (Switch.control_shift, control_shift),
@@ -69,7 +69,7 @@ test "an arrow that a switch has lifted is pressed again if it goes on repeating
   expect play(edit translator, "-arrow_left") == "-arrow_left"
 }
 
-test "so is one whose own repeat sends an accent that needs the switch" {
+test "an arrow is pressed again if its own repeat sends an accent that needs a switch" {
   var translator = Translator.with_layouts(german(), [us(), german()], :alt_shift, :by_remote)
   expect play(edit translator, "+arrow_left equal") == "+arrow_left"
   expect play(edit translator, "+arrow_left") == "-arrow_left {alt_shift} equal equal +arrow_left"

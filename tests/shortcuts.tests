@@ -15,7 +15,7 @@ test "a shortcut follows its letter" {
   expect with_control(french(), us(), "q +shift_left w") == "a +shift_left z"
 }
 
-test "Alt and Meta make shortcuts too" {
+test "Alt and Meta make shortcuts, as Ctrl does" {
   var translator = Translator(us(), german())
   expect play(edit translator, "+alt_right z -alt_right") == "+alt_left y -alt_left"
   expect play(edit translator, "+meta_right z -meta_right") == "+meta_right y -meta_right"

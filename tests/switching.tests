@@ -70,7 +70,7 @@ test "beside German, Russian gets the right Alt as the left one, since Linux kee
   expect play(edit translator, "+alt_right f f4 -alt_right") == "+alt_left f f4 -alt_left"
 }
 
-test "that's so wherever the layout with AltGr is in the list, and only if there is one" {
+test "the right Alt is sent as the left one if any layout in the list has AltGr, and only then" {
   var translator = Translator.with_layouts(us(), [us(), german()], :meta_space)
   expect play(edit translator, "+alt_right f -alt_right") == "+alt_left f -alt_left"
 
@@ -114,7 +114,7 @@ test "a shortcut is sent in the layout that's on, if it can be" {
   expect play(edit translator, "+c") == "+c" and translator.active_layout() == 1
 }
 
-test "otherwise it switches to the nearest layout that can send it" {
+test "a shortcut that the layout that's on can't send switches to the nearest one that can" {
   var translator = Translator.with_layouts(german(), [us(), german()], :meta_space)
   expect play(edit translator, "+control_left") == "+control_left"
   expect play(edit translator, "+bracket_left")
@@ -134,7 +134,7 @@ test "beside French, Russian doesn't send Ctrl+A, which Linux would take for Ctr
   expect translator.active_layout() == 0
 }
 
-test "beside US, it doesn't send Ctrl+/ on the key that types its point" {
+test "beside US, Russian doesn't send Ctrl+/ on the key that types its point" {
   var translator = to_us_and_russian(us(), :meta_space)
   expect written(translator.type_text("я")) == "{meta_space} z"
   expect play(edit translator, "+control_left z") == "+control_left z"
@@ -206,14 +206,14 @@ test "the user's tap of Alt+Shift doesn't switch the remote machine" {
   expect translator.active_layout() == 0
 }
 
-test "nor does a tap of Ctrl+Shift, if that's the switch" {
+test "the user's tap of Ctrl+Shift doesn't switch the remote machine, if that's its switch" {
   var translator = to_us_and_russian(us(), :control_shift)
   expect play(edit translator, control_shift)
     == "+control_left +shift_left alt_left -shift_left -control_left"
   expect translator.active_layout() == 0
 }
 
-test "nor does a tap during which the local layout changes" {
+test "the user's tap of the switch is spoiled even if the local layout changes during it" {
   var translator = to_us_and_russian(us())
   expect play(edit translator, "+alt_left +shift_left") == "+alt_left +shift_left"
   expect written(translator.set_local_layout(russian())) == ""
@@ -228,7 +228,7 @@ test "the user's Meta+Space sends no Space, and no tap of Meta" {
   expect translator.active_layout() == 0
 }
 
-test "that's so whatever else is held, and if Space went down first" {
+test "the user's Meta+Space is held back whatever else is held, and if Space went down first" {
   var translator = to_us_and_russian(us(), :meta_space)
   expect play(edit translator, "+control_left +meta_left space -control_left -meta_left")
     == "+control_left +meta_left -control_left -meta_left"
@@ -243,7 +243,7 @@ test "the user's Meta+Space drops a waiting accent" {
   expect play(edit translator, "equal {meta_space} e") == "+meta_left control_left -meta_left e"
 }
 
-test "the user's other taps and shortcuts arrive as they are" {
+test "the user's taps and shortcuts arrive as they are, unless they're the switch" {
   (switch, tap) = each(
     (Switch.alt_shift, control_shift),
     (Switch.control_shift, alt_shift),
@@ -315,7 +315,7 @@ test "a tap that began in one layout is spoiled even if another is said to be on
     == "alt_left -alt_right -control_left -shift_left"
 }
 
-test "a right Alt is the left one beside Windows's AltGr too, and is lifted without a tap" {
+test "a right Alt is the left one beside Windows's AltGr, and is lifted without a tap" {
   var translator = Translator.with_layouts(us(), [us(), parse_layout("altgr windows")], :alt_shift)
   expect play(edit translator, "+meta_left +alt_right") == "+meta_left +alt_left"
   expect written(translator.gain_focus_in(1, [], Locks {})) == "control_left -meta_left -alt_left"

@@ -91,7 +91,7 @@ test "Shift and then Windows's AltGr doesn't tap Ctrl+Shift" {
   expect play(edit translator, "-control_left -alt_right -shift_left") == "-shift_left"
 }
 
-test "nor does Windows's AltGr if it goes up before its Ctrl" {
+test "Windows's AltGr doesn't tap Ctrl+Shift if it goes up before its Ctrl" {
   var translator = Translator(german_windows(), us())
   expect play(edit translator, "+control_left +alt_right +shift_left") == "control_left +shift_left"
   expect play(edit translator, "-alt_right") == "+control_left alt_left"
@@ -130,7 +130,7 @@ test "Alt isn't tapped for a key that the remote machine repeats" {
     == "+delete +control_left +shift_left"
 }
 
-test "a later press still spoils the tap, since the remote machine may not have repeated the key" {
+test "a press after a repeat still spoils a tap, since the remote may not have repeated the key" {
   var translator = Translator(german(), us(), :by_remote)
   (modifier, spoiler) = each(("control_left", "alt_left"), ("alt_left", "control_left"))
   expect play(edit translator, "+shift_left +backspace +{modifier} +backspace")

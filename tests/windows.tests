@@ -23,7 +23,7 @@ test "Ctrl+Alt types a key's third symbol, and is a shortcut if there's none" {
   expect play(edit translator, "+meta_left q") == "+meta_left q"
 }
 
-test "elsewhere, Ctrl+Alt is always a shortcut" {
+test "Ctrl+Alt is always a shortcut on a layout that isn't Windows's" {
   var translator = Translator(german(), us())
   expect play(edit translator, "+control_left +alt_left q") == "+control_left +alt_left q"
 }
