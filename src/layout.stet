@@ -246,6 +246,9 @@ pub fn Layout.for_shortcuts(self) -> Layout {
 
   var qwerty = Layout(@right_alt)
   for key in KeyCode.all {
+    // Without this, the proof takes a long search.
+    invariant qwerty.right_alt == @right_alt
+
     if key.qwerty.char_list() is [plain, shifted] {
       // So this gives no symbols to a modifier or a lock.
       prove key.kind == :writing

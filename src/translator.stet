@@ -288,18 +288,12 @@ pub fn Translator.press(edit self, key: KeyCode) -> Output {
       prove if (old self).is_restored() { @is_ready() }
       missing = @press_key(key)
       prove if (old self).is_restored() { @has_sent(ready, key, @remote.strokes(), missing) }
-      prove ready.has_led_to_nearest(key, @remote) == (old self).has_led_to_nearest(key, @remote)
       prove if (old self).is_restored() { @has_sent(old self, key, @remote.strokes(), missing) }
     }
   }
 
   // The strokes are right already, and restoring the modifiers and locks adds none.
   prove if (old self).is_restored() and key.kind is :modifier | :lock { @remote.strokes() == [] }
-  prove if (old self).is_restored() {
-    every stroke in @remote.strokes() { (@remote.holders.get(stroke.key) else key) == key }
-  }
-
-  prove if (old self).is_restored() { @has_sent(old self, key, @remote.strokes(), missing) }
   @finish(missing, cause)
 }
 

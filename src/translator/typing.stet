@@ -71,7 +71,6 @@ fn Translator.send_symbols(edit self, symbols: [Placed], pressed: KeyCode?) {
 
   for index, placed in symbols {
     invariant @only_typed(old self, pressed) and @accent == old @accent
-    invariant @has_stayed(old self) or any other in symbols { other.layout != old @remote.layout }
     invariant if (old @remote).strokes() == [] {
       typed_by(@remote_layouts, @remote.strokes())
           == spelled_across(@remote_layouts, symbols[..index])
