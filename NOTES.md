@@ -68,5 +68,4 @@
 ### Layouts
 - Without a `locked` line, Caps Lock exchanges a key's several small letters with what Shift gives only if that's all capitals. It never affects the keypad.
 - A keypad key that types something, or is an accent key, with no modifier or lock does the same things under Num Lock, unless a `locked` line or `set_locked` says otherwise, before or after. Any other keeps its usual digit or point there.
-- A writing key that types nothing in the local layout sends nothing.
 - The German and French samples make whatever Linux makes of one of their accent keys and then a character that their keys type.
